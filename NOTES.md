@@ -1,0 +1,20 @@
+# Notes
+
+## Open questions
+- **Should a line such as `1200.5 bu at 4.3275` be rounded to cents?** The spec rounds only
+  division, and asks for exact totals, so the product keeps all its places. Parts must add up
+  exactly, so the parts of such a total have those places too. A bookkeeper who wants cents writes
+  the invoiced amount, as in `1200.5 bu for 5195.16`.
+- **How large are the cooperative's ledgers?** The spec doesn't say, so `--compare` times the files
+  that it's given, and no made-up ones.
+- **How large is too large?** Four limbs hold 36 digits, and 128 bits hold 38. Both forms stop at
+  36, so that they refuse the same results.
+
+## Rules that must always hold
+1. I get the same digits whichever form does the work.
+2. Sums, differences and products are exact. Only division rounds.
+3. Division rounds half to even at my ledger's scale: 0.125 becomes 0.12, and 0.135 becomes 0.14.
+4. A result that's too large is refused by both forms, and never wraps. One that fits isn't refused.
+5. The parts of a split add up exactly to the amount.
+6. Nobody's part is a whole last place away from their exact share.
+7. A line that can't be read stops the report. It's never skipped or rounded to fit.
