@@ -1,0 +1,73 @@
+// Exact decimal amounts, in either form.
+import ./form { Exponent, Form, Halves, half_digits, max_digits }
+
+// An amount has at most 36 digits, and at least one of them is before the point.
+pub type Places = Exponent
+
+// The amount is units / 10^places. Zero is never negative.
+pub type Amount<F: Form> {
+  pub readonly is_negative: Bool,
+  pub readonly units: F,
+  pub readonly places: Places,
+}
+
+pub table Refusal | message: Str {
+  not_a_number    | "isn't a number such as 1200.5 or -4.3275"
+  too_large       | "needs more than 36 digits"
+}
+
+pub fn new<F: Form>(is_negative: Bool, units: F, places: Places) -> Amount<F> {
+  Amount { is_negative: is_negative and not units.is_zero(), units, places }
+}
+
+pub fn zero<F: Form>() -> Amount<F> { new(false, F.zero(), 0) }
+
+// Zeros at the start of the number, or at the end of its fraction, take up no room.
+pub fn parse<F: Form>(text: Str) -> Amount<F> {
+  (before_point, after_point) = text.trim_prefix("-").cut('.')
+  if not is_digits(before_point) or not is_digits(after_point else "0") {
+    fail Refusal.not_a_number
+  }
+
+  whole = before_point.bytes[before_point.skip(0, "0")..]
+  fraction = without_trailing_zeros(after_point else "").bytes
+  if max(whole.size, 1) + fraction.size > max_digits { fail Refusal.too_large }
+
+  var high = 0, low = 0, remaining = whole.size + fraction.size
+  for digits in [whole, fraction] {
+    for character in digits {
+      digit = Int(character - '0')
+      if remaining > half_digits { high = high * 10 + digit } else { low = low * 10 + digit }
+      remaining -= 1
+    }
+  }
+
+  new(text.starts_with("-"), F.from_halves(Halves { high, low }), fraction.size)
+}
+
+fn is_digits(text: Str) -> Bool {
+  not text.is_empty() and text.bytes.all(byte => byte.is_digit())
+}
+
+fn without_trailing_zeros(digits: Str) -> Str {
+  var size = digits.size
+  while size > 0 and digits[size - 1] == '0' { size -= 1 }
+  digits[..size]
+}
+
+// Writes every digit that matters, and pads the fraction with zeros to `min_places`.
+pub fn Amount.text(self, min_places: Places) -> Text {
+  halves = @units.halves()
+  digits = if halves.high == 0 {
+    "{halves.low}"
+  } else {
+    "{halves.high}{halves.low.zero_pad(half_digits)}"
+  }
+
+  padded = digits.pad_start(@places + 1, '0')
+  point = padded.size - @places
+  fraction = without_trailing_zeros(padded[point..]).pad_end(min_places, '0')
+
+  sign = if @is_negative { "-" } else { "" }
+  if fraction.is_empty() { "{sign}{padded[..point]}" } else { "{sign}{padded[..point]}.{fraction}" }
+}

@@ -1,0 +1,36 @@
+// Decimal arithmetic done slowly with big integers, from the words of the spec and the README.
+import big { Integer }
+import random
+import ./form_checks { random_number, ten_to }
+
+// The number is units / 10^places.
+pub data Number { units: Integer, places: Int }
+
+// Writes all of the number's places, even if they're zeros.
+pub fn Number.full_text(self) -> Text {
+  digits = "{@units.abs()}".pad_start(@places + 1, '0')
+  point = digits.size - @places
+  sign = if @units.negative { "-" } else { "" }
+  if @places == 0 { "{sign}{digits}" } else { "{sign}{digits[..point]}.{digits[point..]}" }
+}
+
+pub fn Number.units_at(self, places: Int) -> Integer { @units.mul(ten_to(places - @places)) }
+
+// The same number, with as few places as it can have, but no fewer than `min_places`.
+pub fn Number.shortest(self, min_places: Int = 0) -> Number {
+  for places in min_places..@places {
+    parts = @units.div_rem_floor(ten_to(@places - places)) else panic("a power isn't 0")
+    if parts.remainder.is_zero() { return Number { units: parts.quotient, places } }
+  }
+
+  places = max(@places, min_places)
+  Number { units: @units_at(places), places }
+}
+
+// Any amount that can be read. Most have few places, as a ledger's do.
+pub fn random_amount(edit rng: random.Rng) -> Number {
+  magnitude = random_number(edit rng)
+  units = if rng.below(2) == 0 { magnitude } else { magnitude.neg() }
+  places = if rng.below(3) == 0 { rng.below(36) } else { rng.below(5) }
+  Number { units, places }.shortest()
+}
