@@ -71,3 +71,51 @@ pub fn Amount.text(self, min_places: Places) -> Text {
   sign = if @is_negative { "-" } else { "" }
   if fraction.is_empty() { "{sign}{padded[..point]}" } else { "{sign}{padded[..point]}.{fraction}" }
 }
+
+pub fn Amount.is_zero(self) -> Bool { @units.is_zero() }
+pub fn Amount.negated(self) -> Amount<F> { new(not @is_negative, @units, @places) }
+
+// The sum is exact, and has the places of whichever amount has more.
+pub fn Amount.plus(self, other: Amount<F>) -> Amount<F> {
+  if @places == other.places { return add_aligned(self, other) }
+
+  if @places < other.places { add_unaligned(self, other) } else { add_unaligned(other, self) }
+}
+
+pub fn Amount.minus(self, other: Amount<F>) -> Amount<F> { @plus(other.negated()) }
+
+fn add_aligned<F: Form>(a: Amount<F>, b: Amount<F>) -> Amount<F> {
+  require a.places == b.places
+
+  if a.is_negative == b.is_negative {
+    units = a.units.plus(b.units) else fail Refusal.too_large
+    return Amount { ..a, units }
+  }
+
+  if a.units.minus(b.units) is some(units) { return new(a.is_negative, units, a.places) }
+
+  Amount { ..b, units: b.units.minus(a.units) else panic("b is the larger") }
+}
+
+fn add_unaligned<F: Form>(coarse: Amount<F>, fine: Amount<F>) -> Amount<F> {
+  require coarse.places < fine.places
+
+  shift = fine.places - coarse.places
+  if coarse.units.times(F.power_of_ten(shift)) is some(units) {
+    return add_aligned(Amount { ..coarse, units, places: fine.places }, fine)
+  }
+
+  // `coarse` doesn't fit at these places, but the sum still may, as 10^35 - 0.5 does. So it's added
+  // a half at a time.
+  tenth = coarse.units.times(F.power_of_ten(shift - 1)) else fail Refusal.too_large
+  units = tenth.times(F.from_halves(Halves { high: 0, low: 5 })) else fail Refusal.too_large
+  half = Amount { ..coarse, units, places: fine.places }
+  add_aligned(add_aligned(half, fine), half)
+}
+
+// The product is exact, and has the places of both amounts together.
+pub fn Amount.times(self, other: Amount<F>) -> Amount<F> {
+  places = Places.of(@places + other.places) else fail Refusal.too_large
+  units = @units.times(other.units) else fail Refusal.too_large
+  new(@is_negative != other.is_negative, units, places)
+}

@@ -1,6 +1,6 @@
 import random
 import ./limbs { Limbs }
-import ./model { random_amount }
+import ./model { Number, random_amount }
 import ./wide { Wide }
 
 fn reprinted_in<F: Form>(text: Str, min_places: Places) -> Text {
@@ -46,4 +46,76 @@ test "any amount reads back the same" (seed: u64, min_places: Places) {
 
 test "any text is read or refused, in the same way by both forms" (text: Text) {
   _ = reprinted(text)
+}
+
+type Operation = plus | minus | times
+
+fn answer_in<F: Form>(left: Str, operation: Operation, right: Str) -> Text {
+  a = parse<F>(left)
+  b = parse<F>(right)
+  found = match operation {
+    :plus => a.plus(b)
+    :minus => a.minus(b)
+    :times => a.times(b)
+  } catch refusal {
+    return refusal.name
+  }
+
+  found.text(found.places)
+}
+
+// Returns the answer that both forms give, with all its places, or the name of their refusal.
+fn answer(left: Str, operation: Operation, right: Str) -> Text {
+  printed = answer_in<Wide>(left, operation, right)
+  expect answer_in<Limbs>(left, operation, right) == printed
+  printed
+}
+
+fn model_answer(a: Number, operation: Operation, b: Number) -> Text {
+  wanted = match operation {
+    :plus => a.plus(b)
+    :minus => a.minus(b)
+    :times => a.times(b)
+  }
+
+  if wanted.is_held() { wanted.full_text() } else { "too_large" }
+}
+
+test "sums, differences and products are exact" {
+  expect answer("0.1", :plus, "0.2") == "0.3"
+  expect answer("999999999.999", :plus, "0.001") == "1000000000.000"
+  expect answer("1.05", :minus, "3") == "-1.95"
+  expect answer("-2.5", :plus, "2.5") == "0.0"
+  expect answer("1200.5", :times, "4.3275") == "5195.16375"
+  expect answer("-1.5", :times, "-3") == "4.5"
+  expect answer("-1.5", :times, "0") == "0.0"
+}
+
+test "a result that's too large is refused" {
+  largest = "9".repeat(36)
+  expect answer(largest, :plus, "0") == largest
+  expect answer(largest, :plus, "1") == "too_large"
+  expect answer("-{largest}", :minus, "1") == "too_large"
+  expect answer(largest, :minus, "0.1") == "too_large"
+  expect answer("1000000000000000000", :times, "1000000000000000000") == "too_large"
+  expect answer("0.000000000000000001", :times, "0.000000000000000001") == "too_large"
+
+  // This is 2^128, which would wrap to 0.
+  expect answer("18446744073709551616", :times, "18446744073709551616") == "too_large"
+}
+
+test "a sum that fits is given, even if one side doesn't fit at its places" {
+  power = "1{"0".repeat(35)}"
+  expect answer(power, :minus, "0.5") == "{"9".repeat(35)}.5"
+  expect answer("0.5", :minus, power) == "-{"9".repeat(35)}.5"
+  expect answer(power, :plus, "0.5") == "too_large"
+}
+
+test "both forms agree with the model" (seed: u64, operation: Operation) {
+  var rng = random.new(seed)
+  for _ in 0..20 {
+    a = random_amount(edit rng)
+    b = random_amount(edit rng)
+    expect answer(a.full_text(), operation, b.full_text()) == model_answer(a, operation, b)
+  }
 }

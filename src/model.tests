@@ -1,7 +1,7 @@
 // Decimal arithmetic done slowly with big integers, from the words of the spec and the README.
 import big { Integer }
 import random
-import ./form_checks { random_number, ten_to }
+import ./form_checks { fits, random_number, ten_to }
 
 // The number is units / 10^places.
 pub data Number { units: Integer, places: Int }
@@ -25,6 +25,21 @@ pub fn Number.shortest(self, min_places: Int = 0) -> Number {
 
   places = max(@places, min_places)
   Number { units: @units_at(places), places }
+}
+
+pub fn Number.is_held(self) -> Bool { fits(@units) and @places < 36 }
+
+pub fn Number.plus(self, other: Number) -> Number {
+  places = max(@places, other.places)
+  Number { units: @units_at(places).add(other.units_at(places)), places }
+}
+
+pub fn Number.minus(self, other: Number) -> Number {
+  @plus(Number { ..other, units: other.units.neg() })
+}
+
+pub fn Number.times(self, other: Number) -> Number {
+  Number { units: @units.mul(other.units), places: @places + other.places }
 }
 
 // Any amount that can be read. Most have few places, as a ledger's do.
