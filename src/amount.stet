@@ -1,5 +1,5 @@
 // Exact decimal amounts, in either form.
-import ./form { Exponent, Form, Halves, half_digits, max_digits }
+import ./form { Exponent, Form, Halves, Order, half_digits, max_digits, max_exponent }
 
 // An amount has at most 36 digits, and at least one of them is before the point.
 pub type Places = Exponent
@@ -14,6 +14,7 @@ pub type Amount<F: Form> {
 pub table Refusal | message: Str {
   not_a_number    | "isn't a number such as 1200.5 or -4.3275"
   too_large       | "needs more than 36 digits"
+  zero_divisor    | "is divided by zero"
 }
 
 pub fn new<F: Form>(is_negative: Bool, units: F, places: Places) -> Amount<F> {
@@ -118,4 +119,66 @@ pub fn Amount.times(self, other: Amount<F>) -> Amount<F> {
   places = Places.of(@places + other.places) else fail Refusal.too_large
   units = @units.times(other.units) else fail Refusal.too_large
   new(@is_negative != other.is_negative, units, places)
+}
+
+// The quotient has `scale` places, and is rounded half to even.
+pub fn Amount.divided_by(self, divisor: Amount<F>, scale: Places) -> Amount<F> {
+  if divisor.is_zero() { fail Refusal.zero_divisor }
+
+  shift = scale + divisor.places - @places
+  quotient = if shift >= 0 {
+    shifted_up_quotient(@units, divisor.units, shift)
+  } else {
+    shifted_down_quotient(@units, divisor.units, -shift)
+  }
+
+  new(@is_negative != divisor.is_negative, quotient else fail Refusal.too_large, scale)
+}
+
+// Rounds dividend * 10^shift / divisor.
+fn shifted_up_quotient<F: Form>(dividend: F, divisor: F, shift: Int) -> F? {
+  require not divisor.is_zero(), 0 <= shift <= 2 * max_exponent
+
+  first_shift = min(shift, max_exponent)
+  first = try dividend.times_over(F.power_of_ten(first_shift), divisor)
+  if shift == first_shift {
+    return rounded(first.quotient, against_half(first.remainder, divisor))
+  }
+
+  // A form can't hold 10^shift, so the division goes on from the remainder.
+  power = F.power_of_ten(shift - first_shift)
+  second = try first.remainder.times_over(power, divisor)
+  quotient = try (try first.quotient.times(power)).plus(second.quotient)
+  rounded(quotient, against_half(second.remainder, divisor))
+}
+
+// Rounds dividend / (divisor * 10^shift). That product may not fit, so this divides twice, and
+// rounds once.
+fn shifted_down_quotient<F: Form>(dividend: F, divisor: F, shift: Exponent) -> F? {
+  require not divisor.is_zero(), shift > 0
+
+  power = F.power_of_ten(shift)
+  first = dividend.divide(divisor)
+  second = first.quotient.divide(power)
+
+  // What looks like a tie is over half if the first division left anything.
+  dropped = against_half(second.remainder, power)
+  is_just_over = dropped is :equal and not first.remainder.is_zero()
+  rounded(second.quotient, if is_just_over { :greater } else { dropped })
+}
+
+// Compares remainder / divisor with one half, without doubling a number that might then not fit.
+fn against_half<F: Form>(remainder: F, divisor: F) -> Order {
+  remainder.compare(divisor.minus(remainder) else panic("a remainder is less than its divisor"))
+}
+
+// `dropped` says how the fraction that the quotient left out compares with one half.
+fn rounded<F: Form>(quotient: F, dropped: Order) -> F? {
+  rounds_up = match dropped {
+    :less => false
+    :equal => quotient.is_odd()
+    :greater => true
+  }
+
+  if rounds_up { quotient.plus(F.one()) } else { quotient }
 }

@@ -1,4 +1,5 @@
 import random
+import ./form_checks { whole }
 import ./limbs { Limbs }
 import ./model { Number, random_amount }
 import ./wide { Wide }
@@ -48,7 +49,7 @@ test "any text is read or refused, in the same way by both forms" (text: Text) {
   _ = reprinted(text)
 }
 
-type Operation = plus | minus | times
+type Operation = plus | minus | times | over(Places)
 
 fn answer_in<F: Form>(left: Str, operation: Operation, right: Str) -> Text {
   a = parse<F>(left)
@@ -57,6 +58,7 @@ fn answer_in<F: Form>(left: Str, operation: Operation, right: Str) -> Text {
     :plus => a.plus(b)
     :minus => a.minus(b)
     :times => a.times(b)
+    :over(scale) => a.divided_by(b, scale)
   } catch refusal {
     return refusal.name
   }
@@ -76,6 +78,7 @@ fn model_answer(a: Number, operation: Operation, b: Number) -> Text {
     :plus => a.plus(b)
     :minus => a.minus(b)
     :times => a.times(b)
+    :over(scale) => a.divided_by(b, scale) else return "zero_divisor"
   }
 
   if wanted.is_held() { wanted.full_text() } else { "too_large" }
@@ -117,5 +120,57 @@ test "both forms agree with the model" (seed: u64, operation: Operation) {
     a = random_amount(edit rng)
     b = random_amount(edit rng)
     expect answer(a.full_text(), operation, b.full_text()) == model_answer(a, operation, b)
+  }
+}
+
+test "division rounds half to even" {
+  expect answer("0.125", :over(2), "1") == "0.12"
+  expect answer("0.135", :over(2), "1") == "0.14"
+  expect answer("1", :over(2), "8") == "0.12"
+  expect answer("27", :over(2), "200") == "0.14"
+  expect answer("-0.125", :over(2), "1") == "-0.12"
+  expect answer("0.135", :over(2), "-1") == "-0.14"
+  expect answer("-0.005", :over(2), "1") == "0.00"
+  expect answer("2", :over(0), "3") == "1"
+}
+
+test "a quotient is rounded only once" {
+  expect answer("0.376", :over(2), "3") == "0.13"
+  expect answer("0.404", :over(2), "3") == "0.13"
+}
+
+test "only the quotient has to fit" {
+  largest = "9".repeat(36)
+  expect answer(largest, :over(35), largest) == "1.{"0".repeat(35)}"
+  expect answer("1", :over(35), "0.{"9".repeat(35)}") == "1.{"0".repeat(34)}1"
+  expect answer("9.{"9".repeat(35)}", :over(0), largest) == "0"
+  expect answer(largest, :over(1), "1") == "too_large"
+  expect answer("1", :over(2), "0.00") == "zero_divisor"
+}
+
+test "every small division agrees with the model" {
+  dividend_places = each(0..=3)
+  for units in -60..=60 {
+    for divisor in [-8, 1, 2, 3, 4, 20] {
+      a = Number { units: whole(units), places: dividend_places }
+      b = Number { units: whole(divisor), places: 0 }
+      expect answer(a.full_text(), :over(1), b.full_text()) == model_answer(a, :over(1), b)
+    }
+  }
+}
+
+// Random amounts almost never divide to a tie, so this builds a dividend that does.
+test "ties of every length go to the even neighbor" (seed: u64) {
+  var rng = random.new(seed)
+  for _ in 0..20 {
+    below = random_amount(edit rng)
+    divisor = random_amount(edit rng)
+    tie = Number { units: below.units.mul_int(10).add_int(5), places: below.places + 1 }
+    dividend = tie.times(divisor).shortest()
+    if not dividend.is_held() { continue }
+
+    operation = Operation.over(below.places)
+    expect answer(dividend.full_text(), operation, divisor.full_text())
+      == model_answer(dividend, operation, divisor)
   }
 }

@@ -10,7 +10,9 @@ pub const half_limit = 1_000_000_000_000_000_000
 pub type Half = Int where 0 <= it < half_limit
 pub data Halves { high: Half, low: Half }
 
-pub type Exponent = Int where 0 <= it < max_digits
+pub const max_exponent = max_digits - 1
+pub type Exponent = Int where 0 <= it <= max_exponent
+
 pub type Order = less | equal | greater
 pub data Division<F> { quotient: F, remainder: F }
 
@@ -38,3 +40,9 @@ pub trait Form: Plain + Copy + Equal {
 
 pub fn Form.zero() -> Self { Self.from_halves(Halves { high: 0, low: 0 }) }
 pub fn Form.one() -> Self { Self.from_halves(Halves { high: 0, low: 1 }) }
+
+pub fn Form.divide(self, divisor: Self) -> Division<Self> {
+  require not divisor.is_zero()
+
+  @times_over(Self.one(), divisor) else panic("a quotient is no larger than its dividend")
+}

@@ -42,6 +42,12 @@ pub fn Number.times(self, other: Number) -> Number {
   Number { units: @units.mul(other.units), places: @places + other.places }
 }
 
+pub fn Number.divided_by(self, other: Number, scale: Int) -> Number? {
+  dividend = @units.mul(ten_to(scale + other.places))
+  units = try dividend.div_rounded(other.units.mul(ten_to(@places)), :half_even)
+  Number { units, places: scale }
+}
+
 // Any amount that can be read. Most have few places, as a ledger's do.
 pub fn random_amount(edit rng: random.Rng) -> Number {
   magnitude = random_number(edit rng)
