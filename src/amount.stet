@@ -182,3 +182,21 @@ fn rounded<F: Form>(quotient: F, dropped: Order) -> F? {
 
   if rounds_up { quotient.plus(F.one()) } else { quotient }
 }
+
+// Returns the same amount with as few places as it can have, but no fewer than `min_places`.
+pub fn Amount.shortest(self, min_places: Places) -> Amount<F> {
+  if @places < min_places {
+    units = @units.times(F.power_of_ten(min_places - @places)) else fail Refusal.too_large
+    return Amount { ..self, units, places: min_places }
+  }
+
+  var units = @units, places = @places
+  while places > min_places {
+    tenth = units.divide(F.power_of_ten(1))
+    if not tenth.remainder.is_zero() { break }
+    units = tenth.quotient
+    places -= 1
+  }
+
+  Amount { ..self, units, places }
+}

@@ -1,7 +1,7 @@
 // Decimal arithmetic done slowly with big integers, from the words of the spec and the README.
 import big { Integer }
 import random
-import ./form_checks { fits, random_number, ten_to }
+import ./form_checks { fits, random_number, ten_to, whole }
 
 // The number is units / 10^places.
 pub data Number { units: Integer, places: Int }
@@ -46,6 +46,41 @@ pub fn Number.divided_by(self, other: Number, scale: Int) -> Number? {
   dividend = @units.mul(ten_to(scale + other.places))
   units = try dividend.div_rounded(other.units.mul(ten_to(@places)), :half_even)
   Number { units, places: scale }
+}
+
+pub fn sum(numbers: [Number]) -> Number {
+  var total = Number { units: whole(0), places: 0 }
+  for number in numbers { total = total.plus(number) }
+  total
+}
+
+// Each part is rounded down, and gains a unit if few enough others are ahead of it for one.
+pub fn split(amount: Number, shares: [Number], scale: Int) -> List<Number> {
+  exact = amount.shortest(scale)
+  all_shares = sum(shares)
+  floors = shares.map(share => {
+    product = exact.units.abs().mul(share.units_at(all_shares.places))
+    product.div_rem_floor(all_shares.units) else panic("someone has a share")
+  })
+
+  var left_over = exact.units.abs()
+  for floor in floors { left_over = left_over.sub(floor.quotient) }
+
+  List.filled_by(shares.size, at => {
+    var ahead = 0
+    for other_at, other in floors {
+      order = other.remainder.compare(floors[at].remainder)
+      if order > 0 or (order == 0 and other_at < at) { ahead += 1 }
+    }
+
+    units = floors[at].quotient.add_int(Int(whole(ahead).compare(left_over) < 0))
+    Number { units: units.mul_int(exact.units.sign()), places: exact.places }
+  })
+}
+
+pub fn read(text: Str) -> Number {
+  units = Integer.parse_decimal(text.replace(".", "")) else panic("a test reads only numbers")
+  Number { units, places: (text.cut('.').1 else "").size }
 }
 
 // Any amount that can be read. Most have few places, as a ledger's do.
