@@ -1,0 +1,61 @@
+import ./wide { Wide }
+
+fn problem_in(text: Str) -> Text {
+  _ = parse<Wide>(text) catch problem { return "{problem.line_number else 0}: {problem.message}" }
+  "none"
+}
+
+test "every kind of line is read" {
+  ledger = parse<Wide>("""
+    # Harvest
+    member Ana 2.5
+    sale corn 1200.5 bu at 4.3275  # to the mill
+
+    bill feed 412.80
+    split dividend 500
+    scale 4
+    """)
+
+  expect ledger.scale == 4
+  expect ledger.members == [Member { name: "Ana", shares: amount.parse<Wide>("2.5") }]
+  expect ledger.splits
+    == [Split { line_number: 6, name: "dividend", amount: amount.parse<Wide>("500") }]
+  expect ledger.accounts[0].entries[0].quantity.text(0) == "1200.5"
+  expect ledger.accounts[0].entries[0].cost == :per_unit(amount.parse<Wide>("4.3275"))
+  expect ledger.accounts[1].entries[0].cost == :in_all(amount.parse<Wide>("412.8"))
+}
+
+test "entries share an account only if their side, item and unit match" {
+  ledger = parse<Wide>("""
+    sale corn 1 bu at 4
+    sale corn 1 ton at 160
+    sale corn 5
+    bill corn 1 bu at 4
+    sale oats 1 bu at 4
+    sale corn 2 bu for 9
+    """)
+
+  expect ledger.accounts.map(account => account.entries.size) == [2, 1, 1, 1, 1]
+}
+
+test "the scale is 2 unless it's set" { expect parse<Wide>("").scale == 2 }
+
+test "a file from Windows is read" {
+  expect problem_in("\u{feff}scale 2\r\nsale\tcorn\t5\r\n") == "none"
+}
+
+test "a line that can't be read is named" {
+  expect problem_in("\n\nsold corn 5") == "3: expected scale, member, sale, bill or split"
+  expect problem_in("sale corn 1,200") == "1: 1,200 isn't a number such as 1200.5 or -4.3275"
+  expect problem_in("bill feed {"1".repeat(37)}") == "1: {"1".repeat(37)} needs more than 36 digits"
+  expect problem_in("sale corn 1 200").starts_with("1: expected `sale ITEM` and then")
+  expect problem_in("bill fuel 5 L by 2").starts_with("1: expected `bill ITEM` and then")
+  expect problem_in("scale") == "1: expected `scale PLACES`"
+  expect problem_in("scale 36") == "1: the scale must be a whole number from 0 to 35"
+  expect problem_in("scale 2\nscale 2") == "2: the scale is already set"
+  expect problem_in("member Ana Ruiz 1") == "1: expected `member NAME SHARES`"
+  expect problem_in("member Ana {each("0", "-1")}") == "1: shares must be more than 0"
+  expect problem_in("member Ana 1\nmember ANA 2") == "2: ANA is already a member"
+  expect problem_in("split 500") == "1: expected `split NAME AMOUNT`"
+  expect problem_in("sale corn 5\nsplit bonus 5") == "2: there are no members to split among"
+}
