@@ -1,0 +1,95 @@
+// Works out a ledger's totals, prices and allocations. This is all the arithmetic of a run.
+import ./amount { Amount, Places, Refusal }
+import ./form { Form }
+import ./ledger { Account, Entry, Ledger, Problem }
+import ./shares
+
+// There's no price if the quantities add up to 0.
+pub data AccountFigures<F: Form> { quantity: Amount<F>, total: Amount<F>, unit_price: Amount<F>? }
+
+// An amount, and each member's part of it.
+pub data Allocation<F: Form> { whole: Amount<F>, parts: List<Amount<F>> }
+
+// The lists follow the ledger's order. They hold no names, so that timing them copies none.
+pub data Figures<F: Form> {
+  accounts: List<AccountFigures<F>>,
+  sales: Amount<F>,
+  bills: Amount<F>,
+  net: Allocation<F>,
+  splits: List<Allocation<F>>,
+}
+
+pub fn of<F: Form>(books: Ledger<F>) -> Figures<F> {
+  var accounts = List<AccountFigures<F>>(), sales = amount.zero<F>(), bills = amount.zero<F>()
+  for account in books.accounts {
+    found = of_account(account, books.scale)
+    edit total = match account.side {
+      :sale => sales
+      :bill => bills
+    }
+
+    total = total.plus(found.total) catch refusal {
+      fail refused(none, "the total of the {account.side.name}s", refusal)
+    }
+
+    accounts.push(found)
+  }
+
+  net = sales.minus(bills) catch refusal { fail refused(none, "the net", refusal) }
+  if books.members.is_empty() {
+    return Figures { accounts, sales, bills, net: Allocation { whole: net, parts: [] }, splits: [] }
+  }
+
+  holdings = shares.of(books.members.map(member => member.shares)) catch refusal {
+    fail refused(none, "the total of the shares", refusal)
+  }
+
+  net_parts = holdings.split(net, books.scale) catch refusal {
+    fail refused(none, "the net at the ledger's scale", refusal)
+  }
+
+  splits = books.splits.map(split => {
+    parts = holdings.split(split.amount, books.scale) catch refusal {
+      fail refused(split.line_number, "the amount at the ledger's scale", refusal)
+    }
+
+    Allocation { whole: split.amount, parts }
+  })
+
+  Figures { accounts, sales, bills, net: Allocation { whole: net, parts: net_parts }, splits }
+}
+
+fn of_account<F: Form>(account: Account<F>, scale: Places) -> AccountFigures<F> {
+  var quantity = amount.zero<F>(), total = amount.zero<F>()
+  for entry in account.entries {
+    cost = cost_of(entry)
+    total = total.plus(cost) catch refusal {
+      fail refused(entry.line_number, "the total for {account.item}", refusal)
+    }
+
+    quantity = quantity.plus(entry.quantity) catch refusal {
+      fail refused(entry.line_number, "the quantity of {account.item}", refusal)
+    }
+  }
+
+  if quantity.is_zero() { return AccountFigures { quantity, total, unit_price: none } }
+
+  unit_price = total.divided_by(quantity, scale) catch refusal {
+    fail refused(none, "the unit price of {account.item}", refusal)
+  }
+
+  AccountFigures { quantity, total, unit_price }
+}
+
+fn cost_of<F: Form>(entry: Entry<F>) -> Amount<F> {
+  match entry.cost {
+    :in_all(total) => total
+    :per_unit(price) => entry.quantity.times(price) catch refusal {
+      fail refused(entry.line_number, "the quantity times the price", refusal)
+    }
+  }
+}
+
+fn refused(line_number: Int?, what: Str, refusal: Refusal) -> Problem {
+  Problem { line_number, message: "{what} {refusal.message}" }
+}

@@ -1,0 +1,104 @@
+import random
+import ./form_checks { whole }
+import ./limbs { Limbs }
+import ./model { Number }
+import ./wide { Wide }
+
+fn listed_in<F: Form>(text: Str) -> List<Text> {
+  found = of(ledger.parse<F>(text)) catch problem {
+    return ["{problem.line_number else 0}: {problem.message}"]
+  }
+
+  var amounts = List<Amount<F>>()
+  for account in found.accounts {
+    amounts.extend([account.quantity, account.total])
+    if account.unit_price is some(price) { amounts.push(price) }
+  }
+
+  amounts.extend([found.sales, found.bills, found.net.whole])
+  amounts.extend(found.net.parts)
+  for split in found.splits { amounts.extend(split.parts) }
+  amounts.map(figure => figure.text(0))
+}
+
+// Returns every figure that both forms give, in order, or their problem.
+fn listed(text: Str) -> Text {
+  found = listed_in<Wide>(text)
+  expect listed_in<Limbs>(text) == found
+  found.join(" ")
+}
+
+test "a unit's price is rounded half to even at the ledger's scale" {
+  expect listed("sale eggs 8 each for 1") == "8 1 0.12 1 0 1"
+  expect listed("sale eggs 200 each for 27") == "200 27 0.14 27 0 27"
+  expect listed("scale 3\nsale eggs 8 each for 1") == "8 1 0.125 1 0 1"
+}
+
+test "a sale that's reversed leaves no price" {
+  expect listed("sale corn 5 bu at 4\nsale corn -5 bu at 4") == "0 0 0 0 0"
+}
+
+test "each figure that's too large is named" {
+  huge = "9".repeat(36)
+  refusals: List<(Text, Text)> = [
+    ("sale corn {huge} bu at 2", "1: the quantity times the price"),
+    ("sale corn {huge}\nsale corn 1", "2: the total for corn"),
+    ("sale corn {huge} bu for 1\nsale corn 1 bu for 1", "2: the quantity of corn"),
+    ("sale corn 1 bu for {huge}", "0: the unit price of corn"),
+    ("bill feed {huge}\nbill fuel 1", "0: the total of the bills"),
+    ("sale corn {huge}\nbill feed -1", "0: the net"),
+    ("member Ana {huge}\nmember Ben 1", "0: the total of the shares"),
+    ("member Ana 1\nsale corn {huge}", "0: the net at the ledger's scale"),
+    ("member Ana 1\nsplit bonus {huge}", "2: the amount at the ledger's scale"),
+  ]
+
+  for (text, what) in refusals { expect listed(text) == "{what} needs more than 36 digits" }
+}
+
+// A number of up to ten digits, which is sometimes negative.
+fn ledger_number(edit rng: random.Rng) -> Number {
+  digits = 1 + rng.below(10)
+  Number { units: whole(rng.below(10.pow(digits)) - 3), places: rng.below(7) }.shortest()
+}
+
+test "a whole ledger agrees with the model" (seed: u64) {
+  var rng = random.new(seed)
+  scale = rng.below(7)
+  var lines: List<Text> = ["scale {scale}"], wanted = List<Number>(), totals = List<Number>()
+  for side in ["sale", "bill"] {
+    var costs_of_side = List<Number>()
+    for item in 0..rng.below(3) {
+      var quantities = List<Number>(), costs = List<Number>()
+      for _ in 0..=rng.below(4) {
+        quantity = ledger_number(edit rng)
+        number = ledger_number(edit rng)
+        word = ["at", "for"][rng.below(2)]
+        lines.push("{side} item{item} {quantity.full_text()} bu {word} {number.full_text()}")
+        quantities.push(quantity)
+        costs.push(if word == "at" { quantity.times(number) } else { number })
+      }
+
+      wanted.extend([model.sum(quantities), model.sum(costs)])
+      if model.sum(costs).divided_by(model.sum(quantities), scale) is some(price) {
+        wanted.push(price)
+      }
+
+      costs_of_side.extend(costs)
+    }
+
+    totals.push(model.sum(costs_of_side))
+  }
+
+  holdings = List.filled_by(1 + rng.below(4), _ => {
+    Number { units: whole(1 + rng.below(500)), places: rng.below(3) }
+  })
+
+  for at, holding in holdings { lines.push("member m{at} {holding.full_text()}") }
+  bonus = ledger_number(edit rng)
+  lines.push("split bonus {bonus.full_text()}")
+
+  net = totals[0].minus(totals[1])
+  wanted.extend(totals + [net])
+  wanted.extend(model.split(net, holdings, scale) + model.split(bonus, holdings, scale))
+  expect listed(lines.join("\n")) == wanted.map(number => number.shortest().full_text()).join(" ")
+}
