@@ -1,15 +1,19 @@
-// farm-ledger FILE...
+// farm-ledger [--compare] FILE...
 //
 // Prints a report on each ledger. If any of them is refused, it prints none.
 import cli
 import io
 import system
 import ./ledger { Problem }
+import ./race { Timing }
 import ./report
 import ./wide { Wide }
 
 // Prints the exact totals, unit prices and members' parts of farm ledgers.
-data Options { files: Files }
+data Options {
+  files: Files,
+  compare: Bool,  // work in base-10^9 limbs and in 128-bit integers, and say which is faster
+}
 
 type Files = List<cli.File> where it.size > 0, "name a ledger file"
 
@@ -25,13 +29,24 @@ fn refusal(file_name: Str, problem: Problem) -> Failure {
 }
 
 fn run(options: Options) {
-  var sections = List<Text>()
+  var sections = List<Text>(), timings = List<Timing>()
   for file in options.files {
     text = io.read_text(file.path()) catch e { fail Failure.read_failed("{e}") }
-    printed = report.of<Wide>(text) catch problem { fail refusal(file.text(), problem) }
     if options.files.size > 1 { sections.push(report.heading(file.text())) }
-    sections.push(printed)
+
+    {
+      if options.compare {
+        sections.push(race.agreed_report(text))
+        timings.append(race.time(file.text(), text))
+      } else {
+        sections.push(report.of<Wide>(text))
+      }
+    } catch problem {
+      fail refusal(file.text(), problem)
+    }
   }
+
+  if options.compare { sections.push(race.summary(timings)) }
 
   io.write_stdout(sections.join("\n")) catch e {
     fail Failure.write_failed("the output is incomplete: {e}")

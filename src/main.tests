@@ -74,6 +74,24 @@ test "a ledger can't send escape codes to the terminal" with scenarios {
   })
 }
 
+// The simulated clock stands still, so test/run.sh checks the times.
+test "--compare prints the same report, and then the timings" with scenarios {
+  with_tool(() => {
+    ran = run_command("--compare harvest")
+    expect ran.exit_code == 0
+    expect ran.stdout.starts_with("{harvest_report}\nBoth forms gave the same digits.\n")
+    expect ran.stdout.ends_with("For the whole job, neither form is clearly faster.\n")
+  })
+}
+
+test "--compare refuses what a plain run does" with scenarios {
+  with_tool(() => {
+    write_file("huge", "sale corn {"9".repeat(36)} bu at 2")
+    expect run_command("--compare huge")
+      == stopped(1, "huge:1: the quantity times the price needs more than 36 digits")
+  })
+}
+
 fn outcome<F: Form>(text: Str) -> Text {
   report.of<F>(text) catch problem { problem.message }
 }

@@ -32,3 +32,10 @@ expect_line err 'no such file or folder'
 if [ -w /dev/full ]; then
   expect_exit 3 sh -c '"$PROGRAM" eggs > /dev/full'
 fi
+
+# Which form wins depends on the machine, but both must have taken some time.
+expect_exit 0 "$PROGRAM" --compare eggs
+time_taken='[0-9.]*[1-9][0-9.]* us'
+expect_line out "^eggs +1 +arithmetic +$time_taken +$time_taken "
+expect_line out "^eggs +1 +whole job +$time_taken +$time_taken "
+expect_line out '^For the arithmetic, '

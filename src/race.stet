@@ -1,0 +1,117 @@
+// Does a ledger's work in both forms, and says which is faster.
+import unicode
+import extra/timing { Comparison }
+import ./figures
+import ./form { Form }
+import ./ledger { Problem }
+import ./limbs { Limbs }
+import ./report
+import ./wide { Wide }
+
+// The whole job includes reading and printing digits, which costs more in one form than the other.
+pub table Work | title: Str {
+  arithmetic   | "arithmetic"
+  whole_job    | "whole job"
+}
+
+// The times are medians. `wide_is` compares 128-bit integers with limbs.
+pub data Timing {
+  file_name: Text,
+  lines: Size,
+  work: Work,
+  limbs_ns: F64,
+  wide_ns: F64,
+  wide_is: Comparison,
+}
+
+type Outcome = printed(Text) | refused(Problem)
+
+fn outcome<F: Form>(ledger_text: Str) -> Outcome {
+  Outcome.printed(report.of<F>(ledger_text)) catch problem { :refused(problem) }
+}
+
+// Returns the report that both forms give, or fails with the problem that both find.
+pub fn agreed_report(ledger_text: Str) -> Text {
+  agreed = outcome<Wide>(ledger_text)
+  if outcome<Limbs>(ledger_text) != agreed { panic("the two forms disagree about a ledger") }
+
+  match agreed {
+    :printed(text) => text
+    :refused(problem) => fail problem
+  }
+}
+
+// Takes about a second, or longer for a ledger so large that one pass takes 40 ms.
+pub fn time(file_name: Str, ledger_text: Str) -> List<Timing> {
+  in_limbs = timing.inputs([ledger.parse<Limbs>(ledger_text)])
+  in_wide = timing.inputs([ledger.parse<Wide>(ledger_text)])
+  as_text = timing.inputs([ledger_text])
+
+  measured = timing.run(timing.Options { time_per_case: 250ms, rounds: 50 }, (edit bench) => {
+    bench.time("limbs arithmetic", in_limbs, books => figures.of(books))
+    bench.time("wide arithmetic", in_wide, books => figures.of(books))
+    bench.time("limbs whole_job", as_text, text => report.of<Limbs>(text))
+    bench.time("wide whole_job", as_text, text => report.of<Wide>(text))
+  })
+
+  lines = ledger_text.lines().size
+  Work.all.map(work => {
+    limbs_case = measured.get("limbs {work.name}") else panic("every case was timed")
+    wide_case = measured.get("wide {work.name}") else panic("every case was timed")
+    Timing {
+      file_name,
+      lines,
+      work,
+      limbs_ns: limbs_case.median(),
+      wide_ns: wide_case.median(),
+      wide_is: wide_case.compare(limbs_case),
+    }
+  })
+}
+
+// A table of the times, and a verdict for each kind of work.
+pub fn summary(timings: [Timing]) -> Text {
+  var rows: List<List<Text>> = [["Ledger", "Lines", "Work", "Limbs", "128-bit", "Faster"]]
+  for row in timings {
+    rows.push([
+      row.file_name,
+      "{row.lines}",
+      row.work.title,
+      microseconds(row.limbs_ns),
+      microseconds(row.wide_ns),
+      winner(row.wide_is),
+    ])
+  }
+
+  var text = "Both forms gave the same digits.\n\n"
+  text.add(unicode.format_table(rows, [:left, :right, :left, :right, :right, :left]))
+  text.add("\n")
+  for work in Work.all {
+    text.add("For the {work.title}, {verdict(timings.filter(row => row.work == work))}.\n")
+  }
+
+  text
+}
+
+fn microseconds(nanoseconds: F64) -> Text { "{(nanoseconds / 1000.0).to_fixed(2)} us" }
+
+fn winner(wide_is: Comparison) -> Text {
+  match wide_is {
+    :faster(ratio) => "128-bit, {ratio.to_fixed(2)}x"
+    :slower(ratio) => "limbs, {(1.0 / ratio).to_fixed(2)}x"
+    :inconclusive(_) => "too close to call"
+    :too_short => "too short to time"
+  }
+}
+
+fn verdict(timings: [Timing]) -> Text {
+  wide_wins = timings.count(row => row.wide_is is :faster(_))
+  limb_wins = timings.count(row => row.wide_is is :slower(_))
+  of_all = "of {timings.size.with_noun("ledger", "ledgers")}"
+  match (wide_wins, limb_wins) {
+    (0, 0) => "neither form is clearly faster"
+    (_, 0) => "128-bit integers are faster on {wide_wins} {of_all}"
+    (0, _) => "limbs are faster on {limb_wins} {of_all}"
+    else => "128-bit integers are faster on {wide_wins} {of_all}, and limbs on {limb_wins}"
+  }
+}
