@@ -14,28 +14,58 @@ pub const max_exponent = max_digits - 1
 pub type Exponent = Int where 0 <= it <= max_exponent
 
 pub type Order = less | equal | greater
-pub data Division<F> { quotient: F, remainder: F }
+pub data Division<F: Form> { quotient: F, remainder: F }
 
-// A whole number from 0 to 10^36 - 1. An operation returns none if its result would be larger.
+// 10^36, which is the first number that's too large.
+pub spec fn limit() -> Int { half_limit * half_limit }
+
+// A whole number from 0 to 10^36 - 1. An operation returns none if its result would be larger. The
+// claims leave each operation only one answer, so forms that meet them agree.
 pub trait Form: Plain + Copy + Equal {
+  spec value(self) -> Int
+    claim 0 <= result < limit()
+
   from_halves(halves: Halves) -> Self uses nothing
+    claim result.value() == halves.high * half_limit + halves.low
+
   halves(self) -> Halves uses nothing
+    claim result.high * half_limit + result.low == @value()
+
   power_of_ten(exponent: Exponent) -> Self uses nothing
+    claim result.value() == 10.power(exponent)
 
   is_zero(self) -> Bool uses nothing
+    claim result == (@value() == 0)
+
   is_odd(self) -> Bool uses nothing
+    claim result == (@value() % 2 == 1)
+
   compare(self, other: Self) -> Order uses nothing
+    claim (result is :less) == (@value() < other.value())
+    claim (result is :greater) == (@value() > other.value())
 
   plus(self, other: Self) -> Self? uses nothing
+    claim (result is none) == (@value() + other.value() >= limit())
+    claim if result is some(sum) { sum.value() == @value() + other.value() }
 
   // Returns none if `other` is the larger.
   minus(self, other: Self) -> Self? uses nothing
+    claim (result is none) == (@value() < other.value())
+    claim if result is some(difference) { difference.value() == @value() - other.value() }
 
   times(self, other: Self) -> Self? uses nothing
+    claim (result is none) == (@value() * other.value() >= limit())
+    claim if result is some(product) { product.value() == @value() * other.value() }
 
   // Divides self * factor by the divisor. The product may have 72 digits, so only the quotient has
   // to fit. Returns none for a divisor of 0 too.
   times_over(self, factor: Self, divisor: Self) -> Division<Self>? uses nothing
+    claim (result is none) == (@value() * factor.value() >= limit() * divisor.value())
+    claim if result is some(found) { found.is_of(@value() * factor.value(), divisor.value()) }
+}
+
+pub spec fn Division.is_of(self, dividend: Int, divisor: Int) -> Bool {
+  @quotient.value() * divisor + @remainder.value() == dividend and @remainder.value() < divisor
 }
 
 pub fn Form.zero() -> Self { Self.from_halves(Halves { high: 0, low: 0 }) }
@@ -43,6 +73,7 @@ pub fn Form.one() -> Self { Self.from_halves(Halves { high: 0, low: 1 }) }
 
 pub fn Form.divide(self, divisor: Self) -> Division<Self> {
   require not divisor.is_zero()
+  claim result.is_of(@value(), divisor.value())
 
   @times_over(Self.one(), divisor) else panic("a quotient is no larger than its dividend")
 }

@@ -1,5 +1,5 @@
 // Whole numbers stored as four limbs in base 10^9, with the lowest first.
-import ./form { Division, Exponent, Form, Halves, Order, max_digits }
+import ./form { Division, Exponent, Form, Halves, Order, limit, max_digits }
 
 const limb_digits = 9
 const base = 1_000_000_000
@@ -7,6 +7,10 @@ const base = 1_000_000_000
 type Limb = u32 where it < base
 
 pub type Limbs { limbs: [Limb; 4] }
+
+spec fn Limbs.number(self) -> Int {
+  ((@limbs[3] * base + @limbs[2]) * base + @limbs[1]) * base + @limbs[0]
+}
 
 const powers_of_ten: List<Limbs> = List.filled_by(max_digits, exponent => {
   var limbs: [Limb; 4] = [0; 4]
@@ -29,6 +33,8 @@ fn subtract_limbs(a: Limb, b: Limb, borrow: Bool) -> (Limb, Bool) {
 
 // Returns the difference modulo 10^36, and whether it had to borrow.
 fn Limbs.subtract(self, other: Limbs) -> (Limbs, Bool) {
+  claim result.0.number() == @number() - other.number() + (if result.1 { limit() } else { 0 })
+
   (d0, borrow0) = subtract_limbs(@limbs[0], other.limbs[0], false)
   (d1, borrow1) = subtract_limbs(@limbs[1], other.limbs[1], borrow0)
   (d2, borrow2) = subtract_limbs(@limbs[2], other.limbs[2], borrow1)
@@ -45,6 +51,8 @@ fn Limbs.high_half(self) -> u64 { u64(@limbs[3]) * base + @limbs[2] }
 pub Limbs is Equal
 
 pub Limbs is Form {
+  spec fn value(self) -> Int { @number() }
+
   fn from_halves(halves: Halves) -> Limbs {
     (l0, l1) = carry_out(u64(halves.low))
     (l2, l3) = carry_out(u64(halves.high))
@@ -97,6 +105,8 @@ pub Limbs is Form {
 }
 
 fn from_word(word: u64) -> Limbs {
+  claim result.number() == word
+
   (l0, rest) = carry_out(word)
   (l1, l2) = carry_out(rest)
   Limbs { limbs: [l0, l1, Limb(l2), 0] }
@@ -105,11 +115,14 @@ fn from_word(word: u64) -> Limbs {
 // A number of eight limbs.
 type Product { high: Limbs, low: Limbs }
 
+spec fn Product.number(self) -> Int { @high.number() * limit() + @low.number() }
+
 // A u64 holds 18 of these, so a column is added up before anything is carried.
 fn mul(a: Limb, b: Limb) -> u64 { u64(a) * u64(b) }
 
 fn short_product(left: Limbs, right: Limbs) -> Limbs {
   require left.is_short(), right.is_short()
+  claim result.number() == left.number() * right.number()
 
   a = left.limbs
   b = right.limbs
@@ -120,6 +133,8 @@ fn short_product(left: Limbs, right: Limbs) -> Limbs {
 }
 
 fn full_product(left: Limbs, right: Limbs) -> Product {
+  claim result.number() == left.number() * right.number()
+
   a = left.limbs
   b = right.limbs
   (p0, carry0) = carry_out(mul(a[0], b[0]))
@@ -135,6 +150,8 @@ fn full_product(left: Limbs, right: Limbs) -> Product {
 
 // Returns the low four limbs of the product, and the fifth.
 fn Limbs.times_limb(self, factor: Limb) -> (Limbs, Limb) {
+  claim result.1 * limit() + result.0.number() == @number() * factor
+
   (p0, carry0) = carry_out(mul(@limbs[0], factor))
   (p1, carry1) = carry_out(carry0 + mul(@limbs[1], factor))
   (p2, carry2) = carry_out(carry1 + mul(@limbs[2], factor))
@@ -144,6 +161,9 @@ fn Limbs.times_limb(self, factor: Limb) -> (Limbs, Limb) {
 
 // Returns none if the quotient needs more than four limbs, or the divisor is 0.
 fn long_divide(product: Product, divisor: Limbs) -> Division<Limbs>? {
+  claim (result is none) == (product.number() >= limit() * divisor.number())
+  claim if result is some(found) { found.is_of(product.number(), divisor.number()) }
+
   if product.high.compare(divisor) is not :less { return none }
 
   reciprocal = low_reciprocal(divisor)
@@ -157,6 +177,9 @@ fn long_divide(product: Product, divisor: Limbs) -> Division<Limbs>? {
 // One step of long division, which divides carried * base + limb by the divisor. `carried` is less
 // than the divisor. A float only estimates the digit, and exact arithmetic then corrects it.
 fn bring_down(carried: Limbs, limb: Limb, divisor: Limbs, reciprocal: F64) -> (Limb, Limbs) {
+  claim result.0 * divisor.number() + result.1.number() == carried.number() * base + limb
+  claim result.1.number() < divisor.number()
+
   dividend = Limbs { limbs: [limb, carried.limbs[0], carried.limbs[1], carried.limbs[2]] }
   if carried.limbs[3] == 0 and dividend.compare(divisor) is :less { return (0, dividend) }
 
@@ -169,6 +192,9 @@ fn bring_down(carried: Limbs, limb: Limb, divisor: Limbs, reciprocal: F64) -> (L
     else panic("the estimate is never too high")
 
   while fifth > 0 or remainder.compare(divisor) is not :less {
+    invariant digit * divisor.number() + fifth * limit() + remainder.number()
+      == carried.number() * base + limb
+
     (rest, has_borrowed) = remainder.subtract(divisor)
     remainder = rest
     fifth -= u32(has_borrowed)

@@ -2,9 +2,10 @@
 import u128 { U128, mul_wide }
 import ./form { Division, Exponent, Form, Half, Halves, Order, half_limit, max_digits }
 
-const limit = U128 { high: 0xc0_97ce_7bc9_0715, low: 0xb34b_9f10_0000_0000 }  // 10^36
+const too_large = U128 { high: 0xc0_97ce_7bc9_0715, low: 0xb34b_9f10_0000_0000 }  // 10^36
 
 pub type Wide { bits: U128 }
+  claim @bits.value() < form.limit()
 
 const powers_of_ten: List<Wide> = List.filled_by(max_digits, exponent => {
   var power: i128 = 1
@@ -13,12 +14,14 @@ const powers_of_ten: List<Wide> = List.filled_by(max_digits, exponent => {
 })
 
 fn if_it_fits(bits: U128) -> Wide? {
-  if bits < limit { Wide { bits } } else { none }
+  if bits < too_large { Wide { bits } } else { none }
 }
 
 pub Wide is Equal
 
 pub Wide is Form {
+  spec fn value(self) -> Int { @bits.value() }
+
   fn from_halves(halves: Halves) -> Wide {
     Wide { bits: u128.wrap(i128(halves.high) * half_limit + halves.low) }
   }
@@ -48,6 +51,12 @@ pub Wide is Form {
       long_divide(full_product(@bits, factor.bits), divisor.bits)
     }
 
+    prove quotient.value() * divisor.value() + remainder.value() == @value() * factor.value()
+    prove remainder.value() < divisor.value()
+    prove if quotient.value() >= form.limit() {
+      quotient.value() * divisor.value() >= form.limit() * divisor.value()
+    }
+
     Division { quotient: try if_it_fits(quotient), remainder: Wide { bits: remainder } }
   }
 }
@@ -55,12 +64,18 @@ pub Wide is Form {
 // A number of 256 bits.
 type Product { high: U128, low: U128 }
 
+spec fn Product.value(self) -> Int { @high.value() * (1 << 128) + @low.value() }
+
 // Returns a * b + c + d, which always fits in 128 bits.
 fn multiply_add(a: u64, b: u64, c: u64, d: u64) -> U128 {
+  claim result.value() == a * b + c + d
+
   mul_wide(a, b).wrapping_add(U128 { low: c }).wrapping_add(U128 { low: d })
 }
 
 fn full_product(a: U128, b: U128) -> Product {
+  claim result.value() == a.value() * b.value()
+
   lowest = mul_wide(a.low, b.low)
   first_middle = multiply_add(a.high, b.low, lowest.high, 0)
   second_middle = multiply_add(a.low, b.high, first_middle.low, 0)
@@ -72,6 +87,11 @@ fn full_product(a: U128, b: U128) -> Product {
 
 // Returns the quotient and the remainder, or none if the quotient needs more than 128 bits.
 fn long_divide(product: Product, divisor: U128) -> (U128, U128)? {
+  claim (result is none) == (product.value() >= (1 << 128) * divisor.value())
+  claim if result is some((quotient, rest)) {
+    quotient.value() * divisor.value() + rest.value() == product.value() and rest < divisor
+  }
+
   if product.high >= divisor { return none }
 
   (high, carried) = bring_down(product.high, product.low.high, divisor)
@@ -82,6 +102,8 @@ fn long_divide(product: Product, divisor: U128) -> (U128, U128)? {
 // One step of long division in base 2^64, which divides carried * 2^64 + word by the divisor.
 fn bring_down(carried: U128, word: u64, divisor: U128) -> (u64, U128) {
   require carried < divisor
+  claim result.0 * divisor.value() + result.1.value() == carried.value() * (1 << 64) + word
+  claim result.1 < divisor
 
   if divisor.high == 0 {
     (digit, remainder) = carried.low.div_wide(word, divisor.low)
@@ -97,6 +119,8 @@ fn bring_down(carried: U128, word: u64, divisor: U128) -> (u64, U128) {
   if carried.high != taken.high.low + borrow { panic("the estimate is close, and never too high") }
 
   while remainder.checked_sub(divisor) is some(rest) {
+    invariant digit * divisor.value() + remainder.value() == carried.value() * (1 << 64) + word
+
     remainder = rest
     digit += 1
   }
