@@ -1,15 +1,28 @@
 // Exact decimal amounts, in either form.
-import ./form { Exponent, Form, Halves, Order, half_digits, max_digits, max_exponent }
+import ./form { Exponent, Form, Halves, Order, half_digits, limit, max_digits, max_exponent }
 
 // An amount has at most 36 digits, and at least one of them is before the point.
 pub type Places = Exponent
 
-// The amount is units / 10^places. Zero is never negative.
+// The amount is units / 10^places.
 pub type Amount<F: Form> {
   pub readonly is_negative: Bool,
   pub readonly units: F,
   pub readonly places: Places,
 }
+  // Zero is never negative.
+  claim not @is_negative or @units.value() > 0
+
+pub spec fn Amount.signed_units(self) -> Int {
+  if @is_negative { -@units.value() } else { @units.value() }
+}
+
+// The amount times 10^places, if `places` is at least its own.
+pub spec fn Amount.units_at(self, places: Int) -> Int {
+  @signed_units() * 10.power(places - @places)
+}
+
+spec fn fits(units: Int) -> Bool { -limit() < units < limit() }
 
 pub table Refusal | message: Str {
   not_a_number    | "isn't a number such as 1200.5 or -4.3275"
@@ -78,15 +91,32 @@ pub fn Amount.negated(self) -> Amount<F> { new(not @is_negative, @units, @places
 
 // The sum is exact, and has the places of whichever amount has more.
 pub fn Amount.plus(self, other: Amount<F>) -> Amount<F> {
+  spec places = max(@places, other.places)
+  spec sum = @units_at(places) + other.units_at(places)
+  claim succeeds == fits(sum)
+  claim if succeeds { result.signed_units() == sum and result.places == places }
+
   if @places == other.places { return add_aligned(self, other) }
 
   if @places < other.places { add_unaligned(self, other) } else { add_unaligned(other, self) }
 }
 
-pub fn Amount.minus(self, other: Amount<F>) -> Amount<F> { @plus(other.negated()) }
+pub fn Amount.minus(self, other: Amount<F>) -> Amount<F> {
+  spec places = max(@places, other.places)
+  spec difference = @units_at(places) - other.units_at(places)
+  claim succeeds == fits(difference)
+  claim if succeeds {
+    result.signed_units() == difference and result.places == places
+  }
+
+  @plus(other.negated())
+}
 
 fn add_aligned<F: Form>(a: Amount<F>, b: Amount<F>) -> Amount<F> {
   require a.places == b.places
+  spec sum = a.signed_units() + b.signed_units()
+  claim succeeds == fits(sum)
+  claim if succeeds { result.signed_units() == sum and result.places == a.places }
 
   if a.is_negative == b.is_negative {
     units = a.units.plus(b.units) else fail Refusal.too_large
@@ -100,6 +130,11 @@ fn add_aligned<F: Form>(a: Amount<F>, b: Amount<F>) -> Amount<F> {
 
 fn add_unaligned<F: Form>(coarse: Amount<F>, fine: Amount<F>) -> Amount<F> {
   require coarse.places < fine.places
+  spec sum = coarse.units_at(fine.places) + fine.signed_units()
+  claim succeeds == fits(sum)
+  claim if succeeds {
+    result.signed_units() == sum and result.places == fine.places
+  }
 
   shift = fine.places - coarse.places
   if coarse.units.times(F.power_of_ten(shift)) is some(units) {
@@ -116,6 +151,12 @@ fn add_unaligned<F: Form>(coarse: Amount<F>, fine: Amount<F>) -> Amount<F> {
 
 // The product is exact, and has the places of both amounts together.
 pub fn Amount.times(self, other: Amount<F>) -> Amount<F> {
+  spec product = @signed_units() * other.signed_units()
+  claim succeeds == (fits(product) and @places + other.places < max_digits)
+  claim if succeeds {
+    result.signed_units() == product and result.places == @places + other.places
+  }
+
   places = Places.of(@places + other.places) else fail Refusal.too_large
   units = @units.times(other.units) else fail Refusal.too_large
   new(@is_negative != other.is_negative, units, places)
