@@ -1,4 +1,6 @@
 // Exact decimal amounts, in either form.
+part proofs/amount
+
 import ./form { Exponent, Form, Halves, Order, half_digits, limit, max_digits, max_exponent }
 
 // An amount has at most 36 digits, and at least one of them is before the point.
@@ -162,8 +164,36 @@ pub fn Amount.times(self, other: Amount<F>) -> Amount<F> {
   new(@is_negative != other.is_negative, units, places)
 }
 
+// Whether `nearest` is within a half of top / bottom, and is even if that's a tie.
+spec fn is_half_even(nearest: Int, top: Int, bottom: Int) -> Bool {
+  twice_error = 2 * (nearest * bottom - top)
+  -bottom < twice_error < bottom or (nearest % 2 == 0 and -bottom <= twice_error <= bottom)
+}
+
+// Whether top / bottom is at least 10^36 - 1/2, which rounds to 10^36, or `bottom` is 0.
+spec fn rounds_too_large(top: Int, bottom: Int) -> Bool { 2 * top >= (2 * limit() - 1) * bottom }
+
+// Whether `found` is top / bottom rounded, or is none because that doesn't fit.
+spec fn is_quotient<F: Form>(found: F?, top: Int, bottom: Int) -> Bool {
+  match found {
+    some(units) => is_half_even(units.value(), top, bottom) and not rounds_too_large(top, bottom)
+    none => rounds_too_large(top, bottom)
+  }
+}
+
 // The quotient has `scale` places, and is rounded half to even.
 pub fn Amount.divided_by(self, divisor: Amount<F>, scale: Places) -> Amount<F> {
+  spec top = @units.value() * 10.power(scale + divisor.places)
+  spec bottom = divisor.units.value() * 10.power(@places)
+  claim fails == rounds_too_large(top, bottom)
+  claim if succeeds {
+    is_half_even(result.units.value(), top, bottom) and result.places == scale
+  }
+
+  claim if succeeds and not result.is_zero() {
+    result.is_negative == (@is_negative != divisor.is_negative)
+  }
+
   if divisor.is_zero() { fail Refusal.zero_divisor }
 
   shift = scale + divisor.places - @places
@@ -173,14 +203,36 @@ pub fn Amount.divided_by(self, divisor: Amount<F>, scale: Places) -> Amount<F> {
     shifted_down_quotient(@units, divisor.units, -shift)
   }
 
+  prove is_quotient(quotient, top, bottom) by {
+    if shift >= 0 {
+      power_of_sum(10, shift, @places)
+      same_ratio(
+        quotient,
+        @units.value() * 10.power(shift),
+        divisor.units.value(),
+        10.power(@places),
+      )
+    } else {
+      power_of_sum(10, -shift, scale + divisor.places)
+      same_ratio(
+        quotient,
+        @units.value(),
+        divisor.units.value() * 10.power(-shift),
+        10.power(scale + divisor.places),
+      )
+    }
+  }
+
   new(@is_negative != divisor.is_negative, quotient else fail Refusal.too_large, scale)
 }
 
 // Rounds dividend * 10^shift / divisor.
 fn shifted_up_quotient<F: Form>(dividend: F, divisor: F, shift: Int) -> F? {
   require not divisor.is_zero(), 0 <= shift <= 2 * max_exponent
+  claim is_quotient(result, dividend.value() * 10.power(shift), divisor.value())
 
   first_shift = min(shift, max_exponent)
+  proof power_of_sum(10, first_shift, shift - first_shift)
   first = try dividend.times_over(F.power_of_ten(first_shift), divisor)
   if shift == first_shift {
     return rounded(first.quotient, against_half(first.remainder, divisor))
@@ -189,6 +241,13 @@ fn shifted_up_quotient<F: Form>(dividend: F, divisor: F, shift: Int) -> F? {
   // A form can't hold 10^shift, so the division goes on from the remainder.
   power = F.power_of_ten(shift - first_shift)
   second = try first.remainder.times_over(power, divisor)
+  proof remainder_decides(
+    first.quotient.value() * power.value() + second.quotient.value(),
+    second.remainder.value(),
+    dividend.value() * 10.power(shift),
+    divisor.value(),
+  )
+
   quotient = try (try first.quotient.times(power)).plus(second.quotient)
   rounded(quotient, against_half(second.remainder, divisor))
 }
@@ -197,10 +256,23 @@ fn shifted_up_quotient<F: Form>(dividend: F, divisor: F, shift: Int) -> F? {
 // rounds once.
 fn shifted_down_quotient<F: Form>(dividend: F, divisor: F, shift: Exponent) -> F? {
   require not divisor.is_zero(), shift > 0
+  claim is_quotient(result, dividend.value(), divisor.value() * 10.power(shift))
 
   power = F.power_of_ten(shift)
   first = dividend.divide(divisor)
   second = first.quotient.divide(power)
+  proof only_breaks_ties(
+    second.remainder.value(),
+    power.value(),
+    first.remainder.value(),
+    divisor.value(),
+  )
+  proof remainder_decides(
+    second.quotient.value(),
+    second.remainder.value() * divisor.value() + first.remainder.value(),
+    dividend.value(),
+    divisor.value() * 10.power(shift),
+  )
 
   // What looks like a tie is over half if the first division left anything.
   dropped = against_half(second.remainder, power)
@@ -210,6 +282,9 @@ fn shifted_down_quotient<F: Form>(dividend: F, divisor: F, shift: Exponent) -> F
 
 // Compares remainder / divisor with one half, without doubling a number that might then not fit.
 fn against_half<F: Form>(remainder: F, divisor: F) -> Order {
+  claim (result is :less) == (2 * remainder.value() < divisor.value())
+  claim (result is :greater) == (2 * remainder.value() > divisor.value())
+
   remainder.compare(divisor.minus(remainder) else panic("a remainder is less than its divisor"))
 }
 

@@ -1,0 +1,28 @@
+// Lemmas about rounding.
+part of amount
+
+// A fraction rounds the same way when its top and bottom are multiplied by the same factor.
+proof fn same_ratio<F: Form>(found: F?, top: Int, bottom: Int, factor: Int) {
+  require is_quotient(found, top, bottom), factor > 0
+  claim is_quotient(found, top * factor, bottom * factor)
+}
+
+// Rounding by the remainder gives the nearest whole number.
+proof fn remainder_decides(quotient: Int, remainder: Int, top: Int, bottom: Int) {
+  require quotient * bottom + remainder == top, 0 <= remainder < bottom, quotient >= 0
+
+  spec rounds_up = 2 * remainder > bottom or (2 * remainder == bottom and quotient % 2 == 1)
+  spec nearest = if rounds_up { quotient + 1 } else { quotient }
+  claim is_half_even(nearest, top, bottom)
+  claim (nearest >= limit()) == rounds_too_large(top, bottom)
+}
+
+// A power of ten is even, so a fraction below the last digit can only break a tie.
+proof fn only_breaks_ties(dropped: Int, power: Int, rest: Int, divisor: Int) {
+  require power % 2 == 0, 0 <= dropped < power, 0 <= rest < divisor
+
+  spec remainder = dropped * divisor + rest
+  claim 0 <= remainder < divisor * power
+  claim (2 * remainder < divisor * power) == (2 * dropped < power)
+  claim (2 * remainder == divisor * power) == (2 * dropped == power and rest == 0)
+}
