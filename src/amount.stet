@@ -301,6 +301,11 @@ fn rounded<F: Form>(quotient: F, dropped: Order) -> F? {
 
 // Returns the same amount with as few places as it can have, but no fewer than `min_places`.
 pub fn Amount.shortest(self, min_places: Places) -> Amount<F> {
+  spec finest = max(@places, min_places)
+  claim succeeds == fits(@units_at(finest))
+  claim if succeeds { result.units_at(finest) == @units_at(finest) }
+  claim if succeeds { min_places <= result.places <= finest }
+
   if @places < min_places {
     units = @units.times(F.power_of_ten(min_places - @places)) else fail Refusal.too_large
     return Amount { ..self, units, places: min_places }
@@ -308,6 +313,9 @@ pub fn Amount.shortest(self, min_places: Places) -> Amount<F> {
 
   var units = @units, places = @places
   while places > min_places {
+    invariant min_places <= places <= @places
+    invariant units.value() * 10.power(@places - places) == @units.value()
+
     tenth = units.divide(F.power_of_ten(1))
     if not tenth.remainder.is_zero() { break }
     units = tenth.quotient

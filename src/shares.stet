@@ -1,9 +1,14 @@
 // Splits an amount in proportion to shares.
+part proofs/shares
+
 import ./amount { Amount, Places, Refusal }
 import ./form { Form }
 
 // The shares as whole numbers in the same proportion.
 pub type Shares<F: Form> { weights: List<F>, total: F }
+  claim @total.value() > 0 and @total.value() == sum_of(@weights)
+
+spec fn sum_of<F: Form>(numbers: [F]) -> Int { numbers.sum(number => number.value()) }
 
 // Fails if the shares' total is too large, or is 0.
 pub fn of<F: Form>(shares: [Amount<F>]) -> Shares<F> {
@@ -14,6 +19,8 @@ pub fn of<F: Form>(shares: [Amount<F>]) -> Shares<F> {
 
   var weights = List<F>(), total = F.zero()
   for share in shares {
+    invariant total.value() == sum_of(weights)
+
     weight = share.shortest(places).units
     total = total.plus(weight) else fail Refusal.too_large
     weights.push(weight)
@@ -26,17 +33,42 @@ pub fn of<F: Form>(shares: [Amount<F>]) -> Shares<F> {
 
 // Returns a part for each share. The parts have `scale` places, or more if the amount needs them.
 pub fn Shares.split(self, whole: Amount<F>, scale: Places) -> List<Amount<F>> {
+  spec finest = max(whole.places, scale)
+  claim fails == (whole.units.value() * 10.power(finest - whole.places) >= form.limit())
+  claim if succeeds {
+    result.sum(part => part.units_at(finest)) == whole.units_at(finest)
+  }
+
+  claim if succeeds { result.size == @weights.size }
+  claim if succeeds {
+    every part in result { scale <= part.places <= finest }
+  }
+
   exact = whole.shortest(scale)
-  @split_units(exact.units).map(units => amount.new(exact.is_negative, units, exact.places))
+  magnitudes = @split_units(exact.units)
+  parts = magnitudes.map(units => amount.new(exact.is_negative, units, exact.places))
+
+  spec factor = (if exact.is_negative { -1 } else { 1 }) * 10.power(finest - exact.places)
+  proof scaled_parts(magnitudes, parts, finest, factor)
+  parts
 }
 
 // Rounds each part down, and gives the units that are left over to the parts that lost the most,
 // one each. Rounding the parts to the nearest could make or lose money.
 fn Shares.split_units(self, units: F) -> List<F> {
+  claim sum_of(result) == units.value() and result.size == @weights.size
+
   var parts = List<F>(), losses = List<F>(), left_over = units
-  for weight in @weights {
+  for at, weight in @weights {
+    invariant parts.size == at and sum_of(parts) + left_over.value() == units.value()
+
+    // Each part has lost less than a unit.
+    invariant units.value() * sum_of(@weights[..at]) <= (sum_of(parts) + at) * @total.value()
+
     part = units.times_over(weight, @total) else panic("a part is no larger than the whole")
     left_over = left_over.minus(part.quotient) else panic("the parts were rounded down")
+    prove units.value() * weight.value() <= (part.quotient.value() + 1) * @total.value()
+    prove sum_of(@weights[..at + 1]) == sum_of(@weights[..at]) + weight.value()
     parts.push(part.quotient)
     losses.push(part.remainder)
   }
@@ -45,7 +77,10 @@ fn Shares.split_units(self, units: F) -> List<F> {
   var by_loss = List.filled_by(parts.size, at => at)
   by_loss.sort_with((a, b) => losses[a].compare(losses[b]) is :greater)
 
-  for at in by_loss {
+  for given, at in by_loss {
+    invariant sum_of(parts) + left_over.value() == units.value()
+    invariant left_over.value() <= by_loss.size - given
+
     left_over = left_over.minus(F.one()) else break
     parts[at] = parts[at].plus(F.one()) else panic("a part is no larger than the whole")
   }
