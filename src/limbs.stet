@@ -9,6 +9,7 @@ type Limb = u32 where it < base
 pub type Limbs { limbs: [Limb; 4] }
 
 spec fn Limbs.number(self) -> Int {
+  opaque
   ((@limbs[3] * base + @limbs[2]) * base + @limbs[1]) * base + @limbs[0]
 }
 

@@ -19,8 +19,6 @@ pub fn of<F: Form>(shares: [Amount<F>]) -> Shares<F> {
 
   var weights = List<F>(), total = F.zero()
   for share in shares {
-    invariant total.value() == sum_of(weights)
-
     weight = share.shortest(places).units
     total = total.plus(weight) else fail Refusal.too_large
     weights.push(weight)
@@ -62,13 +60,16 @@ fn Shares.split_units(self, units: F) -> List<F> {
   for at, weight in @weights {
     invariant parts.size == at and sum_of(parts) + left_over.value() == units.value()
 
-    // Each part has lost less than a unit.
-    invariant units.value() * sum_of(@weights[..at]) <= (sum_of(parts) + at) * @total.value()
+    // Each part has lost less than a unit, so there are enough parts to take what's left over.
+    invariant units.value() * sum_of(@weights[..at])
+      == sum_of(parts) * @total.value() + sum_of(losses)
+    invariant sum_of(losses) <= at * @total.value()
 
     part = units.times_over(weight, @total) else panic("a part is no larger than the whole")
     left_over = left_over.minus(part.quotient) else panic("the parts were rounded down")
-    prove units.value() * weight.value() <= (part.quotient.value() + 1) * @total.value()
     prove sum_of(@weights[..at + 1]) == sum_of(@weights[..at]) + weight.value()
+    prove sum_of(parts + [part.quotient]) == sum_of(parts) + part.quotient.value()
+    prove sum_of(losses + [part.remainder]) == sum_of(losses) + part.remainder.value()
     parts.push(part.quotient)
     losses.push(part.remainder)
   }
