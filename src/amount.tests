@@ -148,6 +148,11 @@ test "only the quotient has to fit" {
   expect answer("1", :over(2), "0.00") == "zero_divisor"
 }
 
+test "a quotient just under the limit is given, and one at it is refused" {
+  expect answer("1.{"9".repeat(35)}", :over(35), "0.2") == "9.{"9".repeat(34)}5"
+  expect answer("2", :over(35), "0.2") == "too_large"
+}
+
 test "every small division agrees with the model" {
   dividend_places = each(0..=3)
   for units in -60..=60 {
