@@ -40,6 +40,7 @@ pub fn of<F: Form>(books: Ledger<F>) -> Figures<F> {
     return Figures { accounts, sales, bills, net: Allocation { whole: net, parts: [] }, splits: [] }
   }
 
+  // allow(slow-guard): it looks at each member's sign once, and a split does far more with each.
   holdings = shares.of(books.members.map(member => member.shares)) catch refusal {
     fail refused(none, "the total of the shares", refusal)
   }
