@@ -18,3 +18,19 @@
 5. The parts of a split add up exactly to the amount.
 6. Nobody's part is a whole last place away from their exact share.
 7. A line that can't be read stops the report. It's never skipped or rounded to fit.
+
+## Other rules
+- A sum has the places of whichever side has more, and a product has those of both. They all count
+  toward the 36 digits, even if they come out as zeros, and so does the 0 of `0.5`. Zeros at either
+  end of a number as it's written don't count.
+- Totals are added up in the file's order, and a running total has to fit too.
+- An item has a row for each unit, and another for its entries with no quantity. Items and units
+  must be spelled the same, case included, to share a row. Rows are in order of first appearance.
+- A row whose quantities add up to 0 has no unit price.
+- Quantities, prices and amounts may be negative, as for a refund. A loss is split as a gain is.
+- If two parts lost the same by rounding, the member who is listed first gets the spare cent.
+- Shares must be more than 0. A member can't be listed twice, even in different case.
+- Lines may come in any order. There's at most one `scale`, and a `split` needs a member.
+- If any file is refused or can't be read, no report is printed. Only the first problem is named.
+- `--compare` calls a form faster only if it wins by over 5%, in more rounds than chance explains.
+  If the forms ever disagreed, it would panic.
