@@ -89,7 +89,7 @@ job up to 1.1 times as fast. So a plain run uses them.
 
 ## What's proved
 These hold in both forms, for all amounts. Each operation has only one right answer, so the forms
-give the same digits.
+give the same digits. A result's digits include all of its places, even those that are zeros.
 - A sum, a difference or a product is exact. It's refused exactly when it needs more than 36 digits.
 - A quotient is rounded half to even at the scale. It's refused exactly when it needs more than 36
   digits, or the divisor is 0.
