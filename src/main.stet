@@ -29,10 +29,10 @@ fn refusal(file_name: Str, problem: Problem) -> Failure {
 }
 
 fn run(options: Options) {
-  var sections = List<Text>(), timings = List<Timing>()
+  var sections = List<List<u8>>(), timings = List<Timing>()
   for file in options.files {
     text = io.read_text(file.path()) catch e { fail Failure.read_failed("{e}") }
-    if options.files.size > 1 { sections.push(report.heading(file.text())) }
+    if options.files.size > 1 { sections.push(report.heading(file.text()).into_bytes()) }
 
     {
       if options.compare {
@@ -46,7 +46,7 @@ fn run(options: Options) {
     }
   }
 
-  if options.compare { sections.push(race.summary(timings)) }
+  if options.compare { sections.push(race.summary(timings).into_bytes()) }
 
   io.write_stdout(sections.join("\n")) catch e {
     fail Failure.write_failed("the output is incomplete: {e}")

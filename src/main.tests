@@ -93,7 +93,7 @@ test "--compare refuses what a plain run does" with scenarios {
 }
 
 fn outcome<F: Form>(text: Str) -> Text {
-  report.of<F>(text) catch problem { problem.message }
+  report.of<F>(text).utf8_lossy() catch problem { problem.message }
 }
 
 test "both forms treat a damaged ledger alike" (position: u16, new_byte: u8?) {

@@ -24,14 +24,14 @@ pub data Timing {
   wide_is: Comparison,
 }
 
-type Outcome = printed(Text) | refused(Problem)
+type Outcome = printed(List<u8>) | refused(Problem)
 
 fn outcome<F: Form>(ledger_text: Str) -> Outcome {
   Outcome.printed(report.of<F>(ledger_text)) catch problem { :refused(problem) }
 }
 
 // Returns the report that both forms give, or fails with the problem that both find.
-pub fn agreed_report(ledger_text: Str) -> Text {
+pub fn agreed_report(ledger_text: Str) -> List<u8> {
   agreed = outcome<Wide>(ledger_text)
   if outcome<Limbs>(ledger_text) != agreed { panic("the two forms disagree about a ledger") }
 

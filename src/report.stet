@@ -1,12 +1,13 @@
 // Lays a ledger's figures out for the bookkeeper.
 import printf
 import unicode { Align }
-import ./figures { Allocation, Figures }
+import ./figures { Figures }
 import ./form { Form }
 import ./ledger { Ledger, Side }
+import ./roster
 
 // Does the whole job in one form, from a ledger's text to its report.
-pub fn of<F: Form>(ledger_text: Str) -> Text {
+pub fn of<F: Form>(ledger_text: Str) -> List<u8> {
   books = ledger.parse<F>(ledger_text)
   found = figures.of(books)
 
@@ -18,12 +19,18 @@ pub fn of<F: Form>(ledger_text: Str) -> Text {
   }
 
   tables.push(totals_table(books, found))
-  if not books.members.is_empty() { tables.push(allocation_table(books, "net", found.net)) }
-  for at, split in books.splits {
-    tables.push(allocation_table(books, split.name, found.splits[at]))
+  var out = tables.join("\n").into_bytes()
+  if books.members.is_empty() { return out }
+
+  members = roster.of(books.members)
+  for at, allocation in [found.net] + found.splits {
+    name = if at == 0 { "net" } else { books.splits[at - 1].name[..] }
+    whole = allocation.whole.shortest(books.scale) catch _ { panic("it was split at this scale") }
+    out.push('\n')
+    members.add_table(edit out, name, whole, allocation.parts)
   }
 
-  tables.join("\n")
+  out
 }
 
 pub fn heading(file_name: Str) -> Text { "== {printf.replace_control_chars(file_name)} ==\n" }
@@ -59,17 +66,6 @@ fn totals_table<F: Form>(books: Ledger<F>, found: Figures<F>) -> Text {
   ]
 
   lay_out(["Totals", "Amount"], rows, number_columns: [1])
-}
-
-fn allocation_table<F: Form>(books: Ledger<F>, name: Str, allocation: Allocation<F>) -> Text {
-  var rows = List<List<Text>>()
-  for at, member in books.members {
-    part = allocation.parts[at]
-    rows.push([member.name, member.shares.text(0), part.text(part.places)])
-  }
-
-  rows.push(["Total", "", allocation.whole.text(books.scale)])
-  lay_out(["Split of {name}", "Shares", "Part"], rows, number_columns: [1, 2])
 }
 
 // Numbers are lined up on their decimal points.

@@ -27,6 +27,8 @@ pub Wide is Form {
   }
 
   fn halves(self) -> Halves {
+    if @bits.high == 0 and @bits.low < half_limit { return Halves { high: 0, low: Int(@bits.low) } }
+
     (high, low) = @bits.high.div_wide(@bits.low, half_limit)
     Halves { high: Int(high), low: Int(low) }
   }

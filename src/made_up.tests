@@ -1,0 +1,74 @@
+// Makes up ledgers, with the odd things that real ones seldom have.
+import random { Rng }
+
+// These are wide, combining, joined, invisible, unsafe to show, or hard to tell apart.
+const odd_names: List<Text> = [
+  "Zoë",
+  "Zoe\u{308}",
+  "ZOË",
+  "山田",
+  "👩\u{200d}🌾",
+  "\u{301}a",
+  "\u{200e}",
+  "\u{202e}x",
+  "\u{1b}[2J",
+  "a\u{b}",
+  "a",
+  "A",
+  "\u{212a}",
+  "k",
+  "\u{feff}",
+  "x\u{a0}",
+  "\u{7f}",
+  "1.5",
+  "at",
+  "a-name-that-is-longer-than-any-title-of-a-table",
+]
+
+fn one_of(edit rng: Rng, choices: [Text]) -> Text { choices[rng.below(choices.size)] }
+
+fn digits(edit rng: Rng, count: Int) -> Text {
+  List.filled_by(count, _ => one_of(edit rng, ["0", "0", "1", "4", "5", "7", "9", "9"])).join("")
+}
+
+// A number with no sign, and up to `max_digits` on each side of its point.
+pub fn number(edit rng: Rng, max_digits: Int) -> Text {
+  whole = digits(edit rng, 1 + rng.below(max_digits))
+  if rng.below(4) == 0 { whole } else { "{whole}.{digits(edit rng, 1 + rng.below(max_digits))}" }
+}
+
+fn signed(edit rng: Rng, max_digits: Int) -> Text {
+  "{one_of(edit rng, ["", "", "", "-"])}{number(edit rng, max_digits)}"
+}
+
+fn name(edit rng: Rng, plain: Str, is_odd: Bool) -> Text {
+  if is_odd and rng.below(3) == 0 { one_of(edit rng, odd_names) } else { plain }
+}
+
+fn entry(edit rng: Rng, max_digits: Int, is_odd: Bool) -> Text {
+  side = one_of(edit rng, ["sale", "bill"])
+  item = name(edit rng, one_of(edit rng, ["corn-grade1", "corn-grade2", "feed-7", "x"]), is_odd)
+  cost = signed(edit rng, max_digits)
+  if rng.below(4) == 0 { return "{side} {item} {cost}" }
+
+  unit = name(edit rng, one_of(edit rng, ["bu", "m2", "m3"]), is_odd)
+  "{side} {item} {signed(edit rng, max_digits)} {unit} {one_of(edit rng, ["at", "for"])} {cost}"
+}
+
+// Most of these are accepted.
+pub fn ledger(edit rng: Rng) -> Text {
+  max_digits = [2, 3, 4, 4, 6, 9, 18][rng.below(7)]
+  is_odd = rng.below(2) == 0
+  var lines = List<Text>()
+  if rng.below(2) == 0 { lines.push("scale {rng.below(1 + rng.below(24))}") }
+  for at in 0..rng.below(6) {
+    lines.push("member {name(edit rng, "m{at}", is_odd)} 1{number(edit rng, max_digits)}")
+    if rng.below(3) == 0 {
+      lines.push("split {name(edit rng, "bonus", is_odd)} {signed(edit rng, max_digits)}")
+    }
+  }
+
+  for _ in 0..rng.below(8) { lines.push(entry(edit rng, max_digits, is_odd)) }
+  rng.shuffle(edit lines)
+  lines.join("\n")
+}
