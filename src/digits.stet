@@ -76,8 +76,8 @@ inline fn put_whole(edit out: [u8], end: Int, whole: u64) -> Int {
 // quotients.
 inline fn eight_digits(number: u64) -> u64 {
   fours = (number / 10_000) | ((number % 10_000) << 32)
-  hundreds = ((fours *% 10_486) >> 20) & 0x0000_007f_0000_007f
-  twos = hundreds | ((fours -% hundreds *% 100) <<% 16)
-  tens = ((twos *% 103) >> 10) & 0x000f_000f_000f_000f
-  tens | ((twos -% tens *% 10) <<% 8)
+  hundreds = ((fours * 10_486) >> 20) & 0x0000_007f_0000_007f
+  twos = hundreds | ((fours - hundreds * 100) << 16)
+  tens = ((twos * 103) >> 10) & 0x000f_000f_000f_000f
+  tens | ((twos - tens * 10) << 8)
 }

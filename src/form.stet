@@ -10,6 +10,10 @@ pub const half_limit = 1_000_000_000_000_000_000
 pub type Half = Int where 0 <= it < half_limit
 pub data Halves { high: Half, low: Half }
 
+// Nearly all of a ledger's numbers fit in one limb, and a form has quicker operations for those.
+pub const small_limit = 1_000_000_000
+pub type Small = u32 where it < small_limit
+
 pub const max_exponent = max_digits - 1
 pub type Exponent = Int where 0 <= it <= max_exponent
 
@@ -57,6 +61,10 @@ pub trait Form: Plain + Copy + Equal {
     claim (result is none) == (@value() * other.value() >= limit())
     claim if result is some(product) { product.value() == @value() * other.value() }
 
+  times_small_plus(self, factor: Small, addend: Small) -> Self? uses nothing
+    claim (result is none) == (@value() * factor + addend >= limit())
+    claim if result is some(sum) { sum.value() == @value() * factor + addend }
+
   // Divides self * factor by the divisor. The product may have 72 digits, so only the quotient has
   // to fit. Returns none for a divisor of 0 too.
   times_over(self, factor: Self, divisor: Self) -> Division<Self>? uses nothing
@@ -70,6 +78,14 @@ pub spec fn Division.is_of(self, dividend: Int, divisor: Int) -> Bool {
 
 pub fn Form.zero() -> Self { Self.from_halves(Halves { high: 0, low: 0 }) }
 pub fn Form.one() -> Self { Self.from_halves(Halves { high: 0, low: 1 }) }
+
+pub fn Form.small(self) -> Small? {
+  claim (result is none) == (@value() >= small_limit)
+  claim if result is some(number) { number == @value() }
+
+  halves = @halves()
+  if halves.high == 0 { Small.of(halves.low) } else { none }
+}
 
 pub fn Form.divide(self, divisor: Self) -> Division<Self> {
   require not divisor.is_zero()

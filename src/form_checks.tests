@@ -1,7 +1,7 @@
 // Checks that any form has to pass. They compare it with big integers.
 import big { Integer }
 import random
-import ./form { Form, Halves, Order, half_limit }
+import ./form { Form, Halves, Order, Small, half_limit }
 
 pub fn whole(n: Int) -> Integer { Integer.from_int(n) }
 pub fn ten_to(exponent: Int) -> Integer { whole(10).pow(exponent) }
@@ -56,6 +56,17 @@ fn check_pair<F: Form>(a: Integer, b: Integer) {
   expect x.plus(y).map(n => exact(n)) == if_held(a.add(b))
   expect x.minus(y).map(n => exact(n)) == if_held(a.sub(b))
   expect x.times(y).map(n => exact(n)) == if_held(a.mul(b))
+
+  if y.small() is some(factor) {
+    expect whole(factor) == b
+    addends: [Small; 3] = [0, factor, 999_999_999]
+    for addend in addends {
+      expect x.times_small_plus(factor, addend).map(n => exact(n))
+        == if_held(a.mul(b).add_int(addend))
+    }
+  } else {
+    expect b.compare(ten_to(9)) >= 0
+  }
 }
 
 fn check_division<F: Form>(a: Integer, b: Integer, divisor: Integer) {

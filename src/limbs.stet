@@ -1,5 +1,5 @@
 // Whole numbers stored as four limbs in base 10^9, with the lowest first.
-import ./form { Division, Exponent, Form, Halves, Order, limit, max_digits }
+import ./form { Division, Exponent, Form, Halves, Order, Small, limit, max_digits }
 
 const limb_digits = 9
 const base = 1_000_000_000
@@ -90,6 +90,16 @@ pub Limbs is Form {
 
     product = full_product(self, other)
     if product.high.is_zero() { product.low } else { none }
+  }
+
+  fn times_small_plus(self, factor: Small, addend: Small) -> Limbs? {
+    (p0, carry0) = carry_out(mul(@limbs[0], factor) + addend)
+    (p1, carry1) = carry_out(carry0 + mul(@limbs[1], factor))
+    if @is_short() { return Limbs { limbs: [p0, p1, Limb(carry1), 0] } }
+
+    (p2, carry2) = carry_out(carry1 + mul(@limbs[2], factor))
+    (p3, carry3) = carry_out(carry2 + mul(@limbs[3], factor))
+    if carry3 == 0 { Limbs { limbs: [p0, p1, p2, p3] } } else { none }
   }
 
   fn times_over(self, factor: Limbs, divisor: Limbs) -> Division<Limbs>? {

@@ -2,11 +2,29 @@
 part proofs/shares
 
 import ./amount { Amount, Places, Refusal }
-import ./form { Form }
+import ./apportion
+import ./form { Form, Small, small_limit }
 
 // The shares as whole numbers in the same proportion.
-pub type Shares<F: Form> { weights: List<F>, total: F }
-  claim @total.value() > 0 and @total.value() == sum_of(@weights)
+pub type Shares<F: Form> { weights: Weights<F>, total: F }
+  claim @total.value() > 0 and @total.value() == @weights.sum()
+
+// The weights are small if their total is.
+type Weights<F: Form> = small(List<Small>) | large(List<F>)
+
+spec fn Weights.sum(self) -> Int {
+  match self {
+    :small(weights) => weights.sum()
+    :large(weights) => sum_of(weights)
+  }
+}
+
+spec fn Weights.count(self) -> Int {
+  match self {
+    :small(weights) => weights.size
+    :large(weights) => weights.size
+  }
+}
 
 spec fn sum_of<F: Form>(numbers: [F]) -> Int { numbers.sum(number => number.value()) }
 
@@ -26,7 +44,12 @@ pub fn of<F: Form>(shares: [Amount<F>]) -> Shares<F> {
 
   if total.is_zero() { fail Refusal.zero_divisor }
 
-  Shares { weights, total }
+  if total.small() is none or weights.size >= small_limit {
+    return Shares { weights: :large(weights), total }
+  }
+
+  small = weights.map(weight => weight.small() else panic("a weight is no larger than the total"))
+  Shares { weights: :small(small), total }
 }
 
 // Returns a part for each share. The parts have `scale` places, or more if the amount needs them.
@@ -37,13 +60,17 @@ pub fn Shares.split(self, whole: Amount<F>, scale: Places) -> List<Amount<F>> {
     result.sum(part => part.units_at(finest)) == whole.units_at(finest)
   }
 
-  claim if succeeds { result.size == @weights.size }
+  claim if succeeds { result.size == @weights.count() }
   claim if succeeds {
     every part in result { scale <= part.places <= finest }
   }
 
   exact = whole.shortest(scale)
-  magnitudes = @split_units(exact.units)
+  magnitudes = match @weights {
+    :small(weights) => split_by_small(exact.units, weights, @total)
+    :large(weights) => split_by_large(exact.units, weights, @total)
+  }
+
   parts = magnitudes.map(units => amount.new(exact.is_negative, units, exact.places))
 
   spec factor = (if exact.is_negative { -1 } else { 1 }) * 10.power(finest - exact.places)
@@ -51,23 +78,43 @@ pub fn Shares.split(self, whole: Amount<F>, scale: Places) -> List<Amount<F>> {
   parts
 }
 
+// Gives the same parts as `split_by_large`, with one division in all. Each weight gets its multiple
+// of the quotient exactly, so only the remainder has to be rounded.
+fn split_by_small<F: Form>(units: F, weights: [Small], total: F) -> List<F> {
+  proved require total.value() > 0 and total.value() == weights.sum()
+  tested claim sum_of(result) == units.value() and result.size == weights.size
+
+  each = units.divide(total)
+  rest = apportion.split(
+    each.remainder.small() else panic("a remainder is less than the total"),
+    weights,
+    total.small() else panic("the weights are small only if their total is"),
+  )
+
+  List.filled_by(weights.size, at => {
+    each.quotient.times_small_plus(weights[at], rest[at])
+      else panic("a part is no larger than the whole")
+  })
+}
+
 // Rounds each part down, and gives the units that are left over to the parts that lost the most,
 // one each. Rounding the parts to the nearest could make or lose money.
-fn Shares.split_units(self, units: F) -> List<F> {
-  claim sum_of(result) == units.value() and result.size == @weights.size
+fn split_by_large<F: Form>(units: F, weights: [F], total: F) -> List<F> {
+  proved require total.value() > 0 and total.value() == sum_of(weights)
+  claim sum_of(result) == units.value() and result.size == weights.size
 
   var parts = List<F>(), losses = List<F>(), left_over = units
-  for at, weight in @weights {
+  for at, weight in weights {
     invariant parts.size == at and sum_of(parts) + left_over.value() == units.value()
 
     // Each part has lost less than a unit, so there are enough parts to take what's left over.
-    invariant units.value() * sum_of(@weights[..at])
-      == sum_of(parts) * @total.value() + sum_of(losses)
-    invariant sum_of(losses) <= at * @total.value()
+    invariant units.value() * sum_of(weights[..at])
+      == sum_of(parts) * total.value() + sum_of(losses)
+    invariant sum_of(losses) <= at * total.value()
 
-    part = units.times_over(weight, @total) else panic("a part is no larger than the whole")
+    part = units.times_over(weight, total) else panic("a part is no larger than the whole")
     left_over = left_over.minus(part.quotient) else panic("the parts were rounded down")
-    prove sum_of(@weights[..at + 1]) == sum_of(@weights[..at]) + weight.value()
+    prove sum_of(weights[..at + 1]) == sum_of(weights[..at]) + weight.value()
     prove sum_of(parts + [part.quotient]) == sum_of(parts) + part.quotient.value()
     prove sum_of(losses + [part.remainder]) == sum_of(losses) + part.remainder.value()
     parts.push(part.quotient)

@@ -1,4 +1,5 @@
 import random
+import ./form
 import ./limbs { Limbs }
 import ./model { Number, random_amount }
 import ./wide { Wide }
@@ -70,4 +71,23 @@ test "the parts add up, are fair, and agree with the model" (seed: u64) {
     error = part.times(all_shares).minus(whole.times(shares[at]))
     expect error.units_at(part.places + all_shares.places).abs().compare(all_shares.units) < 0
   }
+}
+
+// Few different weights make ties, and large ones bring the total close to a limb's limit.
+test "small weights give the parts that large ones would" (seed: u64) {
+  var rng = random.new(seed)
+  count = 1 + rng.below(70)
+  most = [2, 5, 5000, 999_999_999 / count][rng.below(4)]
+  small = List.filled_by(count, _ => Small(most - rng.below(1 + rng.below(most))))
+  large = small.map(weight => Wide.from_halves(form.Halves { high: 0, low: weight }))
+  total = Wide.from_halves(form.Halves { high: 0, low: small.sum(weight => Int(weight)) })
+  for _ in 0..5 {
+    units = amount.parse<Wide>(random_amount(edit rng).full_text()).units
+    expect split_by_small(units, small, total) == split_by_large(units, large, total)
+  }
+}
+
+test "a split is the same on each side of the largest small total" {
+  expect parts("9999999.98", "999999998 1") == "9999999.97 0.01"
+  expect parts("9999999.99", "999999999 1") == "9999999.98 0.01"
 }

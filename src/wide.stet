@@ -1,6 +1,6 @@
 // Whole numbers stored as one 128-bit integer.
 import u128 { U128, mul_wide }
-import ./form { Division, Exponent, Form, Half, Halves, Order, half_limit, max_digits }
+import ./form { Division, Exponent, Form, Half, Halves, Order, Small, half_limit, max_digits }
 
 const too_large = U128 { high: 0xc0_97ce_7bc9_0715, low: 0xb34b_9f10_0000_0000 }  // 10^36
 
@@ -45,6 +45,15 @@ pub Wide is Form {
   fn plus(self, other: Wide) -> Wide? { if_it_fits(try @bits.checked_add(other.bits)) }
   fn minus(self, other: Wide) -> Wide? { Wide { bits: try @bits.checked_sub(other.bits) } }
   fn times(self, other: Wide) -> Wide? { if_it_fits(try @bits.checked_mul(other.bits)) }
+
+  fn times_small_plus(self, factor: Small, addend: Small) -> Wide? {
+    // A product of 94 bits is far below the limit.
+    low = multiply_add(@bits.low, factor, addend, 0)
+    if @bits.high == 0 { return Wide { bits: low } }
+
+    high = multiply_add(@bits.high, factor, low.high, 0)
+    if high.high == 0 { if_it_fits(U128 { high: high.low, low: low.low }) } else { none }
+  }
 
   fn times_over(self, factor: Wide, divisor: Wide) -> Division<Wide>? {
     (quotient, remainder) = try if @bits.checked_mul(factor.bits) is some(product) {

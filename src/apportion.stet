@@ -1,0 +1,56 @@
+// Deals out the last few units of a split, when all the shares together fit in one limb.
+import ./form { Small, small_limit }
+
+type Floor = u32 where it <= small_limit
+
+// Rounds each part down, and gives the units that are left over to the parts that lost the most,
+// one each. A tie goes to the earlier share.
+pub simd fn split(units: Small, weights: [Small], total: Small) -> List<u32> {
+  require units < total, weights.size < small_limit
+  proved require weights.sum() == total
+  claim result.size == weights.size
+  tested claim result.sum() == units
+
+  // Multiplying by units / total, to 32 bits, gives each part or one less.
+  ratio = u32((u64(units) << 32) / total)
+  var floors = List.filled(weights.size, Floor(0)), losses = List.filled(weights.size, u32(0))
+  var given = 0
+  for at, weight in weights {
+    invariant 0 <= given <= at * small_limit
+
+    // The loss is below twice the total, so it can be worked out modulo 2^32.
+    estimate = u32((u64(weight) * u64(ratio)) >> 32)
+    loss = u32(units) *% u32(weight) -% estimate *% u32(total)
+    floor = estimate + u32(loss >= total)
+    floors[at] = floor
+    losses[at] = if loss >= total { loss - total } else { loss }
+    given += floor
+  }
+
+  left_over = units - given
+  (cutoff, over_cutoff) = cutoff_for(losses, left_over, total)
+  var parts = List.filled_by(weights.size, at => floors[at] + u32(losses[at] > cutoff))
+  var from: Size = 0
+  for _ in over_cutoff..left_over {
+    at = from + (losses[from..].find(cutoff) else panic("enough parts lost just the cutoff"))
+    parts[at] += 1
+    from = at + 1
+  }
+
+  parts
+}
+
+// Finds a loss that at most `wanted` losses are over, and that enough others equal to make up the
+// rest. Returns it with the number that are over it. A few counts cost far less than a sort.
+inline fn cutoff_for(losses: [u32], wanted: Int, total: Small) -> (u32, Int) {
+  var low: u32 = 0, high: u32 = total, over_high = 0
+  while low < high and over_high < wanted {
+    decreases high - low
+
+    middle = low + (high - low) / 2
+    over = losses.count(loss => loss > middle)
+    if over <= wanted { (high, over_high) = (middle, over) } else { low = middle + 1 }
+  }
+
+  (high, over_high)
+}
