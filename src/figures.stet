@@ -61,6 +61,25 @@ pub fn of<F: Form>(books: Ledger<F>) -> Figures<F> {
 }
 
 fn of_account<F: Form>(account: Account<F>, scale: Places) -> AccountFigures<F> {
+  (quantity, total) = if account.batches.is_empty() {
+    totals_in_order(account)
+  } else {
+    totals_in_any_order(account) catch Refusal(refusal) {
+      fail refused(none, "some order of the entries for {account.item}", refusal)
+    }
+  }
+
+  if quantity.is_zero() { return AccountFigures { quantity, total, unit_price: none } }
+
+  unit_price = total.divided_by(quantity, scale) catch refusal {
+    fail refused(none, "the unit price of {account.item}", refusal)
+  }
+
+  AccountFigures { quantity, total, unit_price }
+}
+
+// Returns the quantity and the cost of all the entries.
+fn totals_in_order<F: Form>(account: Account<F>) -> (Amount<F>, Amount<F>) {
   var quantity = amount.zero<F>(), total = amount.zero<F>()
   for entry in account.entries {
     cost = cost_of(entry)
@@ -73,13 +92,39 @@ fn of_account<F: Form>(account: Account<F>, scale: Places) -> AccountFigures<F> 
     }
   }
 
-  if quantity.is_zero() { return AccountFigures { quantity, total, unit_price: none } }
+  (quantity, total)
+}
 
-  unit_price = total.divided_by(quantity, scale) catch refusal {
-    fail refused(none, "the unit price of {account.item}", refusal)
+// Fails unless the running totals would fit in every order, and so in the file's.
+fn totals_in_any_order<F: Form>(account: Account<F>) -> (Amount<F>, Amount<F>) {
+  var quantities = Tally.new<F>(), costs = Tally.new<F>()
+  for entry in account.entries {
+    quantities.add(entry.quantity)
+    costs.add(cost_of(entry))
   }
 
-  AccountFigures { quantity, total, unit_price }
+  for batch in account.batches {
+    (quantity, cost) = batch.totals()
+    quantities.add(quantity)
+    costs.add(cost)
+  }
+
+  (quantities.total(), costs.total())
+}
+
+// In any order, a running total stays between the losses and the gains.
+type Tally<F: Form> { gains: Amount<F>, losses: Amount<F> }
+
+fn Tally.new<F: Form>() -> Tally<F> { Tally { gains: amount.zero(), losses: amount.zero() } }
+
+fn Tally.add(edit self, number: Amount<F>) {
+  edit sum = if number.is_negative { @losses } else { @gains }
+  sum = sum.plus(number)
+}
+
+fn Tally.total(self) -> Amount<F> {
+  _ = @gains.minus(@losses)  // This fails unless both fit, with all the places of either.
+  @gains.plus(@losses)
 }
 
 fn cost_of<F: Form>(entry: Entry<F>) -> Amount<F> {

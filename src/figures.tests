@@ -1,4 +1,5 @@
 import random
+import ./batch { Notation }
 import ./form_checks { whole }
 import ./limbs { Limbs }
 import ./model { Number }
@@ -53,6 +54,24 @@ test "each figure that's too large is named" {
   ]
 
   for (text, what) in refusals { expect listed(text) == "{what} needs more than 36 digits" }
+}
+
+// Adds a batch that has one sale of 0.5 to the first account.
+fn sales_with_batch(text: Str) -> Text {
+  var books = ledger.parse<Wide>(text)
+  var half = batch.new<Wide>(Notation {}, Notation { places: 1 }, false)
+  half.add([0], [5])
+  books.accounts[0].batches.push(half)
+  of(books).sales.text(0) catch _ { "refused" }
+}
+
+test "a batch is added only if the order can't matter" {
+  expect sales_with_batch("sale corn 7\nsale corn -2.25") == "5.25"
+
+  // These fit with the batch last, but not with it first.
+  huge = "9".repeat(36)
+  expect sales_with_batch("sale corn {huge}\nsale corn -{huge}") == "refused"
+  expect sales_with_batch("sale corn -{huge}\nsale corn {huge}") == "refused"
 }
 
 // A number of up to ten digits, which is sometimes negative.

@@ -14,6 +14,10 @@ pub data Halves { high: Half, low: Half }
 pub const small_limit = 1_000_000_000
 pub type Small = u32 where it < small_limit
 
+// The numbers that are added up in bulk have at most eight digits.
+pub const short_limit = 100_000_000
+pub type Short = u32 where it < short_limit
+
 pub const max_exponent = max_digits - 1
 pub type Exponent = Int where 0 <= it <= max_exponent
 
@@ -64,6 +68,10 @@ pub trait Form: Plain + Copy + Equal {
   times_small_plus(self, factor: Small, addend: Small) -> Self? uses nothing
     claim (result is none) == (@value() * factor + addend >= limit())
     claim if result is some(sum) { sum.value() == @value() * factor + addend }
+
+  // No list is long enough for these two to be too large.
+  sum(numbers: [Short]) -> Self uses nothing
+  sum_of_products(left: [Short], right: [Short]) -> Self uses nothing
 
   // Divides self * factor by the divisor. The product may have 72 digits, so only the quotient has
   // to fit. Returns none for a divisor of 0 too.

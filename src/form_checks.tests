@@ -1,7 +1,7 @@
 // Checks that any form has to pass. They compare it with big integers.
 import big { Integer }
 import random
-import ./form { Form, Halves, Order, Small, half_limit }
+import ./form { Form, Halves, Order, Short, Small, half_limit }
 
 pub fn whole(n: Int) -> Integer { Integer.from_int(n) }
 pub fn ten_to(exponent: Int) -> Integer { whole(10).pow(exponent) }
@@ -81,6 +81,17 @@ fn check_division<F: Form>(a: Integer, b: Integer, divisor: Integer) {
 
 pub fn check_powers<F: Form>() {
   for exponent in 0..36 { expect exact(F.power_of_ten(exponent)) == ten_to(exponent) }
+}
+
+// The largest numbers fill a column soonest.
+pub fn check_sums<F: Form>() {
+  for count in [0, 1, 31, 1792, 1793, 1845, 6000] {
+    left = List.filled_by(count, at => Short(99_999_999 - at))
+    right = List.filled(count, Short(99_999_999))
+    sum = whole(left.sum(number => Int(number)))
+    expect exact(F.sum(left)) == sum
+    expect exact(F.sum_of_products(left, right)) == sum.mul_int(99_999_999)
+  }
 }
 
 pub fn check_edges<F: Form>() {

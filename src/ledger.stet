@@ -1,6 +1,7 @@
 // Reads a ledger file, whose format README.md describes. No arithmetic is done here.
 import unicode
 import ./amount { Amount, Places }
+import ./batch { Batch }
 import ./form { Form, max_exponent }
 
 const default_scale = 2
@@ -13,7 +14,13 @@ pub data Entry<F: Form> { line_number: Int, quantity: Amount<F>, cost: Cost<F> }
 
 // Each unit of an item has an account of its own, so that bushels are never added to tons. So do
 // its entries without a quantity, which would otherwise distort the price of a unit.
-pub data Account<F: Form> { side: Side, item: Text, unit: Text?, entries: List<Entry<F>> }
+pub data Account<F: Form> {
+  side: Side,
+  item: Text,
+  unit: Text?,
+  entries: List<Entry<F>> = [],
+  batches: List<Batch<F>> = [],  // more entries, whose order isn't known
+}
 
 pub data Member<F: Form> { name: Text, shares: Amount<F> }
 pub data Split<F: Form> { line_number: Int, name: Text, amount: Amount<F> }
@@ -114,8 +121,7 @@ fn Reader.add_entry(
   cost: Cost<F>,
 ) {
   entry = Entry { line_number: @line_number, quantity, cost }
-  edit account =
-    @accounts.get_or_insert_by((side, item, unit), () => Account { side, item, unit, entries: [] })
+  edit account = @accounts.get_or_insert_by((side, item, unit), () => Account { side, item, unit })
   account.entries.push(entry)
 }
 

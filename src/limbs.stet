@@ -1,8 +1,11 @@
 // Whole numbers stored as four limbs in base 10^9, with the lowest first.
-import ./form { Division, Exponent, Form, Halves, Order, Small, limit, max_digits }
+import ./form {
+  Division, Exponent, Form, Halves, Order, Short, Small, limit, max_digits, short_limit,
+}
 
 const limb_digits = 9
 const base = 1_000_000_000
+const max_terms = 1792  // A u64 holds this many products of short numbers.
 
 type Limb = u32 where it < base
 
@@ -102,6 +105,9 @@ pub Limbs is Form {
     if carry3 == 0 { Limbs { limbs: [p0, p1, p2, p3] } } else { none }
   }
 
+  fn sum(numbers: [Short]) -> Limbs { add_up(numbers) }
+  fn sum_of_products(left: [Short], right: [Short]) -> Limbs { add_up_products(left, right) }
+
   fn times_over(self, factor: Limbs, divisor: Limbs) -> Division<Limbs>? {
     if @is_short() and factor.is_short() and divisor.is_short() {
       if @low_half().checked_mul(factor.low_half()) is some(dividend) {
@@ -113,6 +119,32 @@ pub Limbs is Form {
 
     long_divide(full_product(self, factor), divisor)
   }
+}
+
+simd fn add_up(numbers: [Short]) -> Limbs { total_of(numbers.size, at => u64(numbers[at])) }
+
+simd fn add_up_products(left: [Short], right: [Short]) -> Limbs {
+  require left.size == right.size
+
+  total_of(left.size, at => u64(left[at]) * u64(right[at]))
+}
+
+// Each term is a limb or a product of two, so they all belong to the lowest column. It's carried
+// into the other limbs only when it's nearly full.
+inline fn total_of(count: Size, term: fn(Int) -> u64) -> Limbs {
+  var total = Limbs { limbs: [0; 4] }
+  for start in 0..count by max_terms {
+    var column: u64 = 0
+    for at in start..min(start + max_terms, count) {
+      invariant column <= (at - start) * short_limit * short_limit
+
+      column += term(at)
+    }
+
+    total = total.plus(from_word(column)) else panic("the total fits")
+  }
+
+  total
 }
 
 fn from_word(word: u64) -> Limbs {

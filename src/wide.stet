@@ -1,8 +1,12 @@
 // Whole numbers stored as one 128-bit integer.
 import u128 { U128, mul_wide }
-import ./form { Division, Exponent, Form, Half, Halves, Order, Small, half_limit, max_digits }
+import ./form {
+  Division, Exponent, Form, Half, Halves, Order, Short, Small, half_limit, max_digits,
+}
 
 const too_large = U128 { high: 0xc0_97ce_7bc9_0715, low: 0xb34b_9f10_0000_0000 }  // 10^36
+
+const max_terms = 1 << 31  // A u64 holds this many halves of terms.
 
 pub type Wide { bits: U128 }
   claim @bits.value() < form.limit()
@@ -55,6 +59,9 @@ pub Wide is Form {
     if high.high == 0 { if_it_fits(U128 { high: high.low, low: low.low }) } else { none }
   }
 
+  fn sum(numbers: [Short]) -> Wide { add_up(numbers) }
+  fn sum_of_products(left: [Short], right: [Short]) -> Wide { add_up_products(left, right) }
+
   fn times_over(self, factor: Wide, divisor: Wide) -> Division<Wide>? {
     (quotient, remainder) = try if @bits.checked_mul(factor.bits) is some(product) {
       product.divmod(divisor.bits)
@@ -70,6 +77,34 @@ pub Wide is Form {
 
     Division { quotient: try if_it_fits(quotient), remainder: Wide { bits: remainder } }
   }
+}
+
+simd fn add_up(numbers: [Short]) -> Wide { total_of(numbers.size, at => u64(numbers[at])) }
+
+simd fn add_up_products(left: [Short], right: [Short]) -> Wide {
+  require left.size == right.size
+
+  total_of(left.size, at => u64(left[at]) * u64(right[at]))
+}
+
+// A vector has no carry between lanes, so the low and high bits of the terms are added up apart,
+// and joined in 128 bits.
+inline fn total_of(count: Size, term: fn(Int) -> u64) -> Wide {
+  var total = u128.zero
+  for start in 0..count by max_terms {
+    var lows: u64 = 0, highs: u64 = 0
+    for at in start..min(start + max_terms, count) {
+      invariant lows <= (at - start) * (1 << 32) and highs <= (at - start) * (1 << 32)
+
+      number = term(at)
+      lows += number & 0xffff_ffff
+      highs += number >> 32
+    }
+
+    total = total.checked_add(multiply_add(highs, 1 << 32, lows, 0)) else panic("the total fits")
+  }
+
+  if_it_fits(total) else panic("the total fits")
 }
 
 // A number of 256 bits.
