@@ -5,6 +5,7 @@ import ./batch { Batch }
 import ./form { Form, max_exponent }
 
 const default_scale = 2
+pub const byte_order_mark = "\u{feff}"
 
 pub type Side = sale | bill
 pub type Cost<F: Form> = per_unit(Amount<F>) | in_all(Amount<F>)
@@ -35,40 +36,55 @@ pub data Ledger<F: Form> {
 // Why a ledger is refused. A problem with a grand total has no line.
 pub data Problem { line_number: Int?, message: Text }
 
-type Reader<F: Form> {
+pub type Reader<F: Form> {
   line_number: Int = 0,
   scale: Places? = none,
-  accounts: Map<(Side, Text, Text?), Account<F>> = Map(),
+  accounts: List<Account<F>> = [],
+  account_numbers: Map<(Side, Text, Text?), Int> = Map(),
   members: Map<Text, Member<F>> = Map(),
   splits: List<Split<F>> = [],
 }
 
-pub fn parse<F: Form>(text: Str) -> Ledger<F> {
-  var reader = Reader<F> {}, words = List<Str>()
-  for line in text.lines() {
-    words.clear()
-    for word in line.cut('#').0.words() { words.push(word) }
-    reader.line_number += 1
-    reader.read_line(words)
-  }
+pub fn reader<F: Form>() -> Reader<F> { Reader {} }
 
-  if reader.members.is_empty() and reader.splits.first() is some(split) {
+pub fn parse<F: Form>(text: Str) -> Ledger<F> {
+  var plain = reader<F>()
+  for line in text.trim_prefix(byte_order_mark).split('\n') { _ = plain.read_line(line) }
+  plain.finish()
+}
+
+pub fn Reader.finish(take self) -> Ledger<F> {
+  if @members.is_empty() and @splits.first() is some(split) {
     fail Problem { line_number: split.line_number, message: "there are no members to split among" }
   }
 
   Ledger {
-    scale: reader.scale else default_scale,
-    accounts: reader.accounts.values(),
-    members: reader.members.values(),
-    splits: reader.splits,
+    scale: @scale else default_scale,
+    accounts: @accounts,
+    members: @members.values(),
+    splits: @splits,
   }
 }
 
-fn Reader.read_line(edit self, words: [Str]) {
-  match words {
+pub fn Reader.add_batch(edit self, account_number: Int, take batch: Batch<F>) {
+  @accounts[account_number].batches.push(batch)
+}
+
+// Returns the number of the line's account, if it's an entry.
+pub fn Reader.read_line(edit self, line: Str) -> Int? {
+  // No line has seven words, so any more would be refused in the same way.
+  var words = [""; 7], count = 0
+  for word in line.cut('#').0.words() {
+    words[count] = word
+    count += 1
+    if count == words.size { break }
+  }
+
+  @line_number += 1
+  match words[..count] {
     [] => {}
-    ["sale", ..] => @read_entry(:sale, words[1..])
-    ["bill", ..] => @read_entry(:bill, words[1..])
+    ["sale", ..] => return @read_entry(:sale, words[1..count])
+    ["bill", ..] => return @read_entry(:bill, words[1..count])
     ["scale", places] => @read_scale(places)
     ["scale", ..] => fail @problem("expected `scale PLACES`")
     ["member", name, shares] => @read_member(name, shares)
@@ -79,6 +95,8 @@ fn Reader.read_line(edit self, words: [Str]) {
     ["split", ..] => fail @problem("expected `split NAME AMOUNT`")
     else => fail @problem("expected scale, member, sale, bill or split")
   }
+
+  none
 }
 
 fn Reader.read_scale(edit self, word: Str) {
@@ -98,7 +116,7 @@ fn Reader.read_member(edit self, name: Str, word: Str) {
   @members[key] = Member { name, shares }
 }
 
-fn Reader.read_entry(edit self, side: Side, words: [Str]) {
+fn Reader.read_entry(edit self, side: Side, words: [Str]) -> Int {
   match words {
     [item, total] => @add_entry(side, item, none, amount.zero(), :in_all(@number(total)))
     [item, quantity, unit, "for", total] =>
@@ -119,10 +137,17 @@ fn Reader.add_entry(
   unit: Str?,
   quantity: Amount<F>,
   cost: Cost<F>,
-) {
-  entry = Entry { line_number: @line_number, quantity, cost }
-  edit account = @accounts.get_or_insert_by((side, item, unit), () => Account { side, item, unit })
-  account.entries.push(entry)
+) -> Int {
+  number = @account_number(side, item, unit)
+  @accounts[number].entries.push(Entry { line_number: @line_number, quantity, cost })
+  number
+}
+
+// Opens the account if it's new.
+fn Reader.account_number(edit self, side: Side, item: Str, unit: Str?) -> Int {
+  number: Int = @account_numbers.get_or_insert((side, item, unit), @accounts.size)
+  if number == @accounts.size { @accounts.push(Account { side, item, unit }) }
+  number
 }
 
 fn Reader.number(self, word: Str) -> Amount<F> {

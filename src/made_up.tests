@@ -55,8 +55,22 @@ fn entry(edit rng: Rng, max_digits: Int, is_odd: Bool) -> Text {
   "{side} {item} {signed(edit rng, max_digits)} {unit} {one_of(edit rng, ["at", "for"])} {cost}"
 }
 
-// Most of these are accepted.
-pub fn ledger(edit rng: Rng) -> Text {
+// The same line with other digits, sometimes even in its names.
+fn variation(edit rng: Rng, line: Str) -> Text {
+  from = if rng.below(8) == 0 { 0 } else { 5 + line[5..].find_or_end(' ') }
+  var bytes = copy line.bytes
+  for edit byte in bytes[from..] {
+    if byte.is_digit() { byte = '0' + u8(rng.below(10)) }
+  }
+
+  bytes.utf8_lossy()
+}
+
+const spacings: List<Text> = [" ", " ", " ", "\t", "   ", "\u{c}", " ".repeat(12)]
+const endings: List<Text> = ["\r", " ", "#", " # 1 at 2", "\t# café\r", "\n", " #{"-".repeat(70)}"]
+
+// Most of these are accepted. Each entry is followed by up to `max_copies` like it.
+pub fn ledger(edit rng: Rng, max_copies: Int = 0) -> Text {
   max_digits = [2, 3, 4, 4, 6, 9, 18][rng.below(7)]
   is_odd = rng.below(2) == 0
   var lines = List<Text>()
@@ -68,7 +82,16 @@ pub fn ledger(edit rng: Rng) -> Text {
     }
   }
 
-  for _ in 0..rng.below(8) { lines.push(entry(edit rng, max_digits, is_odd)) }
+  for _ in 0..rng.below(8) {
+    line = entry(edit rng, max_digits, is_odd)
+    indent = one_of(edit rng, ["", "", "", "  "])
+    spacing = one_of(edit rng, spacings)
+    for _ in 0..=rng.below(max_copies + 1) {
+      ending = if rng.below(4) == 0 { one_of(edit rng, endings) } else { "" }
+      lines.push("{indent}{variation(edit rng, line).replace(" ", spacing)}{ending}")
+    }
+  }
+
   rng.shuffle(edit lines)
   lines.join("\n")
 }

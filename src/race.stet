@@ -43,8 +43,8 @@ pub fn agreed_report(ledger_text: Str) -> List<u8> {
 
 // Takes about a second, or longer for a ledger so large that one pass takes 40 ms.
 pub fn time(file_name: Str, ledger_text: Str) -> List<Timing> {
-  in_limbs = timing.inputs([ledger.parse<Limbs>(ledger_text)])
-  in_wide = timing.inputs([ledger.parse<Wide>(ledger_text)])
+  in_limbs = timing.inputs([report.work_out<Limbs>(ledger_text, keeps_entries: true).0])
+  in_wide = timing.inputs([report.work_out<Wide>(ledger_text, keeps_entries: true).0])
   as_text = timing.inputs([ledger_text])
 
   measured = timing.run(timing.Options { time_per_case: 250ms, rounds: 50 }, (edit bench) => {

@@ -4,13 +4,31 @@ import unicode { Align }
 import ./figures { Figures }
 import ./form { Form }
 import ./ledger { Ledger, Side }
+import ./quick
 import ./roster
+
+// A shorter ledger has too few entries of each shape to repay learning them.
+const min_quick_size = 16 * 1024
+
+// Reads a ledger and works out its figures. `keeps_entries` leaves all the arithmetic to
+// `figures.of`, so that it can be done again.
+pub fn work_out<F: Form>(text: Str, keeps_entries: Bool = false) -> (Ledger<F>, Figures<F>) {
+  if text.size >= min_quick_size {
+    {
+      books = quick.parse<F>(text, keeps_entries)
+      found = figures.of(books)
+      return (books, found)
+    } catch _ {}  // Only the plain way can tell if there's really a problem, and which is first.
+  }
+
+  books = ledger.parse<F>(text)
+  found = figures.of(books)
+  (books, found)
+}
 
 // Does the whole job in one form, from a ledger's text to its report.
 pub fn of<F: Form>(ledger_text: Str) -> List<u8> {
-  books = ledger.parse<F>(ledger_text)
-  found = figures.of(books)
-
+  (books, found) = work_out<F>(ledger_text)
   var tables = List<Text>()
   for side in Side.all {
     if books.accounts.any(account => account.side == side) {

@@ -1,0 +1,124 @@
+// Reads a large ledger quickly. The first entry of each shape, and any other line, is read in the
+// plain way. The rest of the entries are only matched against their shapes.
+//
+// Entries lose their order and their line numbers, so a problem is only a sign that the ledger has
+// to be read again in the plain way.
+import ./form { Form }
+import ./ledger { Ledger }
+import ./outline { Outlines, block_size, padded_size, slot_bits, window }
+import ./shape { Shape }
+
+// Beyond these, entries of new shapes are read in the plain way.
+const max_shapes = 8192
+const max_shapes_in_slot = 8
+
+const no_shape: u16 = 0xffff
+
+pub type Reader<F: Form> {
+  plain: ledger.Reader<F>,
+  keeps_entries: Bool,
+  outlines: Outlines = Outlines {},
+  first_in_slot: List<u16>,
+  shapes: List<Shape<F>> = [],
+  links: List<Link> = [],  // one for each shape
+}
+
+type Link { account: Int, next_in_slot: u16 = no_shape }
+
+// With `keeps_entries` it does no arithmetic, and otherwise it adds entries up as they come.
+pub fn reader<F: Form>(keeps_entries: Bool) -> Reader<F> {
+  first_in_slot = List.filled(1 << slot_bits, no_shape)
+  Reader { plain: ledger.reader(), keeps_entries, first_in_slot }
+}
+
+pub fn parse<F: Form>(text: Str, keeps_entries: Bool) -> Ledger<F> {
+  var quick = reader<F>(keeps_entries)
+  quick.read(text.trim_prefix(ledger.byte_order_mark))
+  quick.finish().finish()
+}
+
+// `text` has whole lines.
+pub fn Reader.read(edit self, text: Str) {
+  var at: Size = 0
+  while at + padded_size <= text.size {
+    at += @read_block(text[at..], text.bytes[at..at + padded_size])
+  }
+
+  var padded = [u8(0); padded_size]
+  while at < text.size {
+    rest = text[at..]
+    padded[..rest.size].copy_from(rest)
+    padded[rest.size..].fill(0)
+    at += @read_block(rest, padded)
+  }
+}
+
+// Reads some lines from the start of `text`, which `block` begins as, and returns their size.
+fn Reader.read_block(edit self, text: Str, block: [u8]) -> Size {
+  require block.size == padded_size
+
+  @outlines.read(block)
+  if @outlines.count == 0 {
+    line = text.cut('\n').0
+    _ = @plain.read_line(line)
+    return min(line.size + 1, text.size)
+  }
+
+  var at = 0
+  loop {
+    at = accept_lines(edit @shapes, @first_in_slot, @outlines, block, at)
+    if at == @outlines.count { return Int(@outlines.starts[at]) }
+
+    if @outlines.inks[at] != 0 { @read_other(text, block, at) }
+    at += 1
+  }
+}
+
+// Returns the first line from `from` on that doesn't have the first shape in its slot.
+simd fn accept_lines<F: Form>(
+  edit shapes: [Shape<F>],
+  first_in_slot: [u16],
+  outlines: Outlines,
+  block: [u8],
+  from: Size,
+) -> Size {
+  require first_in_slot.size == 1 << slot_bits, block.size == padded_size
+
+  for at in from..outlines.count {
+    start = Int(outlines.starts[at])
+    id = first_in_slot[outlines.slots[at]]
+    if id >= shapes.size { return at }
+    if not shapes[id].accept(block[start..start + window], outlines.inks[at]) { return at }
+  }
+
+  outlines.count
+}
+
+simd fn Reader.read_other(edit self, text: Str, block: [u8], at: Size) {
+  start = Int(@outlines.starts[at])
+  ink = @outlines.inks[at]
+  slot = @outlines.slots[at]
+  var id = @first_in_slot[slot], last = no_shape, tried = 0
+  while id != no_shape {
+    if @shapes[id].accept(block[start..start + window], ink) { return }
+
+    (last, id) = (id, @links[id].next_in_slot)
+    tried += 1
+  }
+
+  line = text[start..@outlines.starts[at + 1] - 1]
+  account = @plain.read_line(line) else return
+  if @shapes.size == max_shapes or tried == max_shapes_in_slot { return }
+
+  @shapes.push(shape.of<F>(line, ink, @keeps_entries) else return)
+  edit link = if last == no_shape { @first_in_slot[slot] } else { @links[last].next_in_slot }
+  link = u16(@links.size)
+  @links.push(Link { account })
+}
+
+// Returns a plain reader that holds all that was read.
+pub fn Reader.finish(take self) -> ledger.Reader<F> {
+  var plain = take @plain
+  for id, known in take @shapes { plain.add_batch(@links[id].account, known.into_batch()) }
+  plain
+}

@@ -1,0 +1,83 @@
+import ./figures
+import ./limbs { Limbs }
+import ./wide { Wide }
+
+// Lists each account, with its quantity and its total.
+fn accounts_of<F: Form>(books: Ledger<F>) -> Text {
+  var listed = ""
+  for at, found in figures.of(books).accounts {
+    account = books.accounts[at]
+    listed.add("{account.side.name} {account.item} {account.unit else ""}")
+    listed.add(" {found.quantity.text(0)} {found.total.text(0)}\n")
+  }
+
+  listed
+}
+
+fn check_as_plain(text: Str) {
+  wanted = accounts_of(ledger.parse<Wide>(text)) catch _ { "refused" }
+  expect (accounts_of(parse<Wide>(text, keeps_entries: false)) catch _ { "refused" }) == wanted
+  expect (accounts_of(parse<Limbs>(text, keeps_entries: true)) catch _ { "refused" }) == wanted
+}
+
+fn plain_entries(text: Str) -> Int {
+  parse<Wide>(text, keeps_entries: false).accounts.sum(account => account.entries.size)
+}
+
+const entries: List<Text> = [
+  "sale corn-grade2 843.57 bu at 4.3275",
+  "bill feed-7 12.480 m3 for 3500.19",
+  "bill repairs -412.80\r",
+  "  sale\tmaïs\t-99999999\tkg\tat\t-0.000001",
+]
+
+test "only the first entry of a shape is read in the plain way" {
+  line = each(entries)
+  text = "\u{feff}{"{line}\n{line}  # paid\n\n".repeat(300)}"
+  expect plain_entries(text) == 1
+  check_as_plain(text)
+}
+
+test "a line that differs by one byte isn't mistaken for a known shape" {
+  set_time_limit(120s)
+  line = each(entries)
+  for at in 0..=line.size {
+    for byte in "/09:.-# \t\n\u{b}\u{0}a".bytes {
+      var changed = "{line} ".into_bytes()
+      changed[at] = byte
+      check_as_plain("{line}\n{changed.utf8_lossy()}\n")
+    }
+  }
+}
+
+test "words beyond the window aren't overlooked" {
+  for gap in 48..58 {
+    check_as_plain("sale corn 12\nsale corn 34{" ".repeat(gap)}bu at 2\n")
+    check_as_plain("sale corn{" ".repeat(gap)}12\nsale corn{" ".repeat(gap)}34\n")
+    check_as_plain("sale corn{" ".repeat(gap)}12\nsale corn{" ".repeat(gap)}345\n")
+  }
+}
+
+test "a line may end anywhere near the end of a block" {
+  for size in block_size - 30..block_size + 3 {
+    check_as_plain("#{"-".repeat(size)}\n{"sale corn 12\n".repeat(6)}sale corn 3")
+  }
+}
+
+test "a block may have more lines than are outlined at once" {
+  check_as_plain("{"\n".repeat(1000)}{"sale a 1\n".repeat(2000)}")
+}
+
+test "items that share a slot are kept apart" {
+  lines = List.filled_by(20, at => "sale a-long-name-{at + 10}-with-much-the-same-at-each-end 5\n")
+  text = lines.join("").repeat(3)
+  expect plain_entries(text) == 3 * 20 - 2 * max_shapes_in_slot
+  check_as_plain(text)
+}
+
+test "there may be more shapes than are learned" {
+  set_time_limit(120s)
+  text = List.filled_by(max_shapes + 5, at => "sale item{at} 5\n").join("").repeat(2)
+  expect plain_entries(text) == max_shapes + 2 * 5
+  check_as_plain(text)
+}
