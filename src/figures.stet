@@ -2,21 +2,33 @@
 import ./amount { Amount, Places, Refusal }
 import ./form { Form }
 import ./ledger { Account, Entry, Ledger, Problem }
-import ./shares
+import ./shares { Shares }
 
 // There's no price if the quantities add up to 0.
 pub data AccountFigures<F: Form> { quantity: Amount<F>, total: Amount<F>, unit_price: Amount<F>? }
-
-// An amount, and each member's part of it.
-pub data Allocation<F: Form> { whole: Amount<F>, parts: List<Amount<F>> }
 
 // The lists follow the ledger's order. They hold no names, so that timing them copies none.
 pub data Figures<F: Form> {
   accounts: List<AccountFigures<F>>,
   sales: Amount<F>,
   bills: Amount<F>,
-  net: Allocation<F>,
-  splits: List<Allocation<F>>,
+  net: Amount<F>,
+  allocations: Allocations<F>?,  // none if there are no members
+}
+
+// The net and then each split's amount, with the places that their parts have. The parts are most
+// of a report, and can't be refused, so they're worked out only when they're wanted.
+pub type Allocations<F: Form> { pub readonly wholes: List<Amount<F>>, holdings: Shares<F> }
+
+pub fn Allocations.parts(self, at: Int) -> List<Amount<F>> {
+  whole = @wholes[at]
+  @holdings.split(whole, whole.places) catch _ { panic("an amount fits at its own places") }
+}
+
+// Every member's part of every amount.
+pub fn Figures.all_parts(self) -> List<List<Amount<F>>> {
+  allocations = @allocations else return []
+  List.filled_by(allocations.wholes.size, at => allocations.parts(at))
 }
 
 pub fn of<F: Form>(books: Ledger<F>) -> Figures<F> {
@@ -37,7 +49,7 @@ pub fn of<F: Form>(books: Ledger<F>) -> Figures<F> {
 
   net = sales.minus(bills) catch refusal { fail refused(none, "the net", refusal) }
   if books.members.is_empty() {
-    return Figures { accounts, sales, bills, net: Allocation { whole: net, parts: [] }, splits: [] }
+    return Figures { accounts, sales, bills, net, allocations: none }
   }
 
   // allow(slow-guard): it looks at each member's sign once, and a split does far more with each.
@@ -45,19 +57,18 @@ pub fn of<F: Form>(books: Ledger<F>) -> Figures<F> {
     fail refused(none, "the total of the shares", refusal)
   }
 
-  net_parts = holdings.split(net, books.scale) catch refusal {
+  var wholes = List<Amount<F>>()
+  wholes.push(net.shortest(books.scale) catch refusal {
     fail refused(none, "the net at the ledger's scale", refusal)
-  }
-
-  splits = books.splits.map(split => {
-    parts = holdings.split(split.amount, books.scale) catch refusal {
-      fail refused(split.line_number, "the amount at the ledger's scale", refusal)
-    }
-
-    Allocation { whole: split.amount, parts }
   })
 
-  Figures { accounts, sales, bills, net: Allocation { whole: net, parts: net_parts }, splits }
+  for split in books.splits {
+    wholes.push(split.amount.shortest(books.scale) catch refusal {
+      fail refused(split.line_number, "the amount at the ledger's scale", refusal)
+    })
+  }
+
+  Figures { accounts, sales, bills, net, allocations: Allocations { wholes, holdings } }
 }
 
 fn of_account<F: Form>(account: Account<F>, scale: Places) -> AccountFigures<F> {

@@ -16,9 +16,8 @@ fn listed_in<F: Form>(text: Str) -> List<Text> {
     if account.unit_price is some(price) { amounts.push(price) }
   }
 
-  amounts.extend([found.sales, found.bills, found.net.whole])
-  amounts.extend(found.net.parts)
-  for split in found.splits { amounts.extend(split.parts) }
+  amounts.extend([found.sales, found.bills, found.net])
+  amounts.extend(found.all_parts().flatten())
   amounts.map(figure => figure.text(0))
 }
 

@@ -2,12 +2,15 @@
 //
 // Prints a report on each ledger. If any of them is refused, it prints none.
 import cli
+import cores
 import io
 import system
 import ./ledger { Problem }
 import ./race { Timing }
-import ./report
+import ./report { Report }
 import ./wide { Wide }
+
+const run_size = 48 * 1024
 
 // Prints the exact totals, unit prices and members' parts of farm ledgers.
 data Options {
@@ -28,29 +31,86 @@ fn refusal(file_name: Str, problem: Problem) -> Failure {
   :refused("{file_name}: {problem.message}")
 }
 
-fn run(options: Options) {
-  var sections = List<List<u8>>(), timings = List<Timing>()
-  for file in options.files {
-    text = io.read_text(file.path()) catch e { fail Failure.read_failed("{e}") }
-    if options.files.size > 1 { sections.push(report.heading(file.text()).into_bytes()) }
+fn read_text(file: cli.File) -> Text {
+  io.read_text(file.path()) catch e { fail Failure.read_failed("{e}") }
+}
 
-    {
-      if options.compare {
-        sections.push(race.agreed_report(text))
-        timings.append(race.time(file.text(), text))
-      } else {
-        sections.push(report.of<Wide>(text))
+fn write(bytes: [u8]) {
+  io.write_stdout(bytes) catch e { fail Failure.write_failed("the output is incomplete: {e}") }
+}
+
+// What comes before a file's report, which is nothing if it's the only file.
+fn preface(files: Files, at: Int) -> Text {
+  if files.size == 1 { return "" }
+
+  "{if at == 0 { "" } else { "\n" }}{report.heading(files[at].text())}\n"
+}
+
+fn report_on(file: cli.File) -> Report<Wide> {
+  text = read_text(file)
+  report.of<Wide>(text) catch problem { fail refusal(file.text(), problem) }
+}
+
+type Piece { file: Int, number: Int }
+
+// Groups the reports' pieces into runs that are each worth a write.
+fn runs_of(reports: [Report<Wide>]) -> List<List<Piece>> {
+  var runs = List<List<Piece>>(), size = run_size
+  for file, found in reports {
+    for number in 0..found.piece_count() {
+      if size >= run_size {
+        runs.push([])
+        size = 0
       }
+
+      runs[runs.size - 1].push(Piece { file, number })
+      size += found.piece_size(number)
+    }
+  }
+
+  runs
+}
+
+// The reports are laid out on all cores, a little ahead of what has been written.
+fn print_reports(files: Files, reports: [Report<Wide>]) {
+  _ = cores.fold(
+    runs_of(reports),
+    :in_order,
+    0,
+    pieces => {
+      var out = List<u8>()
+      for piece in pieces {
+        if piece.number == 0 { out.extend(preface(files, piece.file)) }
+        reports[piece.file].add_piece(edit out, piece.number)
+      }
+
+      out
+    },
+    (edit _, take out) => write(out),
+  )
+}
+
+fn compare(files: Files) {
+  var out = List<u8>(), timings = List<Timing>()
+  for at, file in files {
+    text = read_text(file)
+    out.extend(preface(files, at))
+    {
+      out.extend(race.agreed_report(text))
+      timings.append(race.time(file.text(), text))
     } catch problem {
       fail refusal(file.text(), problem)
     }
   }
 
-  if options.compare { sections.push(race.summary(timings).into_bytes()) }
+  out.extend("\n{race.summary(timings)}")
+  write(out)
+}
 
-  io.write_stdout(sections.join("\n")) catch e {
-    fail Failure.write_failed("the output is incomplete: {e}")
-  }
+fn run(options: Options) {
+  if options.compare { return compare(options.files) }
+
+  print_reports(options.files, options.files.map(file => report_on(file)))
 }
 
 // Prints the message on standard error, with any control characters escaped, and returns the code.

@@ -2,6 +2,7 @@
 import server/scenarios { CommandResult, run_command, write_file }
 import ./form { Form }
 import ./limbs { Limbs }
+import ./plain_report
 
 const harvest: Str = embed "../examples/harvest.ledger"
 const harvest_report: Str = embed "../examples/harvest.report"
@@ -42,6 +43,17 @@ test "each of several reports has a heading" with scenarios {
     write_file("again", harvest)
     expect run_command("harvest again").stdout
       == "== harvest ==\n\n{harvest_report}\n== again ==\n\n{harvest_report}"
+  })
+}
+
+test "reports that take many writes come out whole and in order" with scenarios {
+  with_tool(() => {
+    members = List.filled_by(400, at => "member member-{at} {at + 1}\n").join("")
+    text = members + List.filled_by(9, at => "split bonus{at} {at}000\n").join("")
+    write_file("many", text)
+    wanted = "== many ==\n\n{plain_report.of<Wide>(text)}"
+    expect run_command("many harvest many").stdout
+      == "{wanted}\n== harvest ==\n\n{harvest_report}\n{wanted}"
   })
 }
 
@@ -93,7 +105,7 @@ test "--compare refuses what a plain run does" with scenarios {
 }
 
 fn outcome<F: Form>(text: Str) -> Text {
-  report.of<F>(text).utf8_lossy() catch problem { problem.message }
+  report.printed<F>(text).flatten().utf8_lossy() catch problem { problem.message }
 }
 
 test "both forms treat a damaged ledger alike" (position: u16, new_byte: u8?) {

@@ -1,7 +1,8 @@
 // The report, made the plain way: each entry is read and added in turn, and each cell is a Text.
 // The fast code has to print the same.
 import unicode { Align }
-import ./figures { Allocation, Figures }
+import ./amount { Amount }
+import ./figures { Figures }
 import ./form { Form }
 import ./ledger { Ledger, Side }
 
@@ -18,9 +19,13 @@ pub fn of<F: Form>(ledger_text: Str) -> Text {
   }
 
   tables.push(totals_table(books, found))
-  if not books.members.is_empty() { tables.push(allocation_table(books, "net", found.net)) }
+  parts = found.all_parts()
+  if not books.members.is_empty() {
+    tables.push(allocation_table(books, "net", found.net, parts[0]))
+  }
+
   for at, split in books.splits {
-    tables.push(allocation_table(books, split.name, found.splits[at]))
+    tables.push(allocation_table(books, split.name, split.amount, parts[at + 1]))
   }
 
   tables.join("\n")
@@ -53,20 +58,25 @@ fn totals_table<F: Form>(books: Ledger<F>, found: Figures<F>) -> Text {
   rows: List<List<Text>> = [
     ["Sales", found.sales.text(books.scale)],
     ["Bills", found.bills.text(books.scale)],
-    ["Net", found.net.whole.text(books.scale)],
+    ["Net", found.net.text(books.scale)],
   ]
 
   lay_out(["Totals", "Amount"], rows, number_columns: [1])
 }
 
-fn allocation_table<F: Form>(books: Ledger<F>, name: Str, allocation: Allocation<F>) -> Text {
+fn allocation_table<F: Form>(
+  books: Ledger<F>,
+  name: Str,
+  whole: Amount<F>,
+  parts: [Amount<F>],
+) -> Text {
   var rows = List<List<Text>>()
   for at, member in books.members {
-    part = allocation.parts[at]
+    part = parts[at]
     rows.push([member.name, member.shares.text(0), part.text(part.places)])
   }
 
-  rows.push(["Total", "", allocation.whole.text(books.scale)])
+  rows.push(["Total", "", whole.text(books.scale)])
   lay_out(["Split of {name}", "Shares", "Part"], rows, number_columns: [1, 2])
 }
 

@@ -1,9 +1,10 @@
 // Does a ledger's work in both forms, and says which is faster.
 import unicode
 import extra/timing { Comparison }
-import ./figures
+import ./amount { Amount }
+import ./figures { Figures }
 import ./form { Form }
-import ./ledger { Problem }
+import ./ledger { Ledger, Problem }
 import ./limbs { Limbs }
 import ./report
 import ./wide { Wide }
@@ -27,7 +28,7 @@ pub data Timing {
 type Outcome = printed(List<u8>) | refused(Problem)
 
 fn outcome<F: Form>(ledger_text: Str) -> Outcome {
-  Outcome.printed(report.of<F>(ledger_text)) catch problem { :refused(problem) }
+  Outcome.printed(report.printed<F>(ledger_text).flatten()) catch problem { :refused(problem) }
 }
 
 // Returns the report that both forms give, or fails with the problem that both find.
@@ -41,6 +42,12 @@ pub fn agreed_report(ledger_text: Str) -> List<u8> {
   }
 }
 
+fn arithmetic<F: Form>(books: Ledger<F>) -> (Figures<F>, List<List<Amount<F>>>) {
+  found = figures.of(books)
+  parts = found.all_parts()
+  (found, parts)
+}
+
 // Takes about a second, or longer for a ledger so large that one pass takes 40 ms.
 pub fn time(file_name: Str, ledger_text: Str) -> List<Timing> {
   in_limbs = timing.inputs([report.work_out<Limbs>(ledger_text, keeps_entries: true).0])
@@ -48,10 +55,10 @@ pub fn time(file_name: Str, ledger_text: Str) -> List<Timing> {
   as_text = timing.inputs([ledger_text])
 
   measured = timing.run(timing.Options { time_per_case: 250ms, rounds: 50 }, (edit bench) => {
-    bench.time("limbs arithmetic", in_limbs, books => figures.of(books))
-    bench.time("wide arithmetic", in_wide, books => figures.of(books))
-    bench.time("limbs whole_job", as_text, text => report.of<Limbs>(text))
-    bench.time("wide whole_job", as_text, text => report.of<Wide>(text))
+    bench.time("limbs arithmetic", in_limbs, books => arithmetic(books))
+    bench.time("wide arithmetic", in_wide, books => arithmetic(books))
+    bench.time("limbs whole_job", as_text, text => report.printed<Limbs>(text))
+    bench.time("wide whole_job", as_text, text => report.printed<Wide>(text))
   })
 
   lines = ledger_text.lines().size

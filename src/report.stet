@@ -1,11 +1,11 @@
 // Lays a ledger's figures out for the bookkeeper.
 import printf
 import unicode { Align }
-import ./figures { Figures }
+import ./figures { Allocations, Figures }
 import ./form { Form }
 import ./ledger { Ledger, Side }
 import ./quick
-import ./roster
+import ./roster { Roster }
 
 // A shorter ledger has too few entries of each shape to repay learning them.
 const min_quick_size = 16 * 1024
@@ -26,9 +26,21 @@ pub fn work_out<F: Form>(text: Str, keeps_entries: Bool = false) -> (Ledger<F>, 
   (books, found)
 }
 
-// Does the whole job in one form, from a ledger's text to its report.
-pub fn of<F: Form>(ledger_text: Str) -> List<u8> {
+// All that's needed to print a ledger's report, which is far less than the report itself. It's
+// printed in pieces: first the accounts and totals, and then a table for each amount that's split.
+pub type Report<F: Form> {
+  totals: Text,
+  members: Roster,
+  split_names: List<Text>,
+  allocations: Allocations<F>?,
+}
+
+pub fn of<F: Form>(ledger_text: Str) -> Report<F> {
   (books, found) = work_out<F>(ledger_text)
+  from(books, found)
+}
+
+pub fn from<F: Form>(books: Ledger<F>, take found: Figures<F>) -> Report<F> {
   var tables = List<Text>()
   for side in Side.all {
     if books.accounts.any(account => account.side == side) {
@@ -37,18 +49,38 @@ pub fn of<F: Form>(ledger_text: Str) -> List<u8> {
   }
 
   tables.push(totals_table(books, found))
-  var out = tables.join("\n").into_bytes()
-  if books.members.is_empty() { return out }
-
-  members = roster.of(books.members)
-  for at, allocation in [found.net] + found.splits {
-    name = if at == 0 { "net" } else { books.splits[at - 1].name[..] }
-    whole = allocation.whole.shortest(books.scale) catch _ { panic("it was split at this scale") }
-    out.push('\n')
-    members.add_table(edit out, name, whole, allocation.parts)
+  Report {
+    totals: tables.join("\n"),
+    members: roster.of(books.members),
+    split_names: books.splits.map(split => split.name),
+    allocations: found.allocations,
   }
+}
 
-  out
+pub fn Report.piece_count(self) -> Int { 1 + (@allocations?.wholes.size else 0) }
+
+// Roughly how many bytes a piece has.
+pub fn Report.piece_size(self, piece: Int) -> Int {
+  if piece == 0 { @totals.size } else { @members.table_size() }
+}
+
+pub fn Report.add_piece(self, edit out: List<u8>, piece: Int) {
+  if piece == 0 { return out.extend(@totals) }
+
+  allocations = @allocations else panic("only a ledger with members has more pieces")
+  name = if piece == 1 { "net" } else { @split_names[piece - 2][..] }
+  out.push('\n')
+  @members.add_table(edit out, name, allocations.wholes[piece - 1], allocations.parts(piece - 1))
+}
+
+// Does the whole job in one form, from a ledger's text to the pieces of its report.
+pub fn printed<F: Form>(ledger_text: Str) -> List<List<u8>> {
+  report = of<F>(ledger_text)
+  List.filled_by(report.piece_count(), piece => {
+    var out = List<u8>()
+    report.add_piece(edit out, piece)
+    out
+  })
 }
 
 pub fn heading(file_name: Str) -> Text { "== {printf.replace_control_chars(file_name)} ==\n" }
@@ -80,7 +112,7 @@ fn totals_table<F: Form>(books: Ledger<F>, found: Figures<F>) -> Text {
   rows: List<List<Text>> = [
     ["Sales", found.sales.text(books.scale)],
     ["Bills", found.bills.text(books.scale)],
-    ["Net", found.net.whole.text(books.scale)],
+    ["Net", found.net.text(books.scale)],
   ]
 
   lay_out(["Totals", "Amount"], rows, number_columns: [1])

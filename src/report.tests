@@ -6,8 +6,8 @@ import ./wide { Wide }
 
 fn check_as_plain(text: Str) {
   wanted = plain_report.of<Wide>(text) catch problem { "{problem}" }
-  expect (of<Wide>(text).utf8_lossy() catch problem { "{problem}" }) == wanted
-  expect (of<Limbs>(text).utf8_lossy() catch problem { "{problem}" }) == wanted
+  expect (printed<Wide>(text).flatten().utf8_lossy() catch problem { "{problem}" }) == wanted
+  expect (printed<Limbs>(text).flatten().utf8_lossy() catch problem { "{problem}" }) == wanted
 }
 
 test "a made-up ledger has the plain report" (seed: u64) {
@@ -39,5 +39,5 @@ test "the order of a long ledger decides whether its running total fits" {
 
 test "zeros at the end of a number take up no room in a long ledger" {
   text = lengthened("{"sale corn 1.000\n".repeat(3)}sale corn 1{"0".repeat(34)}")
-  expect of<Wide>(text).contains("1{"0".repeat(33)}3.00")
+  expect printed<Wide>(text).flatten().contains("1{"0".repeat(33)}3.00")
 }

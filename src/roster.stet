@@ -72,6 +72,9 @@ const printable = ascii_set_where(byte => byte is ' '..='~')
 
 fn is_plain(text: Str) -> Bool { text.skip(0, printable) == text.size }
 
+// Roughly how many bytes a table has.
+pub fn Roster.table_size(self) -> Int { 2 * (@names.size + @shares.size) }
+
 // `parts` has one for each member. They have the places of `whole`, and none is larger.
 pub fn Roster.add_table<F: Form>(
   self,
