@@ -5,6 +5,7 @@ import cli
 import cores
 import io
 import system
+import ./reading
 import ./ledger { Problem }
 import ./race { Timing }
 import ./report { Report }
@@ -110,7 +111,7 @@ fn compare(files: Files) {
 fn run(options: Options) {
   if options.compare { return compare(options.files) }
 
-  print_reports(options.files, options.files.map(file => report_on(file)))
+  print_reports(options.files, reading.reports_on(options.files, file => report_on(file)))
 }
 
 // Prints the message on standard error, with any control characters escaped, and returns the code.

@@ -68,6 +68,48 @@ test "a ledger that's refused stops every report" with scenarios {
   })
 }
 
+// This is long enough to be read in several chunks.
+fn long_ledger(middle: Str) -> Text {
+  half = "sale corn 843.57 bu at 4.3275\nbill crème 412.80  # payé\n".repeat(2000)
+  "member Ana 1\n{half}{middle}\n{half}bill feed 1"
+}
+
+test "long ledgers that are read at the same time have their plain reports" with scenarios {
+  set_time_limit(120s)
+  with_tool(() => {
+    texts: List<Text> = [
+      "\u{feff}{long_ledger("split bonus 5")}",
+      long_ledger("sale oats 1 #{"-".repeat(300_000)}"),
+      long_ledger("sale corn 1{"0".repeat(29)} bu for 0\nsale corn -1{"0".repeat(29)} bu for 0"),
+      long_ledger(
+        "{"sale rye 1.000\n".repeat(2)}sale rye 1{"0".repeat(34)}\nsale rye -1{"0".repeat(34)}"
+      ),
+    ]
+
+    for at, text in texts { write_file("y{at}", text) }
+    wanted = List.filled_by(4, at => "== y{at} ==\n\n{plain_report.of<Wide>(texts[at])}")
+    expect run_command("y0 y1 y2 y3") == CommandResult { stdout: wanted.join("\n") }
+  })
+}
+
+test "the first problem in several long ledgers is the one that's named" with scenarios {
+  set_time_limit(120s)
+  with_tool(() => {
+    write_file("good", long_ledger(""))
+    write_file("typo", long_ledger("sale corn 843,57 bu at 4.3275"))
+    write_file("marked", long_ledger("\u{feff}sale corn 1"))
+    write_file("short", "sold")
+    write_file("latin1", concat([long_ledger("sold"), " # ", [u8(0xe9)]]))
+
+    expect run_command("good typo short latin1")
+      == stopped(1, "typo:4002: 843,57 isn't a number such as 1200.5 or -4.3275")
+    expect run_command("marked missing")
+      == stopped(1, "marked:4002: expected scale, member, sale, bill or split")
+    expect run_command("good latin1 typo") == run_command("latin1")
+    expect run_command("good latin1 typo").exit_code == 2
+  })
+}
+
 test "a file that can't be read, or isn't named, exits with 2" with scenarios {
   with_tool(() => {
     expect run_command("x") == stopped(2, "\"x\": no such file or folder")

@@ -53,4 +53,7 @@ for part, held in zip(parts, shares):
     last_place = Fraction(1, 10 ** len(part.split(".")[1]))
     assert abs(Fraction(part) - net * held / sum(shares)) < last_place, part
 
+# Several files are read in chunks, on several cores.
+assert run(*["large"] * 5) == "\n".join([f"== large ==\n\n{report}"] * 5)
+
 assert run("--compare", "large").startswith(report + "\nBoth forms gave the same digits.\n")

@@ -29,6 +29,10 @@ expect_line err '^farm-ledger: wrong:1: '
 expect_exit 2 "$PROGRAM" missing
 expect_line err 'no such file or folder'
 
+# A pipe can be one of several files.
+expect_exit 0 sh -c 'cat eggs | "$PROGRAM" eggs /dev/stdin'
+[ "$(grep -c '^eggs ' out)" = 2 ] || { echo "expected two reports, but got: $(cat out)"; exit 1; }
+
 if [ -w /dev/full ]; then
   expect_exit 3 sh -c '"$PROGRAM" eggs > /dev/full'
 fi
