@@ -14,8 +14,8 @@ pub data Halves { high: Half, low: Half }
 pub const small_limit = 1_000_000_000
 pub type Small = u32 where it < small_limit
 
-// The numbers that are added up in bulk have at most eight digits.
-pub const short_limit = 100_000_000
+// The numbers that are added up in bulk have at most eight digits, and so 28 bits.
+pub const short_limit = 1 << 28
 pub type Short = u32 where it < short_limit
 
 pub const max_exponent = max_digits - 1

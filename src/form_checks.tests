@@ -85,12 +85,13 @@ pub fn check_powers<F: Form>() {
 
 // The largest numbers fill a column soonest.
 pub fn check_sums<F: Form>() {
-  for count in [0, 1, 31, 1792, 1793, 1845, 6000] {
-    left = List.filled_by(count, at => Short(99_999_999 - at))
-    right = List.filled(count, Short(99_999_999))
+  largest = form.short_limit - 1
+  for count in [0, 1, 31, 256, 257, 1845, 6000] {
+    left = List.filled_by(count, at => Short(largest - at))
+    right = List.filled(count, Short(largest))
     sum = whole(left.sum(number => Int(number)))
     expect exact(F.sum(left)) == sum
-    expect exact(F.sum_of_products(left, right)) == sum.mul_int(99_999_999)
+    expect exact(F.sum_of_products(left, right)) == sum.mul_int(largest)
   }
 }
 

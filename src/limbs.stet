@@ -5,7 +5,7 @@ import ./form {
 
 const limb_digits = 9
 const base = 1_000_000_000
-const max_terms = 1792  // A u64 holds this many products of short numbers.
+const max_terms = 256  // A u64 holds this many products of short numbers.
 
 type Limb = u32 where it < base
 

@@ -9,13 +9,13 @@ pub const window = 64
 
 // The lines that end within this many bytes are outlined together.
 pub const block_size = 8192
-pub const padded_size = block_size + window
+pub const padded_size = block_size + 1 + window
 
 const max_lines = 448
 
 pub const slot_bits = 14
 pub type Slot = u16 where it < 1 << slot_bits
-pub type Offset = u16 where it <= block_size
+pub type Offset = u16 where it <= block_size + 1
 
 // - `starts` has one more item than there are lines.
 // - `inks` has a bit for each byte before a line's comment or end that isn't a space or a tab. The
@@ -33,7 +33,7 @@ pub fn Outlines.read(edit self, block: [u8]) {
   require block.size == padded_size
 
   @find_lines(block)
-  @describe_lines(block)
+  describe_lines(block, @starts[..@count], edit @inks[..@count], edit @slots[..@count])
 }
 
 simd fn Outlines.find_lines(edit self, block: [u8]) {
@@ -43,16 +43,17 @@ simd fn Outlines.find_lines(edit self, block: [u8]) {
   for at in 0..block_size by window {
     if count > max_lines - window { break }
 
-    // Three are always stored, so that the usual cases take no branch that's hard to predict.
+    // Three are always stored, so that the usual cases take no branch that's hard to predict. Any
+    // that are spare are overwritten, or are past the count.
     var ends = masks.bitmask_x64(k => block[at + k] == '\n')
     found = ends.count_ones()
     for k in 1..=3 {
-      @starts[count + k] = Offset(at + (ends | (1 << 63)).trailing_zeros() + 1)
+      @starts[count + k] = Offset(at + ends.trailing_zeros() + 1)
       ends = masks.clear_first_set_bit(ends)
     }
 
     for k in 4..=found {
-      @starts[count + k] = Offset(at + (ends | (1 << 63)).trailing_zeros() + 1)
+      @starts[count + k] = Offset(at + ends.trailing_zeros() + 1)
       ends = masks.clear_first_set_bit(ends)
     }
 
@@ -62,17 +63,18 @@ simd fn Outlines.find_lines(edit self, block: [u8]) {
   @count = count
 }
 
-simd fn Outlines.describe_lines(edit self, block: [u8]) {
-  require block.size == padded_size
+// This takes slices, since a loop over a record's fields gets no version for AVX-512.
+simd fn describe_lines(block: [u8], starts: [Offset], edit inks: [u64], edit slots: [Slot]) {
+  require block.size == padded_size, inks.size == starts.size, slots.size == starts.size
 
-  for at in 0..@count {
-    start = Int(@starts[at])
+  for at in 0..starts.size {
+    start = Int(starts[at])
     line = block[start..start + window]
     stops = masks.bitmask_x64(k => (line[k] == '\n') | (line[k] == '#'))
     content = (stops -% 1) & ~stops
     ink = (masks.bitmask_x64(k => (line[k] != ' ') & (line[k] != '\t')) | (1 << 63)) & content
-    @inks[at] = ink
-    @slots[at] = slot_of(line, ink, masks.bitmask_x64(k => line[k] >= '0') & content)
+    inks[at] = ink
+    slots[at] = slot_of(line, ink, masks.bitmask_x64(k => line[k] >= '0') & content)
   }
 }
 

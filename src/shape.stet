@@ -6,7 +6,7 @@ import ./batch { Batch, Notation }
 import ./form { Form, Short }
 import ./outline { window }
 
-const queue_size = 32
+const queue_size = 64
 const whitespace = ascii_set(" \t\n\r\u{c}")
 
 // Each byte of a line may be above the model's by at most its slack. That's 9 for a number's digit,
@@ -28,7 +28,8 @@ type WordStart = u8 where it <= window - 8
 
 // The numbers wait here until there are enough to convert in vector lanes.
 type Queue<F: Form> {
-  words: [[u64; 2]; queue_size] = [[0; 2]; queue_size],
+  quantities: [u64; queue_size] = [0; queue_size],
+  costs: [u64; queue_size] = [0; queue_size],
   quantity: Field,
   cost: Field,
   keeps_entries: Bool,
@@ -95,7 +96,8 @@ pub inline fn Shape.accept(edit self, line: [u8], ink: u64) -> Bool {
   if ink != @ink or masks.bitmask_x64(k => line[k] -% @model[k] > @slack[k]) != 0 { return false }
 
   queued = @queued
-  @queue.words[queued] = [line.load_le64(@quantity_at), line.load_le64(@cost_at)]
+  @queue.quantities[queued] = line.load_le64(@quantity_at)
+  @queue.costs[queued] = line.load_le64(@cost_at)
   if queued + 1 < queue_size {
     @queued = queued + 1
   } else {
@@ -118,10 +120,8 @@ simd fn Queue.flush(edit self, count: Int) {
 
   hint.no_inline()
   var quantities = [Short(0); queue_size], costs = [Short(0); queue_size]
-  for at in 0..queue_size {
-    quantities[at] = @quantity.digits_in(@words[at][0])
-    costs[at] = @cost.digits_in(@words[at][1])
-  }
+  @quantity.convert(@quantities, edit quantities)
+  @cost.convert(@costs, edit costs)
 
   if @keeps_entries {
     @batch.keep(quantities[..count], costs[..count])
@@ -130,10 +130,26 @@ simd fn Queue.flush(edit self, count: Int) {
   }
 }
 
-// Closes up the point, and then joins the digits in twos, fours and an eight.
-inline fn Field.digits_in(self, word: u64) -> Short {
-  digits = ((word & @before_point) <<% 8) | (word & @last_digits)
-  twos = (digits *% 10 +% (digits >> 8)) & 0x00ff_00ff_00ff_00ff
-  fours = (twos *% 100 +% (twos >> 16)) & 0x0000_ffff_0000_ffff
-  Short((fours & 0xffff) * 10_000 + (fours >> 32))
+// Closes up each word's point, and then joins its digits.
+inline fn Field.convert(self, words: [u64], edit numbers: [Short]) {
+  require words.size == queue_size, numbers.size == queue_size
+
+  for at in 0..queue_size by 16 {
+    var firsts = [u32(0); 16], lasts = [u32(0); 16]
+    for k in 0..16 {
+      digits = ((words[at + k] & @before_point) <<% 8) | (words[at + k] & @last_digits)
+      firsts[k] = u32.wrap(digits)
+      lasts[k] = u32(digits >> 32)
+    }
+
+    for k in 0..16 {
+      numbers[at + k] = join_four(firsts[k]) * 10_000 + join_four(lasts[k])
+    }
+  }
+}
+
+// Each product joins neighbors, and leaves the answer in a field of 7 bits, and then of 14.
+inline fn join_four(digits: u32) -> u32 {
+  twos = ((digits *% (10 * 256 + 1)) >> 8) & 0x007f_007f
+  ((twos *% (100 * 65_536 + 1)) >> 16) & 0x3fff
 }
