@@ -17,11 +17,13 @@ pub const slot_bits = 14
 pub type Slot = u16 where it < 1 << slot_bits
 pub type Offset = u16 where it <= block_size + 1
 
+// - `is_ascii` is true only if all the lines are.
 // - `starts` has one more item than there are lines.
 // - `inks` has a bit for each byte before a line's comment or end that isn't a space or a tab. The
 //   top bit is set if the window doesn't reach that far.
 // - `slots` has a hash, which is the same for entries that differ only in their numbers' digits.
 pub data Outlines {
+  is_ascii: Bool = true,
   count: Int where 0 <= it <= max_lines = 0,
   starts: [Offset; max_lines + 1] = [0; max_lines + 1],
   inks: [u64; max_lines] = [0; max_lines],
@@ -39,7 +41,7 @@ pub fn Outlines.read(edit self, block: [u8]) {
 simd fn Outlines.find_lines(edit self, block: [u8]) {
   require block.size == padded_size
 
-  var count: Size = 0
+  var count: Size = 0, not_ascii: u64 = 0
   for at in 0..block_size by window {
     if count > max_lines - window { break }
 
@@ -58,9 +60,11 @@ simd fn Outlines.find_lines(edit self, block: [u8]) {
     }
 
     count += found
+    not_ascii |= masks.bitmask_x64(k => block[at + k] >= 0x80)
   }
 
   @count = count
+  @is_ascii = not_ascii == 0
 }
 
 // This takes slices, since a loop over a record's fields gets no version for AVX-512.

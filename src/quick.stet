@@ -4,7 +4,7 @@
 // Entries lose their order and their line numbers, so a problem is only a sign that the ledger has
 // to be read again in the plain way.
 import ./form { Form }
-import ./ledger { Ledger }
+import ./ledger { Ledger, Problem }
 import ./outline { Outlines, block_size, padded_size, slot_bits, window }
 import ./shape { Shape }
 
@@ -37,12 +37,10 @@ pub fn parse<F: Form>(text: Str, keeps_entries: Bool) -> Ledger<F> {
   quick.finish().finish()
 }
 
-// `text` has whole lines.
-pub fn Reader.read(edit self, text: Str) {
+// `text` has whole lines. It's checked for UTF-8 here, while each block is in the cache.
+pub fn Reader.read(edit self, text: [u8]) {
   var at: Size = 0
-  while at + padded_size <= text.size {
-    at += @read_block(text[at..], text.bytes[at..at + padded_size])
-  }
+  while at + padded_size <= text.size { at += @read_block(text[at..], text[at..at + padded_size]) }
 
   var padded = [u8(0); padded_size]
   while at < text.size {
@@ -54,24 +52,31 @@ pub fn Reader.read(edit self, text: Str) {
 }
 
 // Reads some lines from the start of `text`, which `block` begins as, and returns their size.
-fn Reader.read_block(edit self, text: Str, block: [u8]) -> Size {
+fn Reader.read_block(edit self, text: [u8], block: [u8]) -> Size {
   require block.size == padded_size
 
   @outlines.read(block)
   if @outlines.count == 0 {
     line = text.cut('\n').0
-    _ = @plain.read_line(line)
+    _ = @plain.read_line(as_text(line))
     return min(line.size + 1, text.size)
   }
+
+  size = Int(@outlines.starts[@outlines.count])
+  if not @outlines.is_ascii { _ = as_text(text[..size]) }
 
   var at = 0
   loop {
     at = accept_lines(edit @shapes, @first_in_slot, @outlines, block, at)
-    if at == @outlines.count { return Int(@outlines.starts[at]) }
+    if at == @outlines.count { return size }
 
-    if @outlines.inks[at] != 0 { @read_other(text, block, at) }
+    if @outlines.inks[at] != 0 { @read_other(block, at) }
     at += 1
   }
+}
+
+fn as_text(bytes: [u8]) -> Str {
+  bytes.utf8() else fail Problem { line_number: none, message: "the ledger isn't UTF-8" }
 }
 
 // Returns the first line from `from` on that doesn't have the first shape in its slot.
@@ -94,7 +99,7 @@ simd fn accept_lines<F: Form>(
   outlines.count
 }
 
-simd fn Reader.read_other(edit self, text: Str, block: [u8], at: Size) {
+simd fn Reader.read_other(edit self, block: [u8], at: Size) {
   start = Int(@outlines.starts[at])
   ink = @outlines.inks[at]
   slot = @outlines.slots[at]
@@ -106,7 +111,7 @@ simd fn Reader.read_other(edit self, text: Str, block: [u8], at: Size) {
     tried += 1
   }
 
-  line = text[start..@outlines.starts[at + 1] - 1]
+  line = as_text(block[start..@outlines.starts[at + 1] - 1])
   account = @plain.read_line(line) else return
   if @shapes.size == max_shapes or tried == max_shapes_in_slot { return }
 

@@ -81,3 +81,11 @@ test "there may be more shapes than are learned" {
   expect plain_entries(text) == max_shapes + 2 * 5
   check_as_plain(text)
 }
+
+test "a comment that isn't UTF-8 is refused, even on an entry of a known shape" {
+  lines = "sale corn 12\n".repeat(each(0, 1, 629, 630, 2000))
+  text =
+    concat([lines, "sale corn 12 #", "-".repeat(each(0, 70, block_size)), [u8(0xe9)], "\n", lines])
+  var quick = reader<Wide>(keeps_entries: false)
+  expect quick.read(text) fails Problem { .. }
+}

@@ -56,8 +56,8 @@ fn read_in_chunks<F: Form>(file: io.File) -> Ledger<F> {
 
     // A line that's cut off is read again with the next chunk.
     end = if is_last { size } else { (buffer.find_last('\n') else -1) + 1 }
-    text = buffer[..end].utf8() else fail file.error(:not_utf8)
-    reader.read(if at == 0 { text.trim_prefix(ledger.byte_order_mark) } else { text })
+    text = buffer[..end]
+    reader.read(if at == 0 { text.strip_prefix(ledger.byte_order_mark) else text } else { text })
     if is_last { return reader.finish().finish() }
 
     if end == 0 { buffer.grow_by(buffer.size, 0) }
