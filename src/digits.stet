@@ -1,4 +1,5 @@
 // Prints amounts straight into a table's bytes, eight digits at a time.
+import hint
 import ./amount { Amount }
 import ./form { Form, Half, half_digits }
 
@@ -24,6 +25,26 @@ fn count_of(half: Half) -> Int { (u64(half) | 1).ilog10() + 1 }
 
 // Writes the amount with all its places, so that it ends at `end`.
 pub inline fn put<F: Form>(edit out: [u8], end: Int, number: Amount<F>) {
+  units = number.units.small() else return put_long(edit out, end, number)
+  if units >= eight_digit_limit or number.places >= 8 { return put_long(edit out, end, number) }
+
+  // The digits are stored once for the fraction, and again, further left, for the whole part.
+  digits = eight_digits(units)
+  fraction_bits = 8 * number.places
+  blank_bits = (digits | (u64(1) << (56 - fraction_bits))).trailing_zeros() & 56
+  text = digits | (zeros <<% blank_bits)
+  point = end - fraction_size(number)
+  if point < end {
+    out.store_le64(end - 8, text)
+    out[point] = '.'
+  }
+
+  out.store_le64(point - 8, (text <<% fraction_bits) | spaces)
+  if number.is_negative { out[point - 9 + number.places + (blank_bits >> 3)] = '-' }
+}
+
+simd fn put_long<F: Form>(edit out: [u8], end: Int, number: Amount<F>) {
+  hint.no_inline()
   halves = number.units.halves()
   if halves.high != 0 or number.places >= half_digits {
     text = number.text(number.places)

@@ -2,7 +2,7 @@
 import ./amount { Amount, Places, Refusal }
 import ./form { Form }
 import ./ledger { Account, Entry, Ledger, Problem }
-import ./shares { Shares }
+import ./shares { Parts, Shares }
 
 // There's no price if the quantities add up to 0.
 pub data AccountFigures<F: Form> { quantity: Amount<F>, total: Amount<F>, unit_price: Amount<F>? }
@@ -20,13 +20,13 @@ pub data Figures<F: Form> {
 // of a report, and can't be refused, so they're worked out only when they're wanted.
 pub type Allocations<F: Form> { pub readonly wholes: List<Amount<F>>, holdings: Shares<F> }
 
-pub fn Allocations.parts(self, at: Int) -> List<Amount<F>> {
+pub fn Allocations.parts(self, at: Int) -> Parts<F> {
   whole = @wholes[at]
   @holdings.split(whole, whole.places) catch _ { panic("an amount fits at its own places") }
 }
 
 // Every member's part of every amount.
-pub fn Figures.all_parts(self) -> List<List<Amount<F>>> {
+pub fn Figures.all_parts(self) -> List<Parts<F>> {
   allocations = @allocations else return []
   List.filled_by(allocations.wholes.size, at => allocations.parts(at))
 }

@@ -17,7 +17,10 @@ fn listed_in<F: Form>(text: Str) -> List<Text> {
   }
 
   amounts.extend([found.sales, found.bills, found.net])
-  amounts.extend(found.all_parts().flatten())
+  for parts in found.all_parts() {
+    amounts.append(List.filled_by(parts.units.size, at => parts.get(at)))
+  }
+
   amounts.map(figure => figure.text(0))
 }
 

@@ -39,6 +39,10 @@ pub trait Form: Plain + Copy + Equal {
   halves(self) -> Halves uses nothing
     claim result.high * half_limit + result.low == @value()
 
+  small(self) -> Small? uses nothing
+    claim (result is none) == (@value() >= small_limit)
+    claim if result is some(number) { number == @value() }
+
   power_of_ten(exponent: Exponent) -> Self uses nothing
     claim result.value() == 10.power(exponent)
 
@@ -86,14 +90,6 @@ pub spec fn Division.is_of(self, dividend: Int, divisor: Int) -> Bool {
 
 pub fn Form.zero() -> Self { Self.from_halves(Halves { high: 0, low: 0 }) }
 pub fn Form.one() -> Self { Self.from_halves(Halves { high: 0, low: 1 }) }
-
-pub fn Form.small(self) -> Small? {
-  claim (result is none) == (@value() >= small_limit)
-  claim if result is some(number) { number == @value() }
-
-  halves = @halves()
-  if halves.high == 0 { Small.of(halves.low) } else { none }
-}
 
 pub fn Form.divide(self, divisor: Self) -> Division<Self> {
   require not divisor.is_zero()

@@ -64,6 +64,11 @@ pub Limbs is Form {
   }
 
   fn halves(self) -> Halves { Halves { high: Int(@high_half()), low: Int(@low_half()) } }
+
+  fn small(self) -> Small? {
+    if @is_short() and @limbs[1] == 0 { @limbs[0] } else { none }
+  }
+
   fn power_of_ten(exponent: Exponent) -> Limbs { powers_of_ten[exponent] }
 
   fn is_zero(self) -> Bool { @is_short() and @limbs[0] == 0 and @limbs[1] == 0 }

@@ -5,6 +5,7 @@ import ./amount { Amount }
 import ./figures { Figures }
 import ./form { Form }
 import ./ledger { Ledger, Side }
+import ./shares { Parts }
 
 // Does the whole job in one form, from a ledger's text to its report.
 pub fn of<F: Form>(ledger_text: Str) -> Text {
@@ -68,11 +69,11 @@ fn allocation_table<F: Form>(
   books: Ledger<F>,
   name: Str,
   whole: Amount<F>,
-  parts: [Amount<F>],
+  parts: Parts<F>,
 ) -> Text {
   var rows = List<List<Text>>()
   for at, member in books.members {
-    part = parts[at]
+    part = parts.get(at)
     rows.push([member.name, member.shares.text(0), part.text(part.places)])
   }
 

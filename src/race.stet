@@ -1,12 +1,12 @@
 // Does a ledger's work in both forms, and says which is faster.
 import unicode
 import extra/timing { Comparison }
-import ./amount { Amount }
 import ./figures { Figures }
 import ./form { Form }
 import ./ledger { Ledger, Problem }
 import ./limbs { Limbs }
 import ./report
+import ./shares { Parts }
 import ./wide { Wide }
 
 // The whole job includes reading and printing digits, which costs more in one form than the other.
@@ -42,7 +42,7 @@ pub fn agreed_report(ledger_text: Str) -> List<u8> {
   }
 }
 
-fn arithmetic<F: Form>(books: Ledger<F>) -> (Figures<F>, List<List<Amount<F>>>) {
+fn arithmetic<F: Form>(books: Ledger<F>) -> (Figures<F>, List<Parts<F>>) {
   found = figures.of(books)
   parts = found.all_parts()
   (found, parts)

@@ -1,10 +1,12 @@
 // Lays out the table of a split. The members' names and shares are the same in every such table of
 // a ledger, so they're laid out once.
+import hint
 import unicode
 import ./amount { Amount }
 import ./digits
 import ./form { Form }
 import ./ledger { Member }
+import ./shares { Parts }
 
 const gap = 2
 const shares_heading = "Shares"
@@ -81,7 +83,7 @@ pub fn Roster.add_table<F: Form>(
   edit out: List<u8>,
   name: Str,
   whole: Amount<F>,
-  parts: [Amount<F>],
+  parts: Parts<F>,
 ) {
   title = cell_of("Split of {name}")
   shares_start = max(title.width, @name_width) + gap
@@ -91,28 +93,82 @@ pub fn Roster.add_table<F: Form>(
 
   var at = out.size
   extra = title.text.size - title.width
-  out.grow_by((parts.size + 2) * (width + 1) + extra + @extra_bytes.sum(), ' ')
+  out.grow_by((parts.units.size + 2) * (width + 1) + extra + @extra_bytes.sum(), ' ')
   put_text(edit out, at, title.text)
   at += extra
   put_text(edit out, at + shares_end - shares_heading.size, shares_heading)
   put_text(edit out, at + width - part_heading.size, "{part_heading}\n")
   at += width + 1
 
-  var name_start = 0
-  for index, part in parts {
-    surplus = if @extra_bytes.is_empty() { 0 } else { @extra_bytes[index] }
-    end = at + surplus + width
-    digits.put(edit out, end, part)
-    out[end] = '\n'
-    put_text(edit out, at + surplus + shares_start, @shares.chunk(index, @shares_width))
-    put_text(edit out, at, @names[name_start..name_start + @name_width + surplus])
-    name_start += @name_width + surplus
-    at = end + 1
+  // The parts come first, since they may overshoot into the shares.
+  if @extra_bytes.is_empty() {
+    end = at + parts.units.size * (width + 1)
+    edit rows = out[at..end]
+    put_parts(edit rows, width + 1, parts)
+    put_column(edit rows, width + 1, shares_start, @shares, @shares_width)
+    put_column(edit rows, width + 1, 0, @names, @name_width)
+    at = end
+  } else {
+    var name_start = 0
+    for index, surplus in @extra_bytes {
+      edit row = out[at..=at + width + surplus]
+      cell = @names[name_start..name_start + @name_width + surplus]
+      end_row(edit row, parts.get(index))
+      put_text(edit row, shares_start + surplus, @shares.chunk(index, @shares_width))
+      put_text(edit row, 0, cell)
+      (at, name_start) = (at + row.size, name_start + cell.size)
+    }
   }
 
+  end_row(edit out[at..], whole)
   put_text(edit out, at, total_label)
-  digits.put(edit out, at + width, whole)
-  out[at + width] = '\n'
 }
 
-inline fn put_text(edit out: [u8], at: Int, text: [u8]) { out[at..at + text.size].copy_from(text) }
+simd fn put_parts<F: Form>(edit rows: [u8], row_size: Size, parts: Parts<F>) {
+  hint.no_inline()
+  var at: Size = 0
+  for index in 0..parts.units.size {
+    end_row(edit rows[at..at + row_size], parts.get(index))
+    at += row_size
+  }
+}
+
+inline fn end_row<F: Form>(edit row: [u8], part: Amount<F>) {
+  row[row.size - 1] = '\n'
+  digits.put(edit row, row.size - 1, part)
+}
+
+// Puts a cell of `size` bytes in each row. Most cells take only two moves, which may overlap.
+fn put_column(edit rows: [u8], row_size: Size, start: Size, cells: [u8], size: Size) {
+  hint.no_inline()
+  if 8 <= size <= 16 {
+    each_cell(edit rows, row_size, start, cells, size, (edit to, from) => {
+      to.store_le64(0, from.load_le64(0))
+      to.store_le64(size - 8, from.load_le64(size - 8))
+    })
+  } else if 4 <= size < 8 {
+    each_cell(edit rows, row_size, start, cells, size, (edit to, from) => {
+      to.store_le32(0, from.load_le32(0))
+      to.store_le32(size - 4, from.load_le32(size - 4))
+    })
+  } else {
+    each_cell(edit rows, row_size, start, cells, size, (edit to, from) => to.copy_from(from))
+  }
+}
+
+inline fn each_cell(
+  edit rows: [u8],
+  row_size: Size,
+  start: Size,
+  cells: [u8],
+  size: Size,
+  put: fn(edit [u8], [u8]),
+) {
+  var to = start, from: Size = 0
+  while from < cells.size {
+    put(edit rows[to..to + size], cells[from..from + size])
+    (to, from) = (to + row_size, from + size)
+  }
+}
+
+fn put_text(edit out: [u8], at: Int, text: [u8]) { out[at..at + text.size].copy_from(text) }

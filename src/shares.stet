@@ -1,6 +1,4 @@
 // Splits an amount in proportion to shares.
-part proofs/shares
-
 import ./amount { Amount, Places, Refusal }
 import ./apportion
 import ./form { Form, Small, small_limit }
@@ -52,35 +50,49 @@ pub fn of<F: Form>(shares: [Amount<F>]) -> Shares<F> {
   Shares { weights: :small(small), total }
 }
 
+// The parts of one amount, which all have its sign and places.
+pub type Parts<F: Form> {
+  pub readonly is_negative: Bool,
+  pub readonly places: Places,
+  pub readonly units: List<F>,
+}
+
+pub fn Parts.get(self, at: Int) -> Amount<F> {
+  claim result.places == @places
+  claim result.signed_units() == @sign() * @units[at].value()
+
+  amount.new(@is_negative, @units[at], @places)
+}
+
+spec fn Parts.sign(self) -> Int {
+  if @is_negative { -1 } else { 1 }
+}
+
+// The sum of the parts times 10^places, if `places` is at least their own.
+spec fn Parts.sum_at(self, places: Int) -> Int {
+  @sign() * sum_of(@units) * 10.power(places - @places)
+}
+
 // Returns a part for each share. The parts have `scale` places, or more if the amount needs them.
-pub fn Shares.split(self, whole: Amount<F>, scale: Places) -> List<Amount<F>> {
+pub fn Shares.split(self, whole: Amount<F>, scale: Places) -> Parts<F> {
   spec finest = max(whole.places, scale)
   claim fails == (whole.units.value() * 10.power(finest - whole.places) >= form.limit())
-  claim if succeeds {
-    result.sum(part => part.units_at(finest)) == whole.units_at(finest)
-  }
-
-  claim if succeeds { result.size == @weights.count() }
-  claim if succeeds {
-    every part in result { scale <= part.places <= finest }
-  }
+  tested claim if succeeds { result.sum_at(finest) == whole.units_at(finest) }
+  tested claim if succeeds { result.units.size == @weights.count() }
+  claim if succeeds { scale <= result.places <= finest }
 
   exact = whole.shortest(scale)
-  magnitudes = match @weights {
+  units = match @weights {
     :small(weights) => split_by_small(exact.units, weights, @total)
     :large(weights) => split_by_large(exact.units, weights, @total)
   }
 
-  parts = magnitudes.map(units => amount.new(exact.is_negative, units, exact.places))
-
-  spec factor = (if exact.is_negative { -1 } else { 1 }) * 10.power(finest - exact.places)
-  proof scaled_parts(magnitudes, parts, finest, factor)
-  parts
+  Parts { is_negative: exact.is_negative, places: exact.places, units }
 }
 
 // Gives the same parts as `split_by_large`, with one division in all. Each weight gets its multiple
 // of the quotient exactly, so only the remainder has to be rounded.
-fn split_by_small<F: Form>(units: F, weights: [Small], total: F) -> List<F> {
+simd fn split_by_small<F: Form>(units: F, weights: [Small], total: F) -> List<F> {
   proved require total.value() > 0 and total.value() == weights.sum()
   tested claim sum_of(result) == units.value() and result.size == weights.size
 
@@ -91,10 +103,14 @@ fn split_by_small<F: Form>(units: F, weights: [Small], total: F) -> List<F> {
     total.small() else panic("the weights are small only if their total is"),
   )
 
-  List.filled_by(weights.size, at => {
-    each.quotient.times_small_plus(weights[at], rest[at])
+  quotient = each.quotient
+  var parts = List.filled(weights.size, F.zero())
+  for at, edit part in parts {
+    part = quotient.times_small_plus(weights[at], rest[at])
       else panic("a part is no larger than the whole")
-  })
+  }
+
+  parts
 }
 
 // Rounds each part down, and gives the units that are left over to the parts that lost the most,

@@ -7,7 +7,7 @@ import ./wide { Wide }
 fn parts_in<F: Form>(whole: Str, shares: Str, scale: Places) -> Text {
   holdings = shares.words().map(share => amount.parse<F>(share))
   found = of(holdings).split(amount.parse<F>(whole), scale) catch refusal { return refusal.name }
-  found.map(part => part.text(part.places)).join(" ")
+  List.filled_by(found.units.size, at => found.get(at).text(found.places)).join(" ")
 }
 
 // Returns the parts that both forms give, or the name of their refusal.

@@ -37,6 +37,10 @@ pub Wide is Form {
     Halves { high: Int(high), low: Int(low) }
   }
 
+  fn small(self) -> Small? {
+    if @bits.high == 0 { Small.of(@bits.low) } else { none }
+  }
+
   fn power_of_ten(exponent: Exponent) -> Wide { powers_of_ten[exponent] }
 
   fn is_zero(self) -> Bool { @bits == u128.zero }
