@@ -33,6 +33,18 @@ pub fn Batch.keep(edit self, quantities: [Short], costs: [Short]) {
   @costs.extend(costs)
 }
 
+pub fn Batch.is_like(self, other: Batch<F>) -> Bool {
+  @quantity == other.quantity and @cost == other.cost and @is_per_unit == other.is_per_unit
+}
+
+// Takes over the other batch's entries.
+pub fn Batch.absorb(edit self, other: Batch<F>) {
+  require @is_like(other)
+
+  @sums = @sums.plus(other.sums)
+  @keep(other.quantities, other.costs)
+}
+
 // Returns the quantity and the cost of all the entries.
 pub fn Batch.totals(self) -> (Amount<F>, Amount<F>) {
   sums = @sums_with(@quantities, @costs)
@@ -44,8 +56,12 @@ pub fn Batch.totals(self) -> (Amount<F>, Amount<F>) {
 
 fn Batch.sums_with(self, quantities: [Short], costs: [Short]) -> Sums<F> {
   cost = if @is_per_unit { F.sum_of_products(quantities, costs) } else { F.sum(costs) }
+  @sums.plus(Sums { quantity: F.sum(quantities), cost })
+}
+
+fn Sums.plus(self, other: Sums<F>) -> Sums<F> {
   Sums {
-    quantity: @sums.quantity.plus(F.sum(quantities)) else panic("there are under 10^20 entries"),
-    cost: @sums.cost.plus(cost) else panic("there are under 10^20 entries"),
+    quantity: @quantity.plus(other.quantity) else panic("there are under 10^19 entries"),
+    cost: @cost.plus(other.cost) else panic("there are under 10^19 entries"),
   }
 }

@@ -18,8 +18,11 @@ fn check_totals<F: Form>(seed: u64, is_per_unit: Bool) {
 
   var batch = new<F>(quantity, cost, is_per_unit)
   cut = rng.below(costs.size + 1)
-  batch.add(quantities[..cut], costs[..cut])
-  batch.keep(quantities[cut..], costs[cut..])
+  batch.add(quantities[..cut / 2], costs[..cut / 2])
+  var other = new<F>(quantity, cost, is_per_unit)
+  other.add(quantities[cut / 2..cut], costs[cut / 2..cut])
+  other.keep(quantities[cut..], costs[cut..])
+  batch.absorb(other)
   (found_quantity, found_cost) = batch.totals()
 
   wanted_costs = List.filled_by(costs.size, at => {

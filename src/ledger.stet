@@ -67,7 +67,26 @@ pub fn Reader.finish(take self) -> Ledger<F> {
 }
 
 pub fn Reader.add_batch(edit self, account_number: Int, take batch: Batch<F>) {
-  @accounts[account_number].batches.push(batch)
+  edit batches = @accounts[account_number].batches
+  match batches.find_where(known => known.is_like(batch)) {
+    some(at) => batches[at].absorb(batch)
+    none => batches.push(batch)
+  }
+}
+
+// Forgets the account's latest entry, so that it can be put in a batch instead.
+pub fn Reader.take_back(edit self, account_number: Int) { @accounts[account_number].entries.pop() }
+
+// Adds what another reader found in the next part of the same ledger.
+pub fn Reader.append(edit self, take later: Reader<F>) {
+  if later.scale is some(places) { @read_scale("{places}") }
+  for key, member in later.members { @add_member(key, member) }
+  @splits.append(take later.splits)
+  for account in take later.accounts {
+    number = @account_number(account.side, account.item, account.unit)
+    @accounts[number].entries.append(take account.entries)
+    for batch in take account.batches { @add_batch(number, batch) }
+  }
 }
 
 // Returns the number of the line's account, if it's an entry.
@@ -111,9 +130,12 @@ fn Reader.read_member(edit self, name: Str, word: Str) {
   shares = @number(word)
   if shares.is_negative or shares.is_zero() { fail @problem("shares must be more than 0") }
 
-  key = unicode.name_key(name)
-  if @members.has(key) { fail @problem("{name} is already a member") }
-  @members[key] = Member { name, shares }
+  @add_member(unicode.name_key(name), Member { name, shares })
+}
+
+fn Reader.add_member(edit self, take key: Text, take member: Member<F>) {
+  if @members.has(key) { fail @problem("{member.name} is already a member") }
+  @members[key] = member
 }
 
 fn Reader.read_entry(edit self, side: Side, words: [Str]) -> Int {

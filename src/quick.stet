@@ -3,6 +3,7 @@
 //
 // Entries lose their order and their line numbers, so a problem is only a sign that the ledger has
 // to be read again in the plain way.
+import parallel
 import ./form { Form }
 import ./ledger { Ledger, Problem }
 import ./outline { Outlines, block_size, padded_size, slot_bits, window }
@@ -11,6 +12,10 @@ import ./shape { Shape }
 // Beyond these, entries of new shapes are read in the plain way.
 const max_shapes = 8192
 const max_shapes_in_slot = 8
+
+// Each part has to learn the shapes for itself.
+const min_part_size = 256 * 1024
+const max_parts = 4
 
 const no_shape: u16 = 0xffff
 
@@ -31,10 +36,31 @@ pub fn reader<F: Form>(keeps_entries: Bool) -> Reader<F> {
   Reader { plain: ledger.reader(), keeps_entries, first_in_slot }
 }
 
+// A long text is cut into parts, which are read on several cores.
 pub fn parse<F: Form>(text: Str, keeps_entries: Bool) -> Ledger<F> {
-  var quick = reader<F>(keeps_entries)
-  quick.read(text.trim_prefix(ledger.byte_order_mark))
-  quick.finish().finish()
+  parts = (text.size / min_part_size).clamp(1, max_parts)
+  parse_in_parts(text.trim_prefix(ledger.byte_order_mark), parts, keeps_entries)
+}
+
+fn parse_in_parts<F: Form>(text: [u8], parts: Int, keeps_entries: Bool) -> Ledger<F> {
+  require 1 <= parts <= max_parts
+
+  var readers = parallel.filled_by(parts, part => {
+    var quick = reader<F>(keeps_entries)
+    quick.read(text[part_start(text, part, parts)..part_start(text, part + 1, parts)])
+    quick.finish()
+  })
+
+  var whole = readers.remove(0)
+  for later in take readers { whole.append(later) }
+  whole.finish()
+}
+
+fn part_start(text: [u8], part: Int, parts: Int) -> Int {
+  if part == 0 { return 0 }
+
+  from = text.size * part / parts
+  min(from + text[from..].find_or_end('\n') + 1, text.size)
 }
 
 // `text` has whole lines. It's checked for UTF-8 here, while each block is in the cache.
@@ -115,7 +141,9 @@ simd fn Reader.read_other(edit self, block: [u8], at: Size) {
   account = @plain.read_line(line) else return
   if @shapes.size == max_shapes or tried == max_shapes_in_slot { return }
 
-  @shapes.push(shape.of<F>(line, ink, @keeps_entries) else return)
+  var learned = shape.of<F>(line, ink, @keeps_entries) else return
+  if learned.accept(block[start..start + window], ink) { @plain.take_back(account) }
+  @shapes.push(learned)
   edit link = if last == no_shape { @first_in_slot[slot] } else { @links[last].next_in_slot }
   link = u16(@links.size)
   @links.push(Link { account })

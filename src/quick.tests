@@ -1,5 +1,7 @@
+import random
 import ./figures
 import ./limbs { Limbs }
+import ./made_up
 import ./wide { Wide }
 
 // Lists each account, with its quantity and its total.
@@ -31,10 +33,10 @@ const entries: List<Text> = [
   "  sale\tmaïs\t-99999999\tkg\tat\t-0.000001",
 ]
 
-test "only the first entry of a shape is read in the plain way" {
+test "ordinary entries are all put in batches" {
   line = each(entries)
   text = "\u{feff}{"{line}\n{line}  # paid\n\n".repeat(300)}"
-  expect plain_entries(text) == 1
+  expect plain_entries(text) == 0
   check_as_plain(text)
 }
 
@@ -71,14 +73,14 @@ test "a block may have more lines than are outlined at once" {
 test "items that share a slot are kept apart" {
   lines = List.filled_by(20, at => "sale a-long-name-{at + 10}-with-much-the-same-at-each-end 5\n")
   text = lines.join("").repeat(3)
-  expect plain_entries(text) == 3 * 20 - 2 * max_shapes_in_slot
+  expect plain_entries(text) == 3 * (20 - max_shapes_in_slot)
   check_as_plain(text)
 }
 
 test "there may be more shapes than are learned" {
   set_time_limit(120s)
   text = List.filled_by(max_shapes + 5, at => "sale item{at} 5\n").join("").repeat(2)
-  expect plain_entries(text) == max_shapes + 2 * 5
+  expect plain_entries(text) == 2 * 5
   check_as_plain(text)
 }
 
@@ -88,4 +90,29 @@ test "a comment that isn't UTF-8 is refused, even on an entry of a known shape" 
     concat([lines, "sale corn 12 #", "-".repeat(each(0, 70, block_size)), [u8(0xe9)], "\n", lines])
   var quick = reader<Wide>(keeps_entries: false)
   expect quick.read(text) fails Problem { .. }
+}
+
+fn outcome_in_parts(text: Str, parts: Int) -> Text {
+  {
+    books = parse_in_parts<Wide>(text, parts, keeps_entries: parts == 2)
+    "{accounts_of(books)} {books.scale} {books.members.map(it => (it.name, it.shares.text(0)))}"
+      + " {books.splits.map(it => (it.name, it.amount.text(0)))}"
+  } catch _ {
+    "refused"
+  }
+}
+
+test "a ledger is the same in any number of parts" (seed: u64) {
+  var rng = random.new(seed)
+  text = made_up.ledger(edit rng, max_copies: 10)
+  for parts in 2..=max_parts {
+    expect outcome_in_parts(text, parts) == outcome_in_parts(text, 1)
+  }
+}
+
+test "a scale or a member can't be given again in a later part" {
+  (first, again) = each(("scale 2", "scale 2"), ("member Ana 1", "member ANA 2"))
+  text = "{first}\n{"sale corn 1\n".repeat(9)}"
+  expect outcome_in_parts(text, 2) != "refused"
+  expect outcome_in_parts(text + again, 2) == "refused"
 }

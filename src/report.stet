@@ -1,4 +1,5 @@
 // Lays a ledger's figures out for the bookkeeper.
+import parallel
 import printf
 import unicode { Align }
 import ./figures { Allocations, Figures }
@@ -9,6 +10,9 @@ import ./roster { Roster }
 
 // A shorter ledger has too few entries of each shape to repay learning them.
 const min_quick_size = 16 * 1024
+
+// A shorter report is laid out before other cores could start on it.
+const min_parallel_size = 64 * 1024
 
 // Reads a ledger and works out its figures. `keeps_entries` leaves all the arithmetic to
 // `figures.of`, so that it can be done again.
@@ -76,11 +80,18 @@ pub fn Report.add_piece(self, edit out: List<u8>, piece: Int) {
 // Does the whole job in one form, from a ledger's text to the pieces of its report.
 pub fn printed<F: Form>(ledger_text: Str) -> List<List<u8>> {
   report = of<F>(ledger_text)
-  List.filled_by(report.piece_count(), piece => {
-    var out = List<u8>()
-    report.add_piece(edit out, piece)
-    out
-  })
+  count = report.piece_count()
+  if count * report.members.table_size() < min_parallel_size {
+    return List.filled_by(count, number => report.piece(number))
+  }
+
+  parallel.filled_by(count, number => report.piece(number))
+}
+
+fn Report.piece(self, number: Int) -> List<u8> {
+  var out = List<u8>()
+  @add_piece(edit out, number)
+  out
 }
 
 pub fn heading(file_name: Str) -> Text { "== {printf.replace_control_chars(file_name)} ==\n" }
