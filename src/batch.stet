@@ -55,8 +55,8 @@ pub fn Batch.totals(self) -> (Amount<F>, Amount<F>) {
 }
 
 fn Batch.sums_with(self, quantities: [Short], costs: [Short]) -> Sums<F> {
-  cost = if @is_per_unit { F.sum_of_products(quantities, costs) } else { F.sum(costs) }
-  @sums.plus(Sums { quantity: F.sum(quantities), cost })
+  (quantity, cost) = F.sums(quantities, costs, multiplies: @is_per_unit)
+  @sums.plus(Sums { quantity, cost })
 }
 
 fn Sums.plus(self, other: Sums<F>) -> Sums<F> {

@@ -73,9 +73,9 @@ pub trait Form: Plain + Copy + Equal {
     claim (result is none) == (@value() * factor + addend >= limit())
     claim if result is some(sum) { sum.value() == @value() * factor + addend }
 
-  // No list is long enough for these two to be too large.
-  sum(numbers: [Short]) -> Self uses nothing
-  sum_of_products(left: [Short], right: [Short]) -> Self uses nothing
+  // Returns the sum of `left`, and the sum of `right`. If `multiplies`, each of the second sum's
+  // terms is a product of the two. No list is long enough for a sum to be too large.
+  sums(left: [Short], right: [Short], multiplies: Bool) -> (Self, Self) uses nothing
 
   // Divides self * factor by the divisor. The product may have 72 digits, so only the quotient has
   // to fit. Returns none for a divisor of 0 too.

@@ -90,8 +90,11 @@ pub fn check_sums<F: Form>() {
     left = List.filled_by(count, at => Short(largest - at))
     right = List.filled(count, Short(largest))
     sum = whole(left.sum(number => Int(number)))
-    expect exact(F.sum(left)) == sum
-    expect exact(F.sum_of_products(left, right)) == sum.mul_int(largest)
+    for multiplies in [false, true] {
+      (first, second) = F.sums(left, right, multiplies)
+      expect exact(first) == sum
+      expect exact(second) == (if multiplies { sum } else { whole(count) }).mul_int(largest)
+    }
   }
 }
 

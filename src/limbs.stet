@@ -110,8 +110,9 @@ pub Limbs is Form {
     if carry3 == 0 { Limbs { limbs: [p0, p1, p2, p3] } } else { none }
   }
 
-  fn sum(numbers: [Short]) -> Limbs { add_up(numbers) }
-  fn sum_of_products(left: [Short], right: [Short]) -> Limbs { add_up_products(left, right) }
+  fn sums(left: [Short], right: [Short], multiplies: Bool) -> (Limbs, Limbs) {
+    add_up(left, right, multiplies)
+  }
 
   fn times_over(self, factor: Limbs, divisor: Limbs) -> Division<Limbs>? {
     if @is_short() and factor.is_short() and divisor.is_short() {
@@ -126,30 +127,27 @@ pub Limbs is Form {
   }
 }
 
-simd fn add_up(numbers: [Short]) -> Limbs { total_of(numbers.size, at => u64(numbers[at])) }
-
-simd fn add_up_products(left: [Short], right: [Short]) -> Limbs {
-  require left.size == right.size
-
-  total_of(left.size, at => u64(left[at]) * u64(right[at]))
-}
-
 // Each term is a limb or a product of two, so they all belong to the lowest column. It's carried
 // into the other limbs only when it's nearly full.
-inline fn total_of(count: Size, term: fn(Int) -> u64) -> Limbs {
-  var total = Limbs { limbs: [0; 4] }
-  for start in 0..count by max_terms {
-    var column: u64 = 0
-    for at in start..min(start + max_terms, count) {
-      invariant column <= (at - start) * short_limit * short_limit
+simd fn add_up(left: [Short], right: [Short], multiplies: Bool) -> (Limbs, Limbs) {
+  require left.size == right.size
 
-      column += term(at)
+  var first = Limbs { limbs: [0; 4] }, second = first
+  for start in 0..left.size by max_terms {
+    var first_column: u64 = 0, second_column: u64 = 0
+    for at in start..min(start + max_terms, left.size) {
+      invariant first_column <= (at - start) * short_limit
+      invariant second_column <= (at - start) * (short_limit - 1) * (short_limit - 1)
+
+      first_column += u64(left[at])
+      second_column += u64(right[at]) * u64(if multiplies { left[at] } else { 1 })
     }
 
-    total = total.plus(from_word(column)) else panic("the total fits")
+    first = first.plus(from_word(first_column)) else panic("a sum fits")
+    second = second.plus(from_word(second_column)) else panic("a sum fits")
   }
 
-  total
+  (first, second)
 }
 
 fn from_word(word: u64) -> Limbs {

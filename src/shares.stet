@@ -34,8 +34,9 @@ pub fn of<F: Form>(shares: [Amount<F>]) -> Shares<F> {
   for share in shares { places = max(places, share.places) }
 
   var weights = List<F>(), total = F.zero()
+  weights.reserve(shares.size)
   for share in shares {
-    weight = share.shortest(places).units
+    weight = if share.places == places { share.units } else { share.shortest(places).units }
     total = total.plus(weight) else fail Refusal.too_large
     weights.push(weight)
   }

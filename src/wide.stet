@@ -63,8 +63,9 @@ pub Wide is Form {
     if high.high == 0 { if_it_fits(U128 { high: high.low, low: low.low }) } else { none }
   }
 
-  fn sum(numbers: [Short]) -> Wide { add_up(numbers) }
-  fn sum_of_products(left: [Short], right: [Short]) -> Wide { add_up_products(left, right) }
+  fn sums(left: [Short], right: [Short], multiplies: Bool) -> (Wide, Wide) {
+    add_up(left, right, multiplies)
+  }
 
   fn times_over(self, factor: Wide, divisor: Wide) -> Division<Wide>? {
     (quotient, remainder) = try if @bits.checked_mul(factor.bits) is some(product) {
@@ -83,32 +84,30 @@ pub Wide is Form {
   }
 }
 
-simd fn add_up(numbers: [Short]) -> Wide { total_of(numbers.size, at => u64(numbers[at])) }
-
-simd fn add_up_products(left: [Short], right: [Short]) -> Wide {
+// A vector has no carry between lanes, so the low and high bits of the products are added up apart,
+// and joined in 128 bits.
+simd fn add_up(left: [Short], right: [Short], multiplies: Bool) -> (Wide, Wide) {
   require left.size == right.size
 
-  total_of(left.size, at => u64(left[at]) * u64(right[at]))
-}
-
-// A vector has no carry between lanes, so the low and high bits of the terms are added up apart,
-// and joined in 128 bits.
-inline fn total_of(count: Size, term: fn(Int) -> u64) -> Wide {
-  var total = u128.zero
-  for start in 0..count by max_terms {
-    var lows: u64 = 0, highs: u64 = 0
-    for at in start..min(start + max_terms, count) {
+  var first = Wide { bits: u128.zero }, second = first
+  for start in 0..left.size by max_terms {
+    var lefts: u64 = 0, lows: u64 = 0, highs: u64 = 0
+    for at in start..min(start + max_terms, left.size) {
+      invariant lefts <= (at - start) * (1 << 32)
       invariant lows <= (at - start) * (1 << 32) and highs <= (at - start) * (1 << 32)
 
-      number = term(at)
-      lows += number & 0xffff_ffff
-      highs += number >> 32
+      term = u64(right[at]) * u64(if multiplies { left[at] } else { 1 })
+      lefts += u64(left[at])
+      lows += term & 0xffff_ffff
+      highs += term >> 32
     }
 
-    total = total.checked_add(multiply_add(highs, 1 << 32, lows, 0)) else panic("the total fits")
+    first = first.plus(Wide { bits: U128 { low: lefts } }) else panic("a sum fits")
+    terms = Wide { bits: multiply_add(highs, 1 << 32, lows, 0) }
+    second = second.plus(terms) else panic("a sum fits")
   }
 
-  if_it_fits(total) else panic("the total fits")
+  (first, second)
 }
 
 // A number of 256 bits.
