@@ -40,8 +40,10 @@ pub type Reader<F: Form> {
   line_number: Int = 0,
   scale: Places? = none,
   accounts: List<Account<F>> = [],
-  account_numbers: Map<(Side, Text, Text?), Int> = Map(),
-  members: Map<Text, Member<F>> = Map(),
+  account_numbers: Map<Text, Int> = Map(),
+  account_key: Text = "",  // scratch space
+  members: List<Member<F>> = [],
+  member_keys: Set<Text> = Set(),
   splits: List<Split<F>> = [],
 }
 
@@ -61,7 +63,7 @@ pub fn Reader.finish(take self) -> Ledger<F> {
   Ledger {
     scale: @scale else default_scale,
     accounts: @accounts,
-    members: @members.values(),
+    members: @members,
     splits: @splits,
   }
 }
@@ -80,7 +82,7 @@ pub fn Reader.take_back(edit self, account_number: Int) { @accounts[account_numb
 // Adds what another reader found in the next part of the same ledger.
 pub fn Reader.append(edit self, take later: Reader<F>) {
   if later.scale is some(places) { @read_scale("{places}") }
-  for key, member in later.members { @add_member(key, member) }
+  for member in take later.members { @add_member(member) }
   @splits.append(take later.splits)
   for account in take later.accounts {
     number = @account_number(account.side, account.item, account.unit)
@@ -130,12 +132,21 @@ fn Reader.read_member(edit self, name: Str, word: Str) {
   shares = @number(word)
   if shares.is_negative or shares.is_zero() { fail @problem("shares must be more than 0") }
 
-  @add_member(unicode.name_key(name), Member { name, shares })
+  @add_member(Member { name, shares })
 }
 
-fn Reader.add_member(edit self, take key: Text, take member: Member<F>) {
-  if @members.has(key) { fail @problem("{member.name} is already a member") }
-  @members[key] = member
+fn Reader.add_member(edit self, take member: Member<F>) {
+  if not @member_keys.add(key_of(member.name)) {
+    fail @problem("{member.name} is already a member")
+  }
+
+  @members.push(member)
+}
+
+const visible_ascii = ascii_set_where(byte => byte is '!'..='~')
+
+fn key_of(name: Str) -> Text {
+  if name.skip(0, visible_ascii) == name.size { name.lower_ascii() } else { unicode.name_key(name) }
 }
 
 fn Reader.read_entry(edit self, side: Side, words: [Str]) -> Int {
@@ -167,7 +178,10 @@ fn Reader.add_entry(
 
 // Opens the account if it's new.
 fn Reader.account_number(edit self, side: Side, item: Str, unit: Str?) -> Int {
-  number: Int = @account_numbers.get_or_insert((side, item, unit), @accounts.size)
+  // An item or a unit is never empty, and has no spaces.
+  @account_key.clear()
+  @account_key.add("{side.name} {item} {unit else ""}")
+  number: Int = @account_numbers.get_or_insert(@account_key, @accounts.size)
   if number == @accounts.size { @accounts.push(Account { side, item, unit }) }
   number
 }

@@ -59,3 +59,14 @@ test "a line that can't be read is named" {
   expect problem_in("split 500") == "1: expected `split NAME AMOUNT`"
   expect problem_in("sale corn 5\nsplit bonus 5") == "2: there are no members to split among"
 }
+
+test "a name's key is the one that Unicode gives it" (name: Text) {
+  expect key_of(name) == unicode.name_key(name)
+}
+
+test "so is that of any ASCII character" {
+  for byte in 0..128 {
+    name = "{Char(u8(byte))}"
+    expect key_of(name) == unicode.name_key(name)
+  }
+}

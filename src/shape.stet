@@ -6,7 +6,7 @@ import ./batch { Batch, Notation }
 import ./form { Form, Short }
 import ./outline { window }
 
-const queue_size = 64
+const queue_size = 32
 const whitespace = ascii_set(" \t\n\r\u{c}")
 
 // Each byte of a line may be above the model's by at most its slack. That's 9 for a number's digit,
