@@ -11,7 +11,8 @@ import ./race { Timing }
 import ./report { Report }
 import ./wide { Wide }
 
-const run_size = 48 * 1024
+// About this much is written at a time. Shorter writes cost more for each byte.
+const run_size = 240 * 1024
 
 // Prints the exact totals, unit prices and members' parts of farm ledgers.
 data Options {
@@ -53,19 +54,19 @@ fn report_on(file: cli.File) -> Report<Wide> {
 }
 
 type Piece { file: Int, number: Int }
+type Run { pieces: List<Piece> = [], size: Int = 0 }
 
 // Groups the reports' pieces into runs that are each worth a write.
-fn runs_of(reports: [Report<Wide>]) -> List<List<Piece>> {
-  var runs = List<List<Piece>>(), size = run_size
+fn runs_of(files: Files, reports: [Report<Wide>]) -> List<Run> {
+  var runs: List<Run> = [Run {}]
   for file, found in reports {
     for number in 0..found.piece_count() {
-      if size >= run_size {
-        runs.push([])
-        size = 0
-      }
+      if runs[runs.size - 1].size >= run_size { runs.push(Run {}) }
 
-      runs[runs.size - 1].push(Piece { file, number })
-      size += found.piece_size(number)
+      edit last = runs[runs.size - 1]
+      last.pieces.push(Piece { file, number })
+      last.size += found.piece_size(number)
+        + (if number == 0 { preface(files, file).size } else { 0 })
     }
   }
 
@@ -75,12 +76,13 @@ fn runs_of(reports: [Report<Wide>]) -> List<List<Piece>> {
 // The reports are laid out on all cores, a little ahead of what has been written.
 fn print_reports(files: Files, reports: [Report<Wide>]) {
   _ = cores.fold(
-    runs_of(reports),
+    runs_of(files, reports),
     :in_order,
     0,
-    pieces => {
+    group => {
       var out = List<u8>()
-      for piece in pieces {
+      out.reserve_exact(group.size)
+      for piece in group.pieces {
         if piece.number == 0 { out.extend(preface(files, piece.file)) }
         reports[piece.file].add_piece(edit out, piece.number)
       }

@@ -48,7 +48,7 @@ test "each of several reports has a heading" with scenarios {
 
 test "reports that take many writes come out whole and in order" with scenarios {
   with_tool(() => {
-    members = List.filled_by(400, at => "member member-{at} {at + 1}\n").join("")
+    members = List.filled_by(1000, at => "member member-{at} {at + 1}\n").join("")
     text = members + List.filled_by(9, at => "split bonus{at} {at}000\n").join("")
     write_file("many", text)
     wanted = "== many ==\n\n{plain_report.of<Wide>(text)}"

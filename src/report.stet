@@ -65,23 +65,32 @@ pub fn Report.piece_count(self) -> Int { 1 + (@allocations?.wholes.size else 0) 
 
 // Roughly how many bytes a piece has.
 pub fn Report.piece_size(self, piece: Int) -> Int {
-  if piece == 0 { @totals.size } else { @members.table_size() }
+  if piece == 0 { return @totals.size }
+
+  1 + @members.table_size(@split_name(piece), @allocated().wholes[piece - 1])
 }
 
 pub fn Report.add_piece(self, edit out: List<u8>, piece: Int) {
   if piece == 0 { return out.extend(@totals) }
 
-  allocations = @allocations else panic("only a ledger with members has more pieces")
-  name = if piece == 1 { "net" } else { @split_names[piece - 2][..] }
   out.push('\n')
-  @members.add_table(edit out, name, allocations.wholes[piece - 1], allocations.parts(piece - 1))
+  whole = @allocated().wholes[piece - 1]
+  @members.add_table(edit out, @split_name(piece), whole, @allocated().parts(piece - 1))
+}
+
+fn Report.split_name(self, piece: Int) -> Str {
+  if piece == 1 { "net" } else { @split_names[piece - 2][..] }
+}
+
+fn Report.allocated(self) -> read Allocations<F> {
+  @allocations else panic("only a ledger with members has more than one piece")
 }
 
 // Does the whole job in one form, from a ledger's text to the pieces of its report.
 pub fn printed<F: Form>(ledger_text: Str) -> List<List<u8>> {
   report = of<F>(ledger_text)
   count = report.piece_count()
-  if count * report.members.table_size() < min_parallel_size {
+  if count * report.piece_size(count - 1) < min_parallel_size {
     return List.filled_by(count, number => report.piece(number))
   }
 

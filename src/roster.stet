@@ -74,8 +74,17 @@ const printable = ascii_set_where(byte => byte is ' '..='~')
 
 fn is_plain(text: Str) -> Bool { text.skip(0, printable) == text.size }
 
-// Roughly how many bytes a table has.
-pub fn Roster.table_size(self) -> Int { 2 * (@names.size + @shares.size) }
+// How many bytes `add_table` adds. That's only an estimate if the name isn't ASCII.
+pub fn Roster.table_size<F: Form>(self, name: Str, whole: Amount<F>) -> Int {
+  width = max(title_of(name).size, @name_width) + gap + @shares_width + gap + part_width(whole)
+  (@shares.size / @shares_width + 2) * (width + 1) + @extra_bytes.sum()
+}
+
+fn title_of(name: Str) -> Text { "Split of {name}" }
+
+fn part_width<F: Form>(whole: Amount<F>) -> Size {
+  max(digits.whole_size(whole) + digits.fraction_size(whole), part_heading.size)
+}
 
 // `parts` has one for each member. They have the places of `whole`, and none is larger.
 pub fn Roster.add_table<F: Form>(
@@ -85,11 +94,10 @@ pub fn Roster.add_table<F: Form>(
   whole: Amount<F>,
   parts: Parts<F>,
 ) {
-  title = cell_of("Split of {name}")
+  title = cell_of(title_of(name))
   shares_start = max(title.width, @name_width) + gap
   shares_end = shares_start + @shares_width
-  part_width = max(digits.whole_size(whole) + digits.fraction_size(whole), part_heading.size)
-  width = shares_end + gap + part_width
+  width = shares_end + gap + part_width(whole)
 
   var at = out.size
   extra = title.text.size - title.width
