@@ -10,7 +10,7 @@ import ./outline { Outlines, block_size, padded_size, slot_bits, window }
 import ./shape { Shape }
 
 // Beyond these, entries of new shapes are read in the plain way.
-const max_shapes = 8192
+const max_shapes = 4096
 const max_shapes_in_slot = 8
 
 // Each part has to learn the shapes for itself.

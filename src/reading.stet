@@ -11,16 +11,15 @@ import ./report { Report }
 // This much of a file is read at a time, so that it's still in the cache when it's parsed.
 const chunk_size = 96 * 1024
 
+const min_shared_files = 32
+
 // Gives each file to a core. `read_whole` makes the report on a file that's short or has any
 // problem. If several fail, so does this, as the first of them does.
 pub fn reports_on<F: Form, E: Copy>(
   files: [cli.File],
   read_whole: concurrent fn(cli.File) -> Report<F> fails E,
 ) -> List<Report<F>> {
-  // A pipe can be read only once, and isn't opened until the files before it have been accepted.
-  if files.size == 1 or not files.all(file => is_regular(file)) {
-    return files.map(file => read_whole(file))
-  }
+  if files.size == 1 or not are_worth_sharing(files) { return files.map(file => read_whole(file)) }
 
   cores.fold(
     files,
@@ -31,8 +30,17 @@ pub fn reports_on<F: Form, E: Copy>(
   )
 }
 
-fn is_regular(file: cli.File) -> Bool {
-  (io.stat(file.path()) catch _ { none })?.kind == :file
+// A pipe can be read only once, and isn't opened until the files before it have been accepted. And
+// a few short files are done before other cores could start.
+fn are_worth_sharing(files: [cli.File]) -> Bool {
+  var is_much = files.size >= min_shared_files
+  for file in files {
+    stat = (io.stat(file.path()) catch _ { none }) else return false
+    if stat.kind != :file { return false }
+    if stat.size >= chunk_size { is_much = true }
+  }
+
+  is_much
 }
 
 fn streamed_report<F: Form>(path: Path) -> Report<F>? {
