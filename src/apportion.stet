@@ -10,7 +10,7 @@ pub simd fn split(units: Small, weights: [Small], total: Small) -> List<u32> {
   require units < total, weights.size < small_limit
   proved require weights.sum() == total
   claim result.size == weights.size
-  tested claim result.sum() == units
+  claim result.sum() == units
 
   // Multiplying by units / total, to 32 bits, gives each part or one less.
   ratio = u32((u64(units) << 32) / total)
@@ -29,12 +29,14 @@ pub simd fn split(units: Small, weights: [Small], total: Small) -> List<u32> {
     given += floor
   }
 
-  left_over = units - given
-  (cutoff, over_cutoff) = cutoff_for(losses, left_over, total)
+  cutoff = cutoff_for(losses, units - given, total)
   for at, edit part in parts { part += u32(losses[at] > cutoff) }
 
+  left_over = Size.of(units - parts.sum(part => Int(part))) else panic("too much was given out")
   var from: Size = 0
-  for _ in over_cutoff..left_over {
+  for ties in 0..left_over {
+    invariant parts.size == weights.size and parts.sum() == units - left_over + ties
+
     at = from + (losses[from..].find(cutoff) else panic("enough parts lost just the cutoff"))
     parts[at] += 1
     from = at + 1
@@ -44,8 +46,8 @@ pub simd fn split(units: Small, weights: [Small], total: Small) -> List<u32> {
 }
 
 // Finds a loss that at most `wanted` losses are over, and that enough others equal to make up the
-// rest. Returns it with the number that are over it. A few counts cost far less than a sort.
-fn cutoff_for(losses: [i32], wanted: Int, total: Small) -> (i32, Int) {
+// rest. A few counts cost far less than a sort.
+fn cutoff_for(losses: [i32], wanted: Int, total: Small) -> i32 {
   var low: i32 = 0, high = i32(total), over_high = 0
   while low < high and over_high < wanted {
     decreases high - low
@@ -55,7 +57,7 @@ fn cutoff_for(losses: [i32], wanted: Int, total: Small) -> (i32, Int) {
     if over <= wanted { (high, over_high) = (middle, over) } else { low = middle + 1 }
   }
 
-  (high, over_high)
+  high
 }
 
 // `losses` is padded with zeros to whole rows of lanes.

@@ -76,12 +76,24 @@ pub trait Form: Plain + Copy + Equal {
   // Returns the sum of `left`, and the sum of `right`. If `multiplies`, each of the second sum's
   // terms is a product of the two. No list is long enough for a sum to be too large.
   sums(left: [Short], right: [Short], multiplies: Bool) -> (Self, Self) uses nothing
+    claim result.0.value() == left.sum()
+    claim result.1.value() == sum_of_terms(left, right, multiplies, left.size)
 
   // Divides self * factor by the divisor. The product may have 72 digits, so only the quotient has
   // to fit. Returns none for a divisor of 0 too.
   times_over(self, factor: Self, divisor: Self) -> Division<Self>? uses nothing
     claim (result is none) == (@value() * factor.value() >= limit() * divisor.value())
     claim if result is some(found) { found.is_of(@value() * factor.value(), divisor.value()) }
+}
+
+// The sum of the first `count` terms.
+pub spec fn sum_of_terms(left: [Short], right: [Short], multiplies: Bool, count: Int) -> Int {
+  decreases count
+
+  if count <= 0 or count > left.size or count > right.size { return 0 }
+
+  last = if multiplies { left[count - 1] * right[count - 1] } else { right[count - 1] }
+  sum_of_terms(left, right, multiplies, count - 1) + last
 }
 
 pub spec fn Division.is_of(self, dividend: Int, divisor: Int) -> Bool {

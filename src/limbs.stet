@@ -131,11 +131,20 @@ pub Limbs is Form {
 // into the other limbs only when it's nearly full.
 simd fn add_up(left: [Short], right: [Short], multiplies: Bool) -> (Limbs, Limbs) {
   require left.size == right.size
+  claim result.0.number() == left.sum()
+  claim result.1.number() == form.sum_of_terms(left, right, multiplies, left.size)
 
   var first = Limbs { limbs: [0; 4] }, second = first
-  for start in 0..left.size by max_terms {
+  var start: Size = 0
+  while start < left.size {
+    invariant start <= left.size and first.number() == left[..start].sum()
+    invariant second.number() == form.sum_of_terms(left, right, multiplies, start)
+
+    end = min(start + max_terms, left.size)
     var first_column: u64 = 0, second_column: u64 = 0
-    for at in start..min(start + max_terms, left.size) {
+    for at in start..end {
+      invariant first.number() + first_column == left[..at].sum()
+      invariant second.number() + second_column == form.sum_of_terms(left, right, multiplies, at)
       invariant first_column <= (at - start) * short_limit
       invariant second_column <= (at - start) * (short_limit - 1) * (short_limit - 1)
 
@@ -145,6 +154,7 @@ simd fn add_up(left: [Short], right: [Short], multiplies: Bool) -> (Limbs, Limbs
 
     first = first.plus(from_word(first_column)) else panic("a sum fits")
     second = second.plus(from_word(second_column)) else panic("a sum fits")
+    start = end
   }
 
   (first, second)

@@ -78,8 +78,8 @@ spec fn Parts.sum_at(self, places: Int) -> Int {
 pub fn Shares.split(self, whole: Amount<F>, scale: Places) -> Parts<F> {
   spec finest = max(whole.places, scale)
   claim fails == (whole.units.value() * 10.power(finest - whole.places) >= form.limit())
-  tested claim if succeeds { result.sum_at(finest) == whole.units_at(finest) }
-  tested claim if succeeds { result.units.size == @weights.count() }
+  claim if succeeds { result.sum_at(finest) == whole.units_at(finest) }
+  claim if succeeds { result.units.size == @weights.count() }
   claim if succeeds { scale <= result.places <= finest }
 
   exact = whole.shortest(scale)
@@ -95,7 +95,7 @@ pub fn Shares.split(self, whole: Amount<F>, scale: Places) -> Parts<F> {
 // of the quotient exactly, so only the remainder has to be rounded.
 simd fn split_by_small<F: Form>(units: F, weights: [Small], total: F) -> List<F> {
   proved require total.value() > 0 and total.value() == weights.sum()
-  tested claim sum_of(result) == units.value() and result.size == weights.size
+  claim sum_of(result) == units.value() and result.size == weights.size
 
   each = units.divide(total)
   rest = apportion.split(
@@ -106,8 +106,11 @@ simd fn split_by_small<F: Form>(units: F, weights: [Small], total: F) -> List<F>
 
   quotient = each.quotient
   var parts = List.filled(weights.size, F.zero())
-  for at, edit part in parts {
-    part = quotient.times_small_plus(weights[at], rest[at])
+  for at in 0..weights.size {
+    invariant parts.size == weights.size
+    invariant sum_of(parts[..at]) == quotient.value() * weights[..at].sum() + rest[..at].sum()
+
+    parts[at] = quotient.times_small_plus(weights[at], rest[at])
       else panic("a part is no larger than the whole")
   }
 

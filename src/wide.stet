@@ -88,11 +88,21 @@ pub Wide is Form {
 // and joined in 128 bits.
 simd fn add_up(left: [Short], right: [Short], multiplies: Bool) -> (Wide, Wide) {
   require left.size == right.size
+  claim result.0.value() == left.sum()
+  claim result.1.value() == form.sum_of_terms(left, right, multiplies, left.size)
 
   var first = Wide { bits: u128.zero }, second = first
-  for start in 0..left.size by max_terms {
+  var start: Size = 0
+  while start < left.size {
+    invariant start <= left.size and first.value() == left[..start].sum()
+    invariant second.value() == form.sum_of_terms(left, right, multiplies, start)
+
+    end = min(start + max_terms, left.size)
     var lefts: u64 = 0, lows: u64 = 0, highs: u64 = 0
-    for at in start..min(start + max_terms, left.size) {
+    for at in start..end {
+      invariant first.value() + lefts == left[..at].sum()
+      invariant second.value() + highs * (1 << 32) + lows
+        == form.sum_of_terms(left, right, multiplies, at)
       invariant lefts <= (at - start) * (1 << 32)
       invariant lows <= (at - start) * (1 << 32) and highs <= (at - start) * (1 << 32)
 
@@ -105,6 +115,7 @@ simd fn add_up(left: [Short], right: [Short], multiplies: Bool) -> (Wide, Wide) 
     first = first.plus(Wide { bits: U128 { low: lefts } }) else panic("a sum fits")
     terms = Wide { bits: multiply_add(highs, 1 << 32, lows, 0) }
     second = second.plus(terms) else panic("a sum fits")
+    start = end
   }
 
   (first, second)
