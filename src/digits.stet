@@ -1,5 +1,4 @@
 // Prints amounts straight into a table's bytes, eight digits at a time.
-import hint
 import ./amount { Amount }
 import ./form { Form, Half, half_digits }
 
@@ -44,7 +43,6 @@ pub inline fn put<F: Form>(edit out: [u8], end: Int, number: Amount<F>) {
 }
 
 simd fn put_long<F: Form>(edit out: [u8], end: Int, number: Amount<F>) {
-  hint.no_inline()
   halves = number.units.halves()
   if halves.high != 0 or number.places >= half_digits {
     text = number.text(number.places)

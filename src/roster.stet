@@ -1,6 +1,5 @@
 // Lays out the table of a split. The members' names and shares are the same in every such table of
 // a ledger, so they're laid out once.
-import hint
 import unicode
 import ./amount { Amount }
 import ./digits
@@ -133,7 +132,6 @@ pub fn Roster.add_table<F: Form>(
 }
 
 simd fn put_parts<F: Form>(edit rows: [u8], row_size: Size, parts: Parts<F>) {
-  hint.no_inline()
   var at: Size = 0
   for index in 0..parts.units.size {
     end_row(edit rows[at..at + row_size], parts.get(index))
@@ -148,7 +146,6 @@ inline fn end_row<F: Form>(edit row: [u8], part: Amount<F>) {
 
 // Puts a cell of `size` bytes in each row. Most cells take only two moves, which may overlap.
 fn put_column(edit rows: [u8], row_size: Size, start: Size, cells: [u8], size: Size) {
-  hint.no_inline()
   if 8 <= size <= 16 {
     each_cell(edit rows, row_size, start, cells, size, (edit to, from) => {
       to.store_le64(0, from.load_le64(0))

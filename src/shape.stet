@@ -1,6 +1,5 @@
 // The shape of an entry is its line, apart from its comment and the digits of its numbers. A line
 // with the shape of an accepted entry is an entry of the same account, so only its digits are read.
-import hint
 import masks
 import ./batch { Batch, Notation }
 import ./form { Form, Short }
@@ -101,7 +100,6 @@ pub inline fn Shape.accept(edit self, line: [u8], ink: u64) -> Bool {
   if queued + 1 < queue_size {
     @queued = queued + 1
   } else {
-    hint.cold_path()
     @queued = 0
     @queue.flush(queue_size)
   }
@@ -118,7 +116,6 @@ pub fn Shape.into_batch(take self) -> Batch<F> {
 simd fn Queue.flush(edit self, count: Int) {
   require 0 <= count <= queue_size
 
-  hint.no_inline()
   var quantities = [Short(0); queue_size], costs = [Short(0); queue_size]
   @quantity.convert(@quantities, edit quantities)
   @cost.convert(@costs, edit costs)
