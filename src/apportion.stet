@@ -64,7 +64,7 @@ fn cutoff_for(losses: [i32], wanted: Int, total: Small) -> i32 {
 simd fn count_over(losses: [i32], cutoff: i32) -> Int {
   var count = 0, at: Size = 0
   while at + lanes <= losses.size {
-    invariant 0 <= count <= at
+    invariant 0 <= count <= at  // This leaves the loop with no overflow guard.
 
     count += masks.bitmask_x16(k => losses[at + k] > cutoff).count_ones()
     at += lanes

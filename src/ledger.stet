@@ -1,4 +1,5 @@
-// Reads a ledger file, whose format README.md describes. No arithmetic is done here.
+// Reads a ledger file, whose format README.md describes. This is the plain way, a line at a time,
+// and quick.stet builds on it.
 import unicode
 import ./amount { Amount, Places }
 import ./batch { Batch }

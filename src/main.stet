@@ -5,9 +5,9 @@ import cli
 import cores
 import io
 import system
-import ./reading
 import ./ledger { Problem }
 import ./race { Timing }
+import ./reading
 import ./report { Report }
 import ./wide { Wide }
 

@@ -1,7 +1,7 @@
 // Finds a ledger's lines and sums up what each looks like, 64 bytes at a time.
 //
-// These are separate loops so that none waits for its own last pass. Together they're a third
-// faster than one loop that does it all.
+// Finding the lines is a loop of its own, so that work on one line needn't wait for the end of the
+// line before it.
 import masks
 
 // A line is looked at through a window of this many bytes from its start.

@@ -107,7 +107,6 @@ simd fn split_by_small<F: Form>(units: F, weights: [Small], total: F) -> List<F>
   quotient = each.quotient
   var parts = List.filled(weights.size, F.zero())
   for at in 0..weights.size {
-    invariant parts.size == weights.size
     invariant sum_of(parts[..at]) == quotient.value() * weights[..at].sum() + rest[..at].sum()
 
     parts[at] = quotient.times_small_plus(weights[at], rest[at])

@@ -103,6 +103,8 @@ simd fn add_up(left: [Short], right: [Short], multiplies: Bool) -> (Wide, Wide) 
       invariant first.value() + lefts == left[..at].sum()
       invariant second.value() + highs * (1 << 32) + lows
         == form.sum_of_terms(left, right, multiplies, at)
+
+      // These bounds leave the loop with no overflow guards, so that it can be vectorized.
       invariant lefts <= (at - start) * (1 << 32)
       invariant lows <= (at - start) * (1 << 32) and highs <= (at - start) * (1 << 32)
 
