@@ -6,7 +6,7 @@
   exactly, so the parts of such a total have those places too. A bookkeeper who wants cents writes
   the invoiced amount, as in `1200.5 bu for 5195.16`.
 - **How large are the cooperative's ledgers?** The spec doesn't say, so `--compare` times the files
-  that it's given, and no made-up ones.
+  that it's given, and no made-up ones. The program is tuned for about 100,000 entries a ledger.
 - **How large is too large?** Four limbs hold 36 digits, and 128 bits hold 38. Both forms stop at
   36, so that they refuse the same results.
 

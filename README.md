@@ -76,16 +76,39 @@ them for about a second a ledger. Give it your real ledgers, small and large.
 
     Both forms gave the same digits.
 
-    Ledger                   Lines  Work          Limbs  128-bit  Faster
-    examples/harvest.ledger     12  arithmetic  0.75 us  0.39 us  128-bit, 1.91x
-    examples/harvest.ledger     12  whole job   8.31 us  8.12 us  too close to call
+    Ledger                   Lines  Work           Limbs   128-bit  Faster
+    examples/harvest.ledger     12  arithmetic   1.30 us   0.89 us  128-bit, 1.39x
+    examples/harvest.ledger     12  whole job   12.73 us  11.94 us  too close to call
 
     For the arithmetic, 128-bit integers are faster on 1 of 1 ledger.
     For the whole job, neither form is clearly faster.
 
-The whole job also reads the numbers and lays out the report. On one machine, with made-up ledgers of
-12 to a million lines, 128-bit integers did the arithmetic 1.5 to 1.9 times as fast, and the whole
-job up to 1.1 times as fast. So a plain run uses them.
+The arithmetic is every product, sum, quotient and split, on one core. The whole job also reads the
+numbers and lays out the report, on several cores if the ledger is long. Both forms deal out a
+split's last few units in the same machine words, as long as all the shares together have at most
+nine digits.
+
+On one machine, with made-up ledgers of 12 and 100,000 lines, 128-bit integers did the arithmetic
+about 1.5 times as fast, and the whole job up to 1.1 times as fast. So a plain run uses them.
+
+## Speed
+`python3 bench/make_load.py FOLDER` writes 200 yearly ledgers of 3.7 MB, each with 100,000 entries,
+800 members and 12 splits. On a shared machine with four cores and AVX-512, one run over them takes
+about 0.22 s and 15 MB. For one of them, `--compare` reports about:
+
+| Work | Limbs | 128-bit |
+|-|-|-|
+| arithmetic | 190 us | 130 us |
+| whole job | 1.9 ms | 1.8 ms |
+
+Several files are read at once, on all cores, or as many as `STET_CORES` says. An entry is quickest
+to read if it differs from an earlier one only in its digits and its comment, its numbers have at
+most eight characters after any sign, and it has fewer than 64 bytes before any comment. Other lines
+are read one by one, which takes about twenty times as long. So is all of a ledger that's refused or
+comes near the limit of 36 digits. The report is the same either way.
+
+The build is guided by src/main.counts. After changing the busiest code, take it again with
+`stet build --profile -- tmp/main FILE...`, on ledgers of several kinds, with and without `--compare`.
 
 ## What's proved
 These hold in both forms, for all amounts. Each operation has only one right answer, so the forms
@@ -94,15 +117,21 @@ give the same digits. A result's digits include all of its places, even those th
 - A quotient is rounded half to even at the scale. It's refused exactly when it needs more than 36
   digits, or the divisor is 0.
 - The parts of a split add up exactly to the amount.
+- The sums of a batch are exact. A batch is the digits of many entries that are written alike, and
+  its sums are of their quantities, and of their amounts or their quantities times their prices.
 
 The proofs cover calls that don't panic. Long division estimates each digit and then corrects it,
-and that the estimate is close enough to correct is checked on every call.
+and that the estimate is close enough to correct is checked on every call. So is that a split finds
+just enough members to take its spare cents.
 
 ## What's only tested
 - That each part of a split is less than one last place from the member's exact share, and who gets
   the spare cents.
 - Reading and printing numbers, reading a ledger, which amounts go into each total, and the report.
+- Which entries go into a batch, the sign and places that its sums are given, and that adding up in
+  batches accepts and refuses the same ledgers as adding up in the file's order.
 - The timings' table and verdicts.
 
-The tests compare both forms with a model in big integers, and check the built program against
-Python on a ledger of a million entries.
+The tests compare both forms with a model in big integers, compare the quick ways of reading and
+printing with plain ones on made-up and damaged ledgers, and check the built program against Python
+on a ledger of a million entries.
