@@ -104,8 +104,8 @@ about 0.22 s and 15 MB. For one of them, `--compare` reports about:
 Several files are read at once, on all cores, or as many as `STET_CORES` says. An entry is quickest
 to read if it differs from an earlier one only in its digits and its comment, its numbers have at
 most eight characters after any sign, and it has fewer than 64 bytes before any comment. Other lines
-are read one by one, which takes about twenty times as long. So is all of a ledger that's refused or
-comes near the limit of 36 digits. The report is the same either way.
+are read one by one, which takes about twenty times as long. A ledger that's refused, or comes
+near the limit of 36 digits, is all read that way. The report is the same either way.
 
 The build is guided by src/main.counts. After changing the busiest code, take it again with
 `stet build --profile -- tmp/main FILE...`, on ledgers of several kinds, with and without `--compare`.
@@ -117,8 +117,8 @@ give the same digits. A result's digits include all of its places, even those th
 - A quotient is rounded half to even at the scale. It's refused exactly when it needs more than 36
   digits, or the divisor is 0.
 - The parts of a split add up exactly to the amount.
-- The sums of a batch are exact. A batch is the digits of many entries that are written alike, and
-  its sums are of their quantities, and of their amounts or their quantities times their prices.
+- Adding up many numbers of up to eight digits at once, or their products in pairs, is exact. That's
+  how most entries of a long ledger are added.
 
 The proofs cover calls that don't panic. Long division estimates each digit and then corrects it,
 and that the estimate is close enough to correct is checked on every call. So is that a split finds
@@ -128,8 +128,8 @@ just enough members to take its spare cents.
 - That each part of a split is less than one last place from the member's exact share, and who gets
   the spare cents.
 - Reading and printing numbers, reading a ledger, which amounts go into each total, and the report.
-- Which entries go into a batch, the sign and places that its sums are given, and that adding up in
-  batches accepts and refuses the same ledgers as adding up in the file's order.
+- Which entries are added up at once, how those sums are joined and given their signs and places,
+  and that this accepts and refuses the same ledgers as adding in the file's order.
 - The timings' table and verdicts.
 
 The tests compare both forms with a model in big integers, compare the quick ways of reading and
