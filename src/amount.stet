@@ -24,7 +24,16 @@ pub spec fn Amount.units_at(self, places: Int) -> Int {
   @signed_units() * 10.power(places - @places)
 }
 
-spec fn fits(units: Int) -> Bool { -limit() < units < limit() }
+// The most places that any of the amounts has.
+pub spec fn most_places<F: Form>(amounts: [Amount<F>]) -> Int {
+  claim 0 <= result <= max_exponent
+  claim every number in amounts { number.places <= result }
+
+  last = amounts.last() else return 0
+  max(most_places(amounts[..amounts.size - 1]), last.places)
+}
+
+pub spec fn fits(units: Int) -> Bool { -limit() < units < limit() }
 
 pub table Refusal | message: Str {
   not_a_number    | "isn't a number such as 1200.5 or -4.3275"
@@ -305,6 +314,9 @@ pub fn Amount.shortest(self, min_places: Places) -> Amount<F> {
   claim succeeds == fits(@units_at(finest))
   claim if succeeds { result.units_at(finest) == @units_at(finest) }
   claim if succeeds { min_places <= result.places <= finest }
+  claim if succeeds {
+    result.places == min_places or result.units.value() % 10 != 0
+  }
 
   if @places < min_places {
     units = @units.times(F.power_of_ten(min_places - @places)) else fail Refusal.too_large
