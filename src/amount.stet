@@ -1,6 +1,7 @@
 // Exact decimal amounts, in either form.
 part proofs/amount
 
+import ./exact { Figure }
 import ./form { Exponent, Form, Halves, Order, half_digits, limit, max_digits, max_exponent }
 
 // An amount has at most 36 digits, and at least one of them is before the point.
@@ -23,6 +24,8 @@ pub spec fn Amount.signed_units(self) -> Int {
 pub spec fn Amount.units_at(self, places: Int) -> Int {
   @signed_units() * 10.power(places - @places)
 }
+
+pub spec fn Amount.number(self) -> Figure { exact.number(@signed_units(), @places) }
 
 // The most places that any of the amounts has.
 pub spec fn most_places<F: Form>(amounts: [Amount<F>]) -> Int {
@@ -106,7 +109,10 @@ pub fn Amount.plus(self, other: Amount<F>) -> Amount<F> {
   spec sum = @units_at(places) + other.units_at(places)
   claim succeeds == fits(sum)
   claim if succeeds { result.signed_units() == sum and result.places == places }
+  claim succeeds == @number().plus(other.number()).fits()
+  claim if succeeds { result.number() == @number().plus(other.number()) }
 
+  proof sum_as_number(@signed_units(), @places, other.signed_units(), other.places)
   if @places == other.places { return add_aligned(self, other) }
 
   if @places < other.places { add_unaligned(self, other) } else { add_unaligned(other, self) }
@@ -119,6 +125,9 @@ pub fn Amount.minus(self, other: Amount<F>) -> Amount<F> {
   claim if succeeds {
     result.signed_units() == difference and result.places == places
   }
+
+  claim succeeds == @number().minus(other.number()).fits()
+  claim if succeeds { result.number() == @number().minus(other.number()) }
 
   @plus(other.negated())
 }

@@ -1,5 +1,17 @@
-// Lemmas about rounding.
+// Lemmas about sums and rounding.
 part of amount
+
+// Adding units at the finer of two scales adds the numbers.
+proof fn sum_as_number(a: Int, a_places: Places, b: Int, b_places: Places) {
+  spec places = max(a_places, b_places)
+  spec sum = a * 10.power(places - a_places) + b * 10.power(places - b_places)
+  claim exact.number(a, a_places).plus(exact.number(b, b_places)) == exact.number(sum, places)
+  claim exact.number(sum, places).fits() == fits(sum)
+
+  exact.rescaled(a, a_places, places)
+  exact.rescaled(b, b_places, places)
+  exact.fits_by_units(sum, places)
+}
 
 // A fraction rounds the same way when its top and bottom are multiplied by the same factor.
 proof fn same_ratio<F: Form>(found: F?, top: Int, bottom: Int, factor: Int) {
