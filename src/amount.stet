@@ -25,7 +25,11 @@ pub spec fn Amount.units_at(self, places: Int) -> Int {
   @signed_units() * 10.power(places - @places)
 }
 
-pub spec fn Amount.number(self) -> Figure { exact.number(@signed_units(), @places) }
+pub spec fn Amount.number(self) -> Figure {
+  claim result.fits() and (result.value < 0) == @is_negative
+
+  exact.number(@signed_units(), @places)
+}
 
 // The most places that any of the amounts has.
 pub spec fn most_places<F: Form>(amounts: [Amount<F>]) -> Int {

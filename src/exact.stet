@@ -55,3 +55,24 @@ pub spec fn turnover(numbers: [Figure]) -> Int {
 pub spec fn are_alike(first: [Figure], second: [Figure]) -> Bool {
   sum(first) == sum(second) and turnover(first) == turnover(second)
 }
+
+// Whether each number fits, and so does each running total.
+pub spec fn fits_in_order(numbers: [Figure]) -> Bool {
+  every at in 0..numbers.size { numbers[at].fits() and sum(numbers[..at + 1]).fits() }
+}
+
+// Whether the numbers would fit even if none canceled another out.
+pub spec fn fits_in_any_order(numbers: [Figure]) -> Bool {
+  Figure { value: turnover(numbers), places: sum(numbers).places }.fits()
+}
+
+// Whether `grouped` has the sum and the turnover of `numbers`, and at least their places. That's so
+// if it has them in another order, with zeros at their ends, or with those of one sign added up.
+pub spec fn is_regrouping(grouped: [Figure], numbers: [Figure]) -> Bool {
+  sum(grouped).is_padded(sum(numbers)) and turnover(grouped) == turnover(numbers)
+}
+
+// Whether it's the other number, but for any more zeros at its end.
+pub spec fn Figure.is_padded(self, other: Figure) -> Bool {
+  @value == other.value and @places >= other.places
+}

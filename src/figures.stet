@@ -1,5 +1,6 @@
 // Works out a ledger's totals, prices and allocations. This is all the arithmetic of a run.
 import ./amount { Amount, Places, Refusal }
+import ./exact { Figure, fits_in_any_order, fits_in_order }
 import ./form { Form }
 import ./ledger { Account, Entry, Ledger, Problem }
 import ./shares { Parts, Shares }
@@ -91,8 +92,27 @@ fn of_account<F: Form>(account: Account<F>, scale: Places) -> AccountFigures<F> 
 
 // Returns the quantity and the cost of all the entries.
 fn totals_in_order<F: Form>(account: Account<F>) -> (Amount<F>, Amount<F>) {
+  proved require account.batches.is_empty()
+  spec quantities = account.quantities()
+  spec costs = account.costs()
+  claim succeeds == (fits_in_order(quantities) and fits_in_order(costs))
+  claim if succeeds {
+    result.0.number() == exact.sum(quantities) and result.1.number() == exact.sum(costs)
+  }
+
   var quantity = amount.zero<F>(), total = amount.zero<F>()
-  for entry in account.entries {
+  for at, entry in account.entries {
+    invariant quantity.number() == exact.sum(quantities[..at])
+    invariant total.number() == exact.sum(costs[..at])
+    invariant every i in 0..at {
+      quantities[i].fits() and exact.sum(quantities[..i + 1]).fits()
+    }
+
+    invariant every i in 0..at { costs[i].fits() and exact.sum(costs[..i + 1]).fits() }
+
+    prove costs[at] == entry.exact_cost() and quantities[at] == entry.quantity.number()
+    prove exact.sum(costs[..at + 1]) == exact.sum(costs[..at]).plus(costs[at])
+    prove exact.sum(quantities[..at + 1]) == exact.sum(quantities[..at]).plus(quantities[at])
     cost = cost_of(entry)
     total = total.plus(cost) catch refusal {
       fail refused(entry.line_number, "the total for {account.item}", refusal)
@@ -108,13 +128,34 @@ fn totals_in_order<F: Form>(account: Account<F>) -> (Amount<F>, Amount<F>) {
 
 // Fails unless the running totals would fit in every order, and so in the file's.
 fn totals_in_any_order<F: Form>(account: Account<F>) -> (Amount<F>, Amount<F>) {
+  spec all_quantities = account.quantities()
+  spec all_costs = account.costs()
+  claim succeeds == (fits_in_any_order(all_quantities) and fits_in_any_order(all_costs))
+  claim if succeeds {
+    result.0.number() == exact.sum(all_quantities) and result.1.number() == exact.sum(all_costs)
+  }
+
+  proof exact.prefixes_fit(all_quantities)
+  proof exact.prefixes_fit(all_costs)
   var quantities = Tally.new<F>(), costs = Tally.new<F>()
-  for entry in account.entries {
+  for at, entry in account.entries {
+    invariant quantities.numbers == all_quantities[..at] and costs.numbers == all_costs[..at]
+
+    prove all_costs[at] == entry.exact_cost() and all_quantities[at] == entry.quantity.number()
+    prove all_costs[..at + 1] == all_costs[..at] + [all_costs[at]]
+    prove all_quantities[..at + 1] == all_quantities[..at] + [all_quantities[at]]
     quantities.add(entry.quantity)
     costs.add(cost_of(entry))
   }
 
-  for batch in account.batches {
+  for at, batch in account.batches {
+    spec done = account.entries.size + at
+
+    invariant quantities.numbers == all_quantities[..done] and costs.numbers == all_costs[..done]
+
+    prove all_costs[done] == batch.total_cost() and all_quantities[done] == batch.total_quantity()
+    prove all_costs[..done + 1] == all_costs[..done] + [all_costs[done]]
+    prove all_quantities[..done + 1] == all_quantities[..done] + [all_quantities[done]]
     (quantity, cost) = batch.totals()
     quantities.add(quantity)
     costs.add(cost)
@@ -124,21 +165,45 @@ fn totals_in_any_order<F: Form>(account: Account<F>) -> (Amount<F>, Amount<F>) {
 }
 
 // In any order, a running total stays between the losses and the gains.
-type Tally<F: Form> { gains: Amount<F>, losses: Amount<F> }
+type Tally<F: Form> { gains: Amount<F>, losses: Amount<F>, numbers: ProofOnly<List<Figure>> }
+  claim @gains.number().value >= 0 and @losses.number().value <= 0
+  claim @gains.number().plus(@losses.number()) == exact.sum(@numbers)
+  claim @gains.number().value - @losses.number().value == exact.turnover(@numbers)
 
-fn Tally.new<F: Form>() -> Tally<F> { Tally { gains: amount.zero(), losses: amount.zero() } }
+fn Tally.new<F: Form>() -> Tally<F> {
+  Tally { gains: amount.zero(), losses: amount.zero(), numbers: proof_only([]) }
+}
 
 fn Tally.add(edit self, number: Amount<F>) {
+  claim if succeeds { @numbers == old @numbers + [number.number()] }
+  claim if fails { not fits_in_any_order(old @numbers + [number.number()]) }
+
+  spec worst = @gains.number().minus(@losses.number())
+  spec later = Figure {
+    value: worst.value + number.number().value.abs(),
+    places: max(worst.places, number.places),
+  }
+
+  prove number.is_negative == (number.number().value < 0)
+  proof exact.smaller_fits(@gains.number().plus(number.number()), later)
+  proof exact.smaller_fits(@losses.number().plus(number.number()), later)
   edit sum = if number.is_negative { @losses } else { @gains }
   sum = sum.plus(number)
+  @numbers = proof_only(@numbers + [number.number()])
 }
 
 fn Tally.total(self) -> Amount<F> {
+  claim succeeds == fits_in_any_order(@numbers)
+  claim if succeeds { result.number() == exact.sum(@numbers) }
+
   _ = @gains.minus(@losses)  // This fails unless both fit, with all the places of either.
   @gains.plus(@losses)
 }
 
 fn cost_of<F: Form>(entry: Entry<F>) -> Amount<F> {
+  claim succeeds == entry.exact_cost().fits()
+  claim if succeeds { result.number() == entry.exact_cost() }
+
   match entry.cost {
     :in_all(total) => total
     :per_unit(price) => entry.quantity.times(price) catch refusal {

@@ -3,6 +3,7 @@
 import unicode
 import ./amount { Amount, Places }
 import ./batch { Batch }
+import ./exact { Figure }
 import ./form { Form, max_exponent }
 
 const default_scale = 2
@@ -22,6 +23,24 @@ pub data Account<F: Form> {
   unit: Text?,
   entries: List<Entry<F>> = [],
   batches: List<Batch<F>> = [],  // more entries, whose order isn't known
+}
+
+// A product has the places of both its numbers.
+pub spec fn Entry.exact_cost(self) -> Figure {
+  match @cost {
+    :in_all(total) => total.number()
+    :per_unit(price) =>
+      exact.number(@quantity.signed_units() * price.signed_units(), @quantity.places + price.places)
+  }
+}
+
+// Each entry's quantity, and then each batch's.
+pub spec fn Account.quantities(self) -> [Figure] {
+  @entries.map(entry => entry.quantity.number()) + @batches.map(each => each.total_quantity())
+}
+
+pub spec fn Account.costs(self) -> [Figure] {
+  @entries.map(entry => entry.exact_cost()) + @batches.map(each => each.total_cost())
 }
 
 pub data Member<F: Form> { name: Text, shares: Amount<F> }

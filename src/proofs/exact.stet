@@ -17,3 +17,49 @@ pub proof fn sum_of_joined(first: [Figure], second: [Figure]) {
   claim sum(first + second) == sum(first).plus(sum(second))
   claim turnover(first + second) == turnover(first) + turnover(second)
 }
+
+// A number fits if a larger one with more places does.
+pub proof fn smaller_fits(small: Figure, large: Figure) {
+  claim if large.fits()
+      and small.value.abs() <= large.value.abs()
+      and small.places <= large.places {
+    small.fits()
+  }
+
+  if small.places <= large.places <= all_places {
+    power_of_sum(10, large.places - small.places, all_places - large.places)
+    prove last_place(large.places) <= last_place(small.places)
+  }
+}
+
+pub proof fn prefixes_fit(numbers: [Figure]) {
+  claim if fits_in_any_order(numbers) {
+    fits_in_order(numbers) and every n in 0..=numbers.size { fits_in_any_order(numbers[..n]) }
+  }
+
+  if fits_in_any_order(numbers) {
+    prove every n in 0..=numbers.size { fits_in_any_order(numbers[..n]) } by {
+      sum_of_joined(numbers[..n], numbers[n..])
+      smaller_fits(worst_total(numbers[..n]), worst_total(numbers))
+    }
+
+    prove every at in 0..numbers.size { numbers[at].fits() and sum(numbers[..at + 1]).fits() } by {
+      prove fits_in_any_order(numbers[..at + 1])
+      prove turnover(numbers[..at + 1]) == turnover(numbers[..at]) + numbers[at].value.abs()
+      smaller_fits(numbers[at], worst_total(numbers[..at + 1]))
+      smaller_fits(sum(numbers[..at + 1]), worst_total(numbers[..at + 1]))
+    }
+  }
+}
+
+spec fn worst_total(numbers: [Figure]) -> Figure {
+  Figure { value: turnover(numbers), places: sum(numbers).places }
+}
+
+pub proof fn regrouping_fits(grouped: [Figure], numbers: [Figure]) {
+  require is_regrouping(grouped, numbers), fits_in_any_order(grouped)
+  claim fits_in_order(numbers)
+
+  smaller_fits(worst_total(numbers), worst_total(grouped))
+  prefixes_fit(numbers)
+}
