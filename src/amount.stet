@@ -203,6 +203,18 @@ spec fn is_quotient<F: Form>(found: F?, top: Int, bottom: Int) -> Bool {
   }
 }
 
+// Whether dividend / divisor fits at the scale, once it's rounded. It doesn't if the divisor is 0.
+pub spec fn quotient_fits(dividend: Figure, divisor: Figure, scale: Int) -> Bool {
+  not rounds_too_large(dividend.value.abs() * 10.power(scale), divisor.value.abs())
+}
+
+// Whether the amount is dividend / divisor, rounded half to even at the scale.
+pub spec fn Amount.is_ratio(self, dividend: Figure, divisor: Figure, scale: Int) -> Bool {
+  @places == scale
+    and is_half_even(@units.value(), dividend.value.abs() * 10.power(scale), divisor.value.abs())
+    and (@units.value() == 0 or @is_negative == ((dividend.value < 0) != (divisor.value < 0)))
+}
+
 // The quotient has `scale` places, and is rounded half to even.
 pub fn Amount.divided_by(self, divisor: Amount<F>, scale: Places) -> Amount<F> {
   spec top = @units.value() * 10.power(scale + divisor.places)
@@ -216,6 +228,14 @@ pub fn Amount.divided_by(self, divisor: Amount<F>, scale: Places) -> Amount<F> {
     result.is_negative == (@is_negative != divisor.is_negative)
   }
 
+  claim succeeds == quotient_fits(@number(), divisor.number(), scale)
+  claim if succeeds { result.is_ratio(@number(), divisor.number(), scale) }
+
+  spec factor = exact.last_place(@places + divisor.places)
+  proof common_factor(self, divisor.places, scale)
+  proof common_factor(divisor, @places, 0)
+  prove @number().value.abs() * 10.power(scale) == top * factor
+  prove divisor.number().value.abs() == bottom * factor
   if divisor.is_zero() { fail Refusal.zero_divisor }
 
   shift = scale + divisor.places - @places
@@ -245,6 +265,7 @@ pub fn Amount.divided_by(self, divisor: Amount<F>, scale: Places) -> Amount<F> {
     }
   }
 
+  proof same_ratio(quotient, top, bottom, factor)
   new(@is_negative != divisor.is_negative, quotient else fail Refusal.too_large, scale)
 }
 
@@ -331,6 +352,12 @@ pub fn Amount.shortest(self, min_places: Places) -> Amount<F> {
     result.places == min_places or result.units.value() % 10 != 0
   }
 
+  claim succeeds == @number().padded(min_places).fits()
+  claim if succeeds { result.number().value == @number().value }
+
+  proof exact.rescaled(@signed_units(), @places, finest)
+  proof exact.fits_by_units(@units_at(finest), finest)
+
   if @places < min_places {
     units = @units.times(F.power_of_ten(min_places - @places)) else fail Refusal.too_large
     return Amount { ..self, units, places: min_places }
@@ -347,5 +374,6 @@ pub fn Amount.shortest(self, min_places: Places) -> Amount<F> {
     places -= 1
   }
 
+  proof exact.rescaled(if @is_negative { -units.value() } else { units.value() }, places, @places)
   Amount { ..self, units, places }
 }

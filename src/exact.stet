@@ -36,6 +36,11 @@ pub spec fn Figure.minus(self, other: Figure) -> Figure {
   Figure { value: @value - other.value, places: max(@places, other.places) }
 }
 
+// The same number, with zeros added if it has fewer places than these.
+pub spec fn Figure.padded(self, places: Int) -> Figure {
+  Figure { value: @value, places: max(@places, places) }
+}
+
 pub spec fn sum(numbers: [Figure]) -> Figure {
   claim result.places >= 0 and every each in numbers { each.places <= result.places }
 

@@ -1,8 +1,10 @@
 // Works out a ledger's totals, prices and allocations. This is all the arithmetic of a run.
+part proofs/figures
+
 import ./amount { Amount, Places, Refusal }
 import ./exact { Figure, fits_in_any_order, fits_in_order }
 import ./form { Form }
-import ./ledger { Account, Entry, Ledger, Problem }
+import ./ledger { Account, Entry, Ledger, Problem, Side, side_totals }
 import ./shares { Parts, Shares }
 
 // There's no price if the quantities add up to 0.
@@ -21,7 +23,14 @@ pub data Figures<F: Form> {
 // of a report, and can't be refused, so they're worked out only when they're wanted.
 pub type Allocations<F: Form> { pub readonly wholes: List<Amount<F>>, holdings: Shares<F> }
 
+pub spec fn Allocations.weights(self) -> [Int] { @holdings.numbers() }
+
 pub fn Allocations.parts(self, at: Int) -> Parts<F> {
+  require 0 <= at < @wholes.size
+  claim result.places == @wholes[at].places
+  claim result.sum_at(result.places) == @wholes[at].signed_units()
+  claim result.are_split_by(@weights())
+
   whole = @wholes[at]
   @holdings.split(whole, whole.places) catch _ { panic("an amount fits at its own places") }
 }
@@ -32,9 +41,93 @@ pub fn Figures.all_parts(self) -> List<Parts<F>> {
   List.filled_by(allocations.wholes.size, at => allocations.parts(at))
 }
 
+spec fn AccountFigures.are_of(self, account: Account<F>, scale: Int) -> Bool {
+  quantity = exact.sum(account.quantities())
+  total = exact.sum(account.costs())
+  @quantity.number() == quantity and @total.number() == total and match @unit_price {
+    some(price) => quantity.value != 0 and price.is_ratio(total, quantity, scale)
+    none => quantity.value == 0
+  }
+}
+
+// Whether the amount is this figure, with the scale's places and any more that aren't zeros.
+spec fn is_whole<F: Form>(whole: Amount<F>, figure: Figure, scale: Int) -> Bool {
+  whole.number().value == figure.value
+    and (whole.places == scale or (whole.places > scale and whole.units.value() % 10 != 0))
+}
+
+spec fn Allocations.are_of(self, books: Ledger<F>) -> Bool {
+  @weights() == books.weights()
+    and @wholes.size == 1 + books.splits.size
+    and is_whole(@wholes[0], books.net(), books.scale)
+    and every at, split in books.splits {
+      is_whole(@wholes[at + 1], split.amount.number(), books.scale)
+    }
+}
+
+// Whether an account's running totals and its unit price fit. The order of a batch isn't known.
+spec fn account_fits<F: Form>(account: Account<F>, scale: Int) -> Bool {
+  opaque
+
+  quantity = exact.sum(account.quantities())
+  totals_fit = if account.batches.is_empty() {
+    fits_in_order(account.quantities()) and fits_in_order(account.costs())
+  } else {
+    fits_in_any_order(account.quantities()) and fits_in_any_order(account.costs())
+  }
+
+  totals_fit
+    and (quantity.value == 0 or amount.quotient_fits(exact.sum(account.costs()), quantity, scale))
+}
+
+// Whether the shares can be added up, and each amount that's split can be held at the scale.
+spec fn splits_fit<F: Form>(books: Ledger<F>) -> Bool {
+  0 < books.weights().sum() < form.limit()
+    and books.net().padded(books.scale).fits()
+    and every split in books.splits { split.amount.number().padded(books.scale).fits() }
+}
+
+spec fn all_fits<F: Form>(books: Ledger<F>) -> Bool {
+  (every account in books.accounts { account_fits(account, books.scale) })
+    and fits_in_order(side_totals(books.accounts, :sale))
+    and fits_in_order(side_totals(books.accounts, :bill))
+    and books.net().fits()
+    and (books.members.is_empty() or splits_fit(books))
+}
+
 pub fn of<F: Form>(books: Ledger<F>) -> Figures<F> {
+  claim succeeds == all_fits(books)
+  claim if succeeds {
+    result.accounts.size == books.accounts.size
+      and every at, account in books.accounts { result.accounts[at].are_of(account, books.scale) }
+  }
+
+  claim if succeeds {
+    result.sales.number() == books.total(:sale)
+      and result.bills.number() == books.total(:bill)
+      and result.net.number() == books.net()
+  }
+
+  claim if succeeds {
+    match result.allocations {
+      some(allocations) => not books.members.is_empty() and allocations.are_of(books)
+      none => books.members.is_empty()
+    }
+  }
+
   var accounts = List<AccountFigures<F>>(), sales = amount.zero<F>(), bills = amount.zero<F>()
-  for account in books.accounts {
+  for at, account in books.accounts {
+    spec done = books.accounts[..at]
+
+    invariant accounts.size == at
+    invariant every i in 0..at { accounts[i].are_of(books.accounts[i], books.scale) }
+    invariant every i in 0..at { account_fits(books.accounts[i], books.scale) }
+    invariant sales.number() == exact.sum(side_totals(done, :sale))
+    invariant bills.number() == exact.sum(side_totals(done, :bill))
+    invariant fits_in_order(side_totals(done, :sale)) and fits_in_order(side_totals(done, :bill))
+
+    proof next_account(books.accounts, at, :sale)
+    proof next_account(books.accounts, at, :bill)
     found = of_account(account, books.scale)
     edit total = match account.side {
       :sale => sales
@@ -48,6 +141,7 @@ pub fn of<F: Form>(books: Ledger<F>) -> Figures<F> {
     accounts.push(found)
   }
 
+  prove books.accounts[..books.accounts.size] == books.accounts
   net = sales.minus(bills) catch refusal { fail refused(none, "the net", refusal) }
   if books.members.is_empty() {
     return Figures { accounts, sales, bills, net, allocations: none }
@@ -63,7 +157,14 @@ pub fn of<F: Form>(books: Ledger<F>) -> Figures<F> {
     fail refused(none, "the net at the ledger's scale", refusal)
   })
 
-  for split in books.splits {
+  for at, split in books.splits {
+    invariant wholes.size == at + 1 and is_whole(wholes[0], books.net(), books.scale)
+    invariant every i in 0..at {
+      is_whole(wholes[i + 1], books.splits[i].amount.number(), books.scale)
+    }
+
+    invariant every i in 0..at { books.splits[i].amount.number().padded(books.scale).fits() }
+
     wholes.push(split.amount.shortest(books.scale) catch refusal {
       fail refused(split.line_number, "the amount at the ledger's scale", refusal)
     })
@@ -73,6 +174,9 @@ pub fn of<F: Form>(books: Ledger<F>) -> Figures<F> {
 }
 
 fn of_account<F: Form>(account: Account<F>, scale: Places) -> AccountFigures<F> {
+  claim succeeds == account_fits(account, scale)
+  claim if succeeds { result.are_of(account, scale) }
+
   (quantity, total) = if account.batches.is_empty() {
     totals_in_order(account)
   } else {

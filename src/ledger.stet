@@ -5,6 +5,7 @@ import ./amount { Amount, Places }
 import ./batch { Batch }
 import ./exact { Figure }
 import ./form { Form, max_exponent }
+import ./shares
 
 const default_scale = 2
 pub const byte_order_mark = "\u{feff}"
@@ -51,6 +52,20 @@ pub data Ledger<F: Form> {
   accounts: List<Account<F>>,
   members: List<Member<F>>,
   splits: List<Split<F>>,
+}
+
+// The total of each of a side's accounts.
+pub spec fn side_totals<F: Form>(accounts: [Account<F>], side: Side) -> [Figure] {
+  last = accounts.last() else return []
+  earlier = side_totals(accounts[..accounts.size - 1], side)
+  if last.side == side { earlier + [exact.sum(last.costs())] } else { earlier }
+}
+
+pub spec fn Ledger.total(self, side: Side) -> Figure { exact.sum(side_totals(@accounts, side)) }
+pub spec fn Ledger.net(self) -> Figure { @total(:sale).minus(@total(:bill)) }
+
+pub spec fn Ledger.weights(self) -> [Int] {
+  shares.weights_of(@members.map(member => member.shares))
 }
 
 // Why a ledger is refused. A problem with a grand total has no line.

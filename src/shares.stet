@@ -95,7 +95,7 @@ spec fn Parts.sign(self) -> Int {
 }
 
 // The sum of the parts times 10^places, if `places` is at least their own.
-spec fn Parts.sum_at(self, places: Int) -> Int {
+pub spec fn Parts.sum_at(self, places: Int) -> Int {
   @sign() * sum_of(@units) * 10.power(places - @places)
 }
 

@@ -38,3 +38,13 @@ proof fn only_breaks_ties(dropped: Int, power: Int, rest: Int, divisor: Int) {
   claim (2 * remainder < divisor * power) == (2 * dropped < power)
   claim (2 * remainder == divisor * power) == (2 * dropped == power and rest == 0)
 }
+
+// An amount's value has the last place of a product as a factor.
+proof fn common_factor<F: Form>(number: Amount<F>, other_places: Places, scale: Places) {
+  claim number.number().value.abs() * 10.power(scale)
+    == number.units.value() * 10.power(scale + other_places)
+      * exact.last_place(number.places + other_places)
+
+  exact.rescaled(number.units.value(), number.places, number.places + other_places)
+  power_of_sum(10, scale, other_places)
+}

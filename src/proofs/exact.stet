@@ -63,3 +63,16 @@ pub proof fn regrouping_fits(grouped: [Figure], numbers: [Figure]) {
   smaller_fits(worst_total(numbers), worst_total(grouped))
   prefixes_fit(numbers)
 }
+
+pub proof fn one_more_fits(numbers: [Figure], next: Figure) {
+  claim sum(numbers + [next]) == sum(numbers).plus(next)
+  claim fits_in_order(numbers + [next])
+    == (fits_in_order(numbers) and next.fits() and sum(numbers).plus(next).fits())
+
+  spec all = numbers + [next]
+  prove every at in 0..numbers.size {
+    all[at] == numbers[at] and all[..at + 1] == numbers[..at + 1]
+  }
+
+  prove all[numbers.size] == next and all[..numbers.size + 1] == all
+}
