@@ -173,6 +173,45 @@ pub fn of<F: Form>(books: Ledger<F>) -> Figures<F> {
   Figures { accounts, sales, bills, net, allocations: Allocations { wholes, holdings } }
 }
 
+// Whether `quick` has the plain account's entries, either as they are or partly in batches.
+spec fn is_batched_account<F: Form>(quick: Account<F>, plain: Account<F>) -> Bool {
+  quick.side == plain.side
+    and plain.batches.is_empty()
+    and if quick.batches.is_empty() {
+      quick.quantities() == plain.quantities() and quick.costs() == plain.costs()
+    } else {
+      exact.is_regrouping(quick.quantities(), plain.quantities())
+        and exact.is_regrouping(quick.costs(), plain.costs())
+    }
+}
+
+spec fn are_batched<F: Form>(quick: [Account<F>], plain: [Account<F>]) -> Bool {
+  quick.size == plain.size
+    and every at in 0..quick.size { is_batched_account(quick[at], plain[at]) }
+}
+
+// Putting entries in batches never gets a ledger accepted that the file's order would refuse, and
+// never changes its totals. The converse isn't needed, since a refused ledger is read again.
+pub proof fn batching_is_safe<F: Form>(quick: Ledger<F>, plain: Ledger<F>) {
+  require are_batched(quick.accounts, plain.accounts), quick.scale == plain.scale
+  require quick.weights() == plain.weights(), quick.splits.size == plain.splits.size
+  require every at, split in quick.splits { split.amount == plain.splits[at].amount }
+  claim if all_fits(quick) { all_fits(plain) }
+  claim every side: Side { quick.total(side).value == plain.total(side).value }
+
+  batched_side(quick.accounts, plain.accounts, :sale)
+  batched_side(quick.accounts, plain.accounts, :bill)
+  if all_fits(quick) {
+    prove every at in 0..plain.accounts.size { account_fits(plain.accounts[at], plain.scale) } by {
+      batched_account_fits(quick.accounts[at], plain.accounts[at], plain.scale)
+    }
+
+    exact.smaller_fits(plain.net(), quick.net())
+    exact.smaller_fits(plain.net().padded(plain.scale), quick.net().padded(quick.scale))
+    prove quick.members.size == quick.weights().size and plain.members.size == plain.weights().size
+  }
+}
+
 fn of_account<F: Form>(account: Account<F>, scale: Places) -> AccountFigures<F> {
   claim succeeds == account_fits(account, scale)
   claim if succeeds { result.are_of(account, scale) }

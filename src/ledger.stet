@@ -3,7 +3,7 @@
 import unicode
 import ./amount { Amount, Places }
 import ./batch { Batch }
-import ./exact { Figure }
+import ./exact { Figure, are_alike }
 import ./form { Form, max_exponent }
 import ./shares
 
@@ -104,10 +104,27 @@ pub fn Reader.finish(take self) -> Ledger<F> {
 }
 
 pub fn Reader.add_batch(edit self, account_number: Int, take batch: Batch<F>) {
-  edit batches = @accounts[account_number].batches
-  match batches.find_where(known => known.is_like(batch)) {
-    some(at) => batches[at].absorb(batch)
-    none => batches.push(batch)
+  @accounts[account_number].add_batch(batch)
+}
+
+fn Account.add_batch(edit self, take batch: Batch<F>) {
+  claim are_alike(@quantities(), (old self).quantities() + [(old batch).total_quantity()])
+  claim are_alike(@costs(), (old self).costs() + [(old batch).total_cost()])
+
+  spec earlier = self
+  spec added = batch
+  match @batches.find_where(known => known.is_like(batch)) {
+    some(at) => {
+      @batches[at].absorb(batch)
+      spec index = @entries.size + at
+      proof exact.merged_at(@quantities(), earlier.quantities(), index, added.total_quantity())
+      proof exact.merged_at(@costs(), earlier.costs(), index, added.total_cost())
+    }
+    none => {
+      @batches.push(batch)
+      prove @quantities() == earlier.quantities() + [added.total_quantity()]
+      prove @costs() == earlier.costs() + [added.total_cost()]
+    }
   }
 }
 

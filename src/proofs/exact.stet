@@ -76,3 +76,21 @@ pub proof fn one_more_fits(numbers: [Figure], next: Figure) {
 
   prove all[numbers.size] == next and all[..numbers.size + 1] == all
 }
+
+// Adding a number to one of a list's is like putting it at the list's end.
+pub proof fn merged_at(later: [Figure], earlier: [Figure], at: Int, added: Figure) {
+  require 0 <= at < earlier.size, later.size == earlier.size
+  require every i in 0..later.size { i == at or later[i] == earlier[i] }
+  require are_alike([later[at]], [earlier[at]] + [added])
+  claim are_alike(later, earlier + [added])
+
+  prove later == earlier[..at] + [later[at]] + earlier[at + 1..]
+  prove earlier == earlier[..at] + [earlier[at]] + earlier[at + 1..]
+
+  sum_of_joined(earlier[..at] + [later[at]], earlier[at + 1..])
+  sum_of_joined(earlier[..at] + [earlier[at]], earlier[at + 1..])
+  sum_of_joined(earlier[..at], [later[at]])
+  sum_of_joined(earlier[..at], [earlier[at]])
+  sum_of_joined([earlier[at]], [added])
+  sum_of_joined(earlier, [added])
+}

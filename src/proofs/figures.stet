@@ -34,3 +34,32 @@ proof fn fewer_accounts_fit<F: Form>(accounts: [Account<F>], count: Int, side: S
     fewer_accounts_fit(earlier, count, side)
   }
 }
+
+proof fn batched_account_fits<F: Form>(quick: Account<F>, plain: Account<F>, scale: Int) {
+  require is_batched_account(quick, plain), account_fits(quick, scale)
+  claim account_fits(plain, scale)
+
+  if not quick.batches.is_empty() {
+    exact.regrouping_fits(quick.quantities(), plain.quantities())
+    exact.regrouping_fits(quick.costs(), plain.costs())
+  }
+}
+
+proof fn batched_side<F: Form>(quick: [Account<F>], plain: [Account<F>], side: Side) {
+  require are_batched(quick, plain)
+  decreases quick.size
+  claim exact.sum(side_totals(quick, side)).is_padded(exact.sum(side_totals(plain, side)))
+  claim if fits_in_order(side_totals(quick, side)) { fits_in_order(side_totals(plain, side)) }
+
+  if quick.size > 0 {
+    spec last = quick.size - 1
+    spec quick_total = exact.sum(quick[last].costs())
+    spec plain_total = exact.sum(plain[last].costs())
+    prove quick_total.is_padded(plain_total) and quick[last].side == plain[last].side
+    batched_side(quick[..last], plain[..last], side)
+    exact.one_more_fits(side_totals(quick[..last], side), quick_total)
+    exact.one_more_fits(side_totals(plain[..last], side), plain_total)
+    exact.smaller_fits(plain_total, quick_total)
+    exact.smaller_fits(exact.sum(side_totals(plain, side)), exact.sum(side_totals(quick, side)))
+  }
+}
