@@ -3,6 +3,7 @@ part proofs/amount
 
 import ./exact { Figure }
 import ./form { Exponent, Form, Halves, Order, half_digits, limit, max_digits, max_exponent }
+import ./numeral { are_digits, value_of }
 
 // An amount has at most 36 digits, and at least one of them is before the point.
 pub type Places = Exponent
@@ -56,32 +57,60 @@ pub fn zero<F: Form>() -> Amount<F> { new(false, F.zero(), 0) }
 
 // Zeros at the start of the number, or at the end of its fraction, take up no room.
 pub fn parse<F: Form>(text: Str) -> Amount<F> {
+  spec places = numeral.needed_places(text)
+  claim never panics
+  claim (fails :not_a_number) == not numeral.is_number(text)
+  claim succeeds
+    == (numeral.is_number(text) and places <= max_exponent and fits(numeral.units_at(text, places)))
+  claim if succeeds { numeral.means(text, result.signed_units(), result.places) }
+  claim if succeeds { result.places == places }
+
   (before_point, after_point) = text.trim_prefix("-").cut('.')
+  prove before_point == numeral.whole(text) and (after_point else "") == numeral.fraction(text)
   if not is_digits(before_point) or not is_digits(after_point else "0") {
     fail Refusal.not_a_number
   }
 
   whole = before_point.bytes[before_point.skip(0, "0")..]
   fraction = without_trailing_zeros(after_point else "").bytes
+  spec all = whole + fraction
+  prove fraction == numeral.fraction(text)[..places]
+  proof without_leading_zeros(before_point, before_point.size - whole.size, fraction)
+  prove numeral.units_at(text, places).abs() == value_of(all)
+  proof size_decides_fit(whole, fraction)
   if max(whole.size, 1) + fraction.size > max_digits { fail Refusal.too_large }
 
   var high = 0, low = 0, remaining = whole.size + fraction.size
-  for digits in [whole, fraction] {
-    for character in digits {
+  for side, digits in [whole, fraction] {
+    invariant remaining
+      == (if side == 0 { all.size } else if side == 1 { fraction.size } else { 0 })
+    invariant are_halves_of(high, low, all, remaining)
+
+    spec start = remaining
+    for at, character in digits {
+      invariant remaining == start - at and are_halves_of(high, low, all, remaining)
+
+      prove character == all[all.size - remaining]
+      proof next_digit(high, low, all, remaining)
       digit = Int(character - '0')
       if remaining > half_digits { high = high * 10 + digit } else { low = low * 10 + digit }
       remaining -= 1
     }
   }
 
+  proof next_digit(high, low, all, 0)
   new(text.starts_with("-"), F.from_halves(Halves { high, low }), fraction.size)
 }
 
 fn is_digits(text: Str) -> Bool {
+  claim result == (text.size > 0 and are_digits(text))
+
   not text.is_empty() and text.bytes.all(byte => byte.is_digit())
 }
 
 fn without_trailing_zeros(digits: Str) -> Str {
+  claim result == digits.bytes[..numeral.significant_size(digits)]
+
   var size = digits.size
   while size > 0 and digits[size - 1] == '0' { size -= 1 }
   digits[..size]

@@ -48,3 +48,57 @@ proof fn common_factor<F: Form>(number: Amount<F>, other_places: Places, scale: 
   exact.rescaled(number.units.value(), number.places, number.places + other_places)
   power_of_sum(10, scale, other_places)
 }
+
+proof fn without_leading_zeros(whole: [u8], zeros: Int, fraction: [u8]) {
+  require 0 <= zeros <= whole.size, every at in 0..zeros { whole[at] == '0' }
+  claim value_of(whole + fraction) == value_of(whole[zeros..] + fraction)
+
+  prove whole + fraction == whole[..zeros] + (whole[zeros..] + fraction)
+
+  numeral.value_of_joined(whole[..zeros], whole[zeros..] + fraction)
+  numeral.zeros_are_nothing(whole[..zeros])
+}
+
+// Counting a number's digits tells whether it fits.
+proof fn size_decides_fit(whole: [u8], fraction: [u8]) {
+  require are_digits(whole), are_digits(fraction), whole.size == 0 or whole[0] != '0'
+
+  spec all = whole + fraction
+  claim (max(whole.size, 1) + fraction.size <= max_digits)
+    == (fraction.size <= max_exponent and value_of(all) < limit())
+
+  numeral.value_is_bounded(all)
+  prove 10.power(max_digits) == limit()
+  prove if all.size <= max_digits { 10.power(all.size) <= 10.power(max_digits) }
+  prove if all.size > max_digits { 10.power(all.size - 1) >= 10.power(max_digits) }
+}
+
+// Whether the halves hold all but the last `remaining` digits.
+spec fn are_halves_of(high: Int, low: Int, digits: [u8], remaining: Int) -> Bool {
+  opaque
+
+  0 <= remaining <= digits.size
+    and 0 <= high < 10.power(digits.size - max(remaining, half_digits))
+    and 0 <= low < 10.power(half_digits - remaining)
+    and high * 10.power(half_digits - remaining) + low
+      == value_of(digits[..digits.size - remaining])
+}
+
+proof fn next_digit(high: Int, low: Int, digits: [u8], remaining: Int) {
+  require are_halves_of(high, low, digits, remaining), are_digits(digits), digits.size <= max_digits
+  claim 0 <= high < form.half_limit and 0 <= low < form.half_limit
+  claim if remaining == 0 { high * form.half_limit + low == value_of(digits) }
+  claim if remaining > 0 {
+    digit = digits[digits.size - remaining] - '0'
+    if remaining > half_digits {
+      are_halves_of(high * 10 + digit, low, digits, remaining - 1)
+        and high * 10 + digit < form.half_limit
+    } else {
+      are_halves_of(high, low * 10 + digit, digits, remaining - 1)
+        and low * 10 + digit < form.half_limit
+    }
+  }
+
+  prove 10.power(half_digits) == form.half_limit
+  prove every n in -40..=half_digits { 10.power(n) <= form.half_limit }
+}
