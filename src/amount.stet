@@ -118,6 +118,10 @@ fn without_trailing_zeros(digits: Str) -> Str {
 
 // Writes every digit that matters, and pads the fraction with zeros to `min_places`.
 pub fn Amount.text(self, min_places: Places) -> Text {
+  claim numeral.means(result, @signed_units(), @places) and numeral.is_tidy(result)
+  claim numeral.fraction(result).size == max(numeral.needed_places(result), min_places)
+  claim parse<F>(result).number().value == @number().value
+
   halves = @units.halves()
   digits = if halves.high == 0 {
     "{halves.low}"
@@ -125,12 +129,31 @@ pub fn Amount.text(self, min_places: Places) -> Text {
     "{halves.high}{halves.low.zero_pad(half_digits)}"
   }
 
+  proof halves_in_decimal(halves.high, halves.low)
+  prove are_digits(digits) and value_of(digits) == @units.value()
+  prove digits.size == 1 or (digits.size > 1 and digits[0] != '0')
+  proof numeral.padding_keeps_value(digits, @places + 1)
   padded = digits.pad_start(@places + 1, '0')
   point = padded.size - @places
   fraction = without_trailing_zeros(padded[point..]).pad_end(min_places, '0')
 
+  spec before = padded.bytes[..point]
+  spec after = padded.bytes[point..]
+  proof numeral.digits_are_chars(after[..numeral.significant_size(after)])
+  prove before + after == padded.bytes
+  proof numeral.joined_means(@is_negative, before, after, fraction)
   sign = if @is_negative { "-" } else { "" }
-  if fraction.is_empty() { "{sign}{padded[..point]}" } else { "{sign}{padded[..point]}.{fraction}" }
+  text = if fraction.is_empty() {
+    "{sign}{padded[..point]}"
+  } else {
+    "{sign}{padded[..point]}.{fraction}"
+  }
+
+  prove text == numeral.joined(@is_negative, before, fraction)
+  spec needed = numeral.needed_places(text)
+  proof numeral.more_places(text, @places)
+  proof exact.rescaled(numeral.units_at(text, needed), needed, @places)
+  text
 }
 
 pub fn Amount.is_zero(self) -> Bool { @units.is_zero() }

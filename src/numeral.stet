@@ -48,3 +48,15 @@ pub spec fn needed_places(text: [u8]) -> Int { significant_size(fraction(text)) 
 pub spec fn means(text: [u8], units: Int, places: Int) -> Bool {
   is_number(text) and needed_places(text) <= places and units_at(text, places) == units
 }
+
+// Whether it has no 0 at its start that could be left out, and isn't a 0 with a minus sign.
+pub spec fn is_tidy(text: [u8]) -> Bool {
+  (whole(text).size == 1 or whole(text).first() != some('0'))
+    and not (has_minus(text) and units_at(text, fraction(text).size) == 0)
+}
+
+// A number's text, from its sign and the digits on each side of its point.
+pub spec fn joined(is_negative: Bool, before: [u8], after: [u8]) -> [u8] {
+  sign: [u8] = if is_negative { ['-'] } else { [] }
+  if after.size == 0 { sign + before } else { sign + before + ['.'] + after }
+}

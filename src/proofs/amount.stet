@@ -102,3 +102,18 @@ proof fn next_digit(high: Int, low: Int, digits: [u8], remaining: Int) {
   prove 10.power(half_digits) == form.half_limit
   prove every n in -40..=half_digits { 10.power(n) <= form.half_limit }
 }
+
+proof fn halves_in_decimal(high: form.Half, low: form.Half) {
+  spec digits = if high == 0 { decimal(low) } else { decimal(high) + zero_padded(low, half_digits) }
+  claim are_digits(digits) and value_of(digits) == high * form.half_limit + low
+  claim digits.size == 1 or (digits.size > 1 and digits[0] != '0')
+
+  numeral.decimal_is_tidy(high)
+  numeral.decimal_is_tidy(low)
+  numeral.value_is_bounded(decimal(low))
+  prove 10.power(half_digits) == form.half_limit
+  prove decimal(low).size <= half_digits
+  numeral.digits_are_chars(decimal(low))
+  numeral.padding_keeps_value(decimal(low), half_digits)
+  numeral.value_of_joined(decimal(high), zero_padded(low, half_digits))
+}
