@@ -2,6 +2,8 @@
 //
 // Finding the lines is a loop of its own, so that work on one line needn't wait for the end of the
 // line before it.
+part proofs/outline
+
 import masks
 
 // A line is looked at through a window of this many bytes from its start.
@@ -30,9 +32,47 @@ pub data Outlines {
   slots: [Slot; max_lines] = [0; max_lines],
 }
 
+pub spec fn has_no_end(text: [u8], from: Int, to: Int) -> Bool {
+  0 <= from and to <= text.size and every at in from..to { text[at] != '\n' }
+}
+
+// Whether the starts are those of the block's first lines, with none left out or run together.
+pub spec fn are_lines(block: [u8], starts: [Offset], count: Int) -> Bool {
+  0 <= count < starts.size and starts[0] == 0 and every line in 0..count {
+    starts[line] < starts[line + 1] <= block.size
+      and has_no_end(block, starts[line], starts[line + 1] - 1)
+      and block[starts[line + 1] - 1] == '\n'
+  }
+}
+
+// How much of a window comes before its line's comment or end.
+pub spec fn content_size(line: [u8]) -> Int {
+  line.find_where(byte => byte == '\n' or byte == '#') else line.size
+}
+
+pub spec fn is_ink(line: [u8], ink: u64) -> Bool {
+  opaque
+
+  line.size == window and every k in 0..window {
+    has_bit(ink, k)
+      == (k < content_size(line) and (k == window - 1 or (line[k] != ' ' and line[k] != '\t')))
+  }
+}
+
+pub spec fn are_inks(block: [u8], starts: [Offset], inks: [u64], count: Int) -> Bool {
+  block.size == padded_size
+    and count <= starts.size
+    and count <= inks.size
+    and every at in 0..count { is_ink(block[starts[at]..starts[at] + window], inks[at]) }
+}
+
 // Outlines the first lines of the block. There are none if the first line doesn't end in it.
 pub fn Outlines.read(edit self, block: [u8]) {
   require block.size == padded_size
+  claim are_lines(block, @starts, @count) and are_inks(block, @starts, @inks, @count)
+  claim if @is_ascii {
+    every at in 0..@starts[@count] { block[at] < 0x80 }
+  }
 
   @find_lines(block)
   describe_lines(block, @starts[..@count], edit @inks[..@count], edit @slots[..@count])
@@ -40,27 +80,61 @@ pub fn Outlines.read(edit self, block: [u8]) {
 
 simd fn Outlines.find_lines(edit self, block: [u8]) {
   require block.size == padded_size
+  claim are_lines(block, @starts, @count)
+  claim if @is_ascii {
+    every at in 0..@starts[@count] { block[at] < 0x80 }
+  }
 
+  @starts[0] = 0
   var count: Size = 0, not_ascii: u64 = 0
+  spec var searched = 0
   for at in 0..block_size by window {
+    invariant searched == at and are_lines(block, @starts, count) and @starts[count] <= searched
+    invariant has_no_end(block, @starts[count], searched)
+    invariant if not_ascii == 0 {
+      every i in 0..searched { block[i] < 0x80 }
+    }
+
     if count > max_lines - window { break }
 
     // Three are always stored, so that the usual cases take no branch that's hard to predict. Any
     // that are spare are overwritten, or are past the count.
     var ends = masks.bitmask_x64(k => block[at + k] == '\n')
     found = ends.count_ones()
-    for k in 1..=3 {
+    for k in 1..4 {
+      invariant has_found(block, @starts, count + min(k - 1, found), at, ends)
+      invariant ends.count_ones() == max(found - (k - 1), 0)
+
+      spec before = @starts
       @starts[count + k] = Offset(at + ends.trailing_zeros() + 1)
+      proof none_is_set(ends)
+      proof stores_next(block, before, @starts, count + min(k - 1, found), count + k, at, ends)
       ends = masks.clear_first_set_bit(ends)
     }
 
-    for k in 4..=found {
+    for k in 4..found + 1 {
+      invariant has_found(block, @starts, count + min(k - 1, found), at, ends)
+      invariant ends.count_ones() == max(found - (k - 1), 0)
+
+      spec before = @starts
       @starts[count + k] = Offset(at + ends.trailing_zeros() + 1)
+      proof none_is_set(ends)
+      proof stores_next(block, before, @starts, count + k - 1, count + k, at, ends)
       ends = masks.clear_first_set_bit(ends)
     }
 
+    proof none_is_set(ends)
+    proof window_is_done(block, @starts, count + found, at, ends)
     count += found
-    not_ascii |= masks.bitmask_x64(k => block[at + k] >= 0x80)
+    high = masks.bitmask_x64(k => block[at + k] >= 0x80)
+    prove if high == 0 {
+      every i in at..at + window { block[i] < 0x80 }
+    } by {
+      prove every i in at..at + window { has_bit(high, i - at) == (block[i] >= 0x80) }
+    }
+
+    not_ascii |= high
+    spec searched += window
   }
 
   @count = count
@@ -70,13 +144,18 @@ simd fn Outlines.find_lines(edit self, block: [u8]) {
 // This takes slices, since a loop over a record's fields gets no version for AVX-512.
 simd fn describe_lines(block: [u8], starts: [Offset], edit inks: [u64], edit slots: [Slot]) {
   require block.size == padded_size, inks.size == starts.size, slots.size == starts.size
+  claim are_inks(block, starts, inks, starts.size)
 
   for at in 0..starts.size {
+    invariant are_inks(block, starts, inks, at)
+
     start = Int(starts[at])
     line = block[start..start + window]
     stops = masks.bitmask_x64(k => (line[k] == '\n') | (line[k] == '#'))
     content = (stops -% 1) & ~stops
     ink = (masks.bitmask_x64(k => (line[k] != ' ') & (line[k] != '\t')) | (1 << 63)) & content
+    proof content_is_masked(line, stops)
+    prove is_ink(line, ink)
     inks[at] = ink
     slots[at] = slot_of(line, ink, masks.bitmask_x64(k => line[k] >= '0') & content)
   }
