@@ -116,3 +116,22 @@ pub proof fn more_places(text: [u8], places: Int) {
 
   padded_value(whole(text), fraction(text), places)
 }
+
+// A number has digits everywhere but at its sign and its point.
+pub proof fn number_is_laid_out(text: [u8]) {
+  require is_number(text)
+
+  spec sign = Int(has_minus(text))
+  spec places = fraction(text).size
+  spec point = if places == 0 { text.size } else { text.size - places - 1 }
+  claim sign < point and (text.cut('.').1 else []).size == places
+  claim every at in sign..text.size {
+    if at == point { text[at] == '.' } else { '0' <= text[at] <= '9' }
+  }
+
+  prove whole(text) == text[sign..point]
+  prove places == 0 or (fraction(text) == text[point + 1..] and text[point] == '.')
+  prove every at in sign..point { text[at] == whole(text)[at - sign] }
+  prove every at in point + 1..text.size { text[at] == fraction(text)[at - point - 1] }
+  prove text.find('.') == if places == 0 { none } else { some(point) }
+}

@@ -81,3 +81,7 @@ proof fn content_is_masked(line: [u8], stops: u64) {
     has_bit((stops -% 1) & ~stops, k) == (k < stops.trailing_zeros())
   } by bits
 }
+
+pub proof fn has_first_bit(mask: u64) {
+  claim mask == 0 or has_bit(mask, mask.trailing_zeros()) by bits
+}
