@@ -59,6 +59,10 @@ pub spec fn is_ink(line: [u8], ink: u64) -> Bool {
   }
 }
 
+pub spec fn Outlines.are_of(self, block: [u8]) -> Bool {
+  are_lines(block, @starts, @count) and are_inks(block, @starts, @inks, @count)
+}
+
 pub spec fn are_inks(block: [u8], starts: [Offset], inks: [u64], count: Int) -> Bool {
   block.size == padded_size
     and count <= starts.size
@@ -69,7 +73,7 @@ pub spec fn are_inks(block: [u8], starts: [Offset], inks: [u64], count: Int) -> 
 // Outlines the first lines of the block. There are none if the first line doesn't end in it.
 pub fn Outlines.read(edit self, block: [u8]) {
   require block.size == padded_size
-  claim are_lines(block, @starts, @count) and are_inks(block, @starts, @inks, @count)
+  claim @are_of(block)
   claim if @is_ascii {
     every at in 0..@starts[@count] { block[at] < 0x80 }
   }

@@ -93,6 +93,8 @@ fn Reader.read_block(edit self, text: [u8], block: [u8]) -> Size {
 
   var at = 0
   loop {
+    invariant @outlines.are_of(block)
+
     at = accept_lines(edit @shapes, @first_in_slot, @outlines, block, at)
     if at == @outlines.count { return size }
 
@@ -114,6 +116,7 @@ simd fn accept_lines<F: Form>(
   from: Size,
 ) -> Size {
   require first_in_slot.size == 1 << slot_bits, block.size == padded_size
+  proved require outlines.are_of(block)
 
   for at in from..outlines.count {
     start = Int(outlines.starts[at])
@@ -126,6 +129,8 @@ simd fn accept_lines<F: Form>(
 }
 
 simd fn Reader.read_other(edit self, block: [u8], at: Size) {
+  proved require at < @outlines.count and @outlines.are_of(block)
+
   start = Int(@outlines.starts[at])
   ink = @outlines.inks[at]
   slot = @outlines.slots[at]

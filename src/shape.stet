@@ -155,6 +155,7 @@ fn last_bytes(count: Int) -> u64 { u64(0x0f0f_0f0f_0f0f_0f0f) <<% (64 - 8 * coun
 // Takes the line as an entry, if it has this shape.
 pub inline fn Shape.accept(edit self, line: [u8], ink: u64) -> Bool {
   require line.size == window
+  proved require outline.is_ink(line, ink)
   spec before = old self
   claim result == before.matches(line, ink)
   claim if not result { identical(self, before) }
@@ -188,6 +189,21 @@ pub inline fn Shape.accept(edit self, line: [u8], ink: u64) -> Bool {
   }
 
   true
+}
+
+// No line is mistaken for an entry. One that matches is the same as the entry, but for the digits of
+// its numbers, and has only spaces and tabs from there to its comment or its end.
+pub proof fn matches_only_its_like<F: Form>(shape: Shape<F>, entry: [u8], line: [u8], ink: u64) {
+  require shape.is_of(entry), outline.is_ink(line, ink), shape.matches(line, ink)
+  claim entry.size <= outline.content_size(line) < window
+  claim every at in entry.size..outline.content_size(line) { line[at] is ' ' | '\t' }
+  claim every at, byte in entry {
+    line[at] == byte
+      or ('0' <= byte <= '9' and '0' <= line[at] <= '9' and shape.has_number_at(at))
+  }
+
+  width_ends_bits(ink)
+  prove not has_bit(ink, window - 1)
 }
 
 // Returns the entries that were accepted.

@@ -177,3 +177,8 @@ proof fn next_word(content: [u8], from: Int) {
   prove rest.word_start(0) == start - from
   prove rest.word_end(start - from + 1) == end - from
 }
+
+proof fn width_ends_bits(mask: u64) {
+  claim mask == 0 or has_bit(mask, mask.bit_width() - 1) by bits
+  claim every k in 0..64 { k < mask.bit_width() or not has_bit(mask, k) } by bits
+}

@@ -149,3 +149,7 @@ spec fn Field.is_fixed_by(self, model: [u8; window], slack: [u8; window]) -> Boo
     if @has_digit_at(at) { model[at] == '0' and slack[at] == 9 } else { slack[at] == 0 }
   }
 }
+
+spec fn Shape.has_number_at(self, at: Int) -> Bool {
+  @queue.quantity.has_digit_at(at) or @queue.cost.has_digit_at(at)
+}
