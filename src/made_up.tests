@@ -70,9 +70,9 @@ const spacings: List<Text> = [" ", " ", " ", "\t", "   ", "\u{c}", " ".repeat(12
 const endings: List<Text> = ["\r", " ", "#", " # 1 at 2", "\t# café\r", "\n", " #{"-".repeat(70)}"]
 
 // Most of these are accepted. Each entry is followed by up to `max_copies` like it.
-pub fn ledger(edit rng: Rng, max_copies: Int = 0) -> Text {
+pub fn ledger(edit rng: Rng, max_copies: Int = 0, has_odd_names: Bool = true) -> Text {
   max_digits = [2, 3, 4, 4, 6, 9, 18][rng.below(7)]
-  is_odd = rng.below(2) == 0
+  is_odd = rng.below(2) == 0 and has_odd_names
   var lines = List<Text>()
   if rng.below(2) == 0 { lines.push("scale {rng.below(1 + rng.below(24))}") }
   for at in 0..rng.below(6) {

@@ -1,6 +1,7 @@
 import random
 import ./limbs { Limbs }
 import ./made_up
+import ./model_ledger
 import ./plain_report
 import ./wide { Wide }
 
@@ -40,4 +41,66 @@ test "the order of a long ledger decides whether its running total fits" {
 test "zeros at the end of a number take up no room in a long ledger" {
   text = lengthened("{"sale corn 1.000\n".repeat(3)}sale corn 1{"0".repeat(34)}")
   expect printed<Wide>(text).flatten().contains("1{"0".repeat(33)}3.00")
+}
+
+fn words_printed<F: Form>(text: Str) -> Text? {
+  some(model_ledger.squeezed(printed<F>(text).flatten().utf8_lossy())) catch _ { none }
+}
+
+// The ledger is read both the plain way and the quick way.
+fn check_with_model(text: Str) {
+  wanted = model_ledger.report(text)
+  expect words_printed<Limbs>(text) == wanted
+  expect words_printed<Wide>(lengthened(text)) == wanted
+}
+
+test "a made-up ledger has the model's report, or both refuse it" (seed: u64) {
+  var rng = random.new(seed)
+  check_with_model(made_up.ledger(edit rng, max_copies: 6, has_odd_names: false))
+}
+
+test "entries share a row only if they're spelled the same" {
+  names = ["a b", "a B", "A b", "ab c", "a bc", "b a", "a1 b", "a2 b", "a b1", "a b2"]
+  var text = "sale ab 1\nsale a 2\nbill a 3 b at 4\n"
+  for at, name in names { text.add("sale {name.replace(" ", " {at} ")} at 2\n") }
+  check_with_model(text.repeat(3))
+  expect words_printed<Wide>(text)?.lines().size == 19
+}
+
+// "at" and "for" also serve as names, and as words that aren't numbers.
+test "a line of any few words is read or refused as the model says" {
+  set_time_limit(120s)
+  first = each("scale", "member", "split", "sale", "bill", "Sale")
+  var lines: List<Text> = [first]
+  for _ in 0..=7 {
+    for line in lines {
+      text = "member Ana 1\n{line}"
+      expect words_printed<Wide>(text) == model_ledger.report(text)
+    }
+
+    lines = lines.flat_map(line => ["2", "at", "for"].map(word => "{line} {word}"))
+  }
+}
+
+test "a ledger near the limit is accepted or refused as the model says" (seed: u64) {
+  var rng = random.new(seed)
+  numbers: List<Text> = [
+    "9".repeat(36),
+    "9".repeat(35),
+    "5{"0".repeat(33)}",
+    "0.{"0".repeat(17)}1",
+    "0.5",
+    "1.00",
+    "3",
+    "0",
+  ]
+
+  var text = "scale {rng.below(3)}\n{"member Ana 1\nmember Ben 2\n".repeat(rng.below(2))}"
+  for _ in 0..=rng.below(4) {
+    picked = List.filled_by(2, _ => "{["", "-"][rng.below(2)]}{numbers[rng.below(numbers.size)]}")
+    cost = ["", "{picked[0]} bu at", "{picked[0]} bu for"][rng.below(3)]
+    text.add("{["sale", "bill"][rng.below(2)]} item{rng.below(2)} {cost} {picked[1]}\n")
+  }
+
+  check_with_model(text)
 }

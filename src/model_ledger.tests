@@ -1,0 +1,136 @@
+// A ledger's report, worked out from README.md and NOTES.md with none of the program's code. It has
+// the report's words, but not its layout.
+import ./model { Number }
+
+type Refused {}
+type Row { side: Text, item: Text, unit: Text, quantity: Number, total: Number }
+
+fn held(number: Number) -> Number {
+  if number.is_held() { number } else { fail Refused {} }
+}
+
+fn is_digits(text: Str) -> Bool { text.size > 0 and text.bytes.all(byte => '0' <= byte <= '9') }
+
+fn number(word: Str) -> Number {
+  parts = (word.strip_prefix("-") else word).split('.').list()
+  if parts.size > 2 or not parts.all(part => is_digits(part)) { fail Refused {} }
+
+  held(model.read(word).shortest())
+}
+
+fn zero() -> Number { model.read("0") }
+
+fn row_of(words: [Str]) -> Row {
+  (unit, quantity, total) = match words[1..] {
+    [_, total] => ("", zero(), number(total))
+    [_, quantity, unit, "for", total] => (unit, number(quantity), number(total))
+    [_, quantity, unit, "at", price] =>
+      (unit, number(quantity), held(number(quantity).times(number(price))))
+    else => fail Refused {}
+  }
+
+  Row { side: words[0], item: words[1], unit, quantity, total }
+}
+
+type Books {
+  scale: Int? = none,
+  rows: List<Row> = [],
+  members: List<(Text, Number)> = [],
+  splits: List<(Text, Number)> = [],
+}
+
+fn Books.add_row(edit self, new: Row) {
+  edit row = @rows.first_where(it => (it.side, it.item, it.unit) == (new.side, new.item, new.unit))
+    else return @rows.push(new)
+  row.quantity = held(row.quantity.plus(new.quantity))
+  row.total = held(row.total.plus(new.total))
+}
+
+// Names are taken to be ASCII.
+fn Books.add_line(edit self, words: [Str]) {
+  match words {
+    [] => {}
+    ["sale" | "bill", ..] => @add_row(row_of(words))
+    ["split", name, whole] => @splits.push((name, number(whole)))
+    ["scale", places] if @scale is none and is_digits(places) => {
+      scale = places.to_int() else fail Refused {}
+      if scale > 35 { fail Refused {} }
+      @scale = scale
+    }
+    ["member", name, shares] if number(shares).units.sign() > 0 => {
+      if @members.any(member => member.0.equals_no_case_ascii(name)) { fail Refused {} }
+      @members.push((name, number(shares)))
+    }
+    else => fail Refused {}
+  }
+}
+
+fn shown(figure: Number, scale: Int) -> Text { figure.shortest(scale).full_text() }
+
+// Returns the side's total.
+fn add_side(edit lines: List<Text>, title: Str, rows: [Row], scale: Int) -> Number {
+  if not rows.is_empty() { lines.push("{title} Quantity Unit Total Per unit") }
+
+  var total = zero()
+  for row in rows {
+    quantity = if row.unit == "" { "" } else { "{shown(row.quantity, 0)} {row.unit}" }
+    price = if row.total.divided_by(row.quantity, scale) is some(it) {
+      held(it).full_text()
+    } else {
+      ""
+    }
+
+    lines.push("{row.item} {quantity} {shown(row.total, scale)} {price}")
+    total = held(total.plus(row.total))
+  }
+
+  total
+}
+
+fn Books.lines(self) -> List<Text> {
+  scale = @scale else 2
+  var lines = List<Text>()
+  sales = add_side(edit lines, "Sales", @rows.filter(row => row.side == "sale"), scale)
+  bills = add_side(edit lines, "Bills", @rows.filter(row => row.side == "bill"), scale)
+  net = held(sales.minus(bills))
+  lines.push("Totals Amount")
+  lines.push("Sales {shown(sales, scale)}")
+  lines.push("Bills {shown(bills, scale)}")
+  lines.push("Net {shown(net, scale)}")
+  if @members.is_empty() and @splits.is_empty() { return lines }
+  if @members.is_empty() { fail Refused {} }
+
+  shares = @members.map(member => member.1)
+  _ = held(model.sum(shares))
+  var wholes: List<(Text, Number)> = [("net", net)]
+  wholes.extend(@splits)
+  for (name, whole) in wholes {
+    lines.push("Split of {name} Shares Part")
+    for at, part in model.split(whole, shares, scale) {
+      lines.push("{@members[at].0} {shown(shares[at], 0)} {part.full_text()}")
+    }
+
+    lines.push("Total {held(whole.shortest(scale)).full_text()}")
+  }
+
+  lines
+}
+
+// Leaves out blank lines, and has one space between words.
+pub fn squeezed(text: Str) -> Text {
+  text.lines()
+    .filter(line => not line.is_blank())
+    .map(line => line.words().list().join(" "))
+    .join("\n")
+}
+
+// Returns none if the ledger should be refused.
+pub fn report(text: Str) -> Text? {
+  {
+    var books = Books {}
+    for line in text.split('\n') { books.add_line(line.cut('#').0.words().list()) }
+    some(squeezed(books.lines().join("\n")))
+  } catch Refused {} {
+    none
+  }
+}
