@@ -33,6 +33,11 @@ fn outcome<F: Form>(ledger_text: Str) -> Outcome {
 
 // Returns the report that both forms give, or fails with the problem that both find.
 pub fn agreed_report(ledger_text: Str) -> List<u8> {
+  claim if succeeds {
+    outcome<Wide>(ledger_text) == :printed(result)
+      and outcome<Limbs>(ledger_text) == :printed(result)
+  }
+
   agreed = outcome<Wide>(ledger_text)
   if outcome<Limbs>(ledger_text) != agreed { panic("the two forms disagree about a ledger") }
 
