@@ -116,3 +116,27 @@ test "a scale or a member can't be given again in a later part" {
   expect outcome_in_parts(text, 2) != "refused"
   expect outcome_in_parts(text + again, 2) == "refused"
 }
+
+test "a line isn't taken for a blank one, however far it's indented" {
+  for indent in window - 3..window + 3 {
+    check_as_plain("sale corn 12\n{" ".repeat(indent)}sale corn 34\n")
+    check_as_plain("sale corn 12\n{"\t".repeat(indent)}x\n")
+  }
+}
+
+test "a byte-order mark is refused wherever the parts are cut" {
+  for before in 1..8 {
+    text = "{"sale corn 1\n".repeat(before)}\u{feff}{"sale corn 1\n".repeat(8 - before)}"
+    for parts in 1..=max_parts { expect outcome_in_parts(text, parts) == "refused" }
+  }
+}
+
+// These lines are too long to have shapes, so they're added in order.
+test "entries that aren't in batches keep their order across parts" {
+  huge = "9".repeat(36)
+  (gain, loss) = ("sale corn{" ".repeat(30)} {huge}\n", "sale corn{" ".repeat(30)}-{huge}\n")
+  for parts in 1..=max_parts {
+    expect outcome_in_parts(gain + gain + loss, parts) == "refused"
+    expect outcome_in_parts(loss + gain + gain, parts).starts_with("sale corn  0 {huge}\n")
+  }
+}
