@@ -131,7 +131,6 @@ pub fn Amount.text(self, min_places: Places) -> Text {
 
   proof halves_in_decimal(halves.high, halves.low)
   prove are_digits(digits) and value_of(digits) == @units.value()
-  prove digits.size == 1 or (digits.size > 1 and digits[0] != '0')
   proof numeral.padding_keeps_value(digits, @places + 1)
   padded = digits.pad_start(@places + 1, '0')
   point = padded.size - @places
@@ -286,7 +285,6 @@ pub fn Amount.divided_by(self, divisor: Amount<F>, scale: Places) -> Amount<F> {
   spec factor = exact.last_place(@places + divisor.places)
   proof common_factor(self, divisor.places, scale)
   proof common_factor(divisor, @places, 0)
-  prove @number().value.abs() * 10.power(scale) == top * factor
   prove divisor.number().value.abs() == bottom * factor
   if divisor.is_zero() { fail Refusal.zero_divisor }
 

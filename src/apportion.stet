@@ -102,7 +102,6 @@ inline fn rounded_down(units: Small, weight: Small, total: Small, ratio: u32) ->
   estimate = u32((u64(weight) * u64(ratio)) >> 32)
   proof estimate_is_close(units, weight, total, ratio, estimate)
   loss = i32.wrap(u32(units) *% u32(weight) -% estimate *% u32(total))
-  prove loss == units * weight - estimate * total
   (estimate + u32(loss >= i32(total)), if loss >= i32(total) { loss - i32(total) } else { loss })
 }
 
@@ -128,7 +127,6 @@ fn cutoff_for(losses: [i32], wanted: Int, total: Small) -> i32 {
     if count <= wanted { (high, over_high) = (middle, count) } else { low = middle + 1 }
   }
 
-  proof over_or_equal(losses, high)
   high
 }
 

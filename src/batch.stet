@@ -89,7 +89,6 @@ pub fn Batch.keep(edit self, quantities: [Short], costs: [Short]) {
   claim @cost_digits()
     == (old self).cost_digits() + sum_of_terms(quantities, costs, @is_per_unit, costs.size)
 
-  proof terms_of_joined(@quantities, @costs, quantities, costs, @is_per_unit)
   @quantities.extend(quantities)
   @costs.extend(costs)
   proof gains_entries(self, old self, quantities, costs)

@@ -121,7 +121,6 @@ simd fn put_long<F: Form>(edit out: [u8], end: Int, number: Amount<F>) {
     text = number.text(number.places)
     proof size_of_shown(text, number)
     out[end - text.size..end].copy_from(text)
-    prove out[end - text.size..end] == text.bytes
     return
   }
 
@@ -154,7 +153,6 @@ inline fn put_fraction(edit out: [u8], point: Int, end: Int, fraction: u64) {
     invariant out.size == old out.size and point - 7 < at <= end - 8
     invariant done == 0 or has_digits(out, end, done, fraction)
     invariant every i in 0..out.size { out[i] == (old out)[i] or at + 8 <= i < end }
-    invariant is_rest(rest, fraction, done)
 
     proof next_eight(rest, fraction, done)
     store(edit out, at, eight_characters(rest % eight_digit_limit))

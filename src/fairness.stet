@@ -88,6 +88,7 @@ proof fn is_no_larger(first: [Int], second: [Int], weights: [Int], at: Int) {
 
   claim first[at] <= second[at]
 
+  // If one part were larger, fairness would let no other be smaller, and so the sums would differ.
   if first[at] > second[at] {
     prove every i in 0..first.size { first[i] >= second[i] } by {
       excess_grows(second[at], first[at], units, weights[at], total)

@@ -66,7 +66,6 @@ pub fn of<F: Form>(books: Ledger<F>) -> Figures<F> {
     spec done = books.accounts[..at]
 
     invariant accounts.size == at
-    invariant every i in 0..at { accounts[i].are_of(books.accounts[i], books.scale) }
     invariant every i in 0..at { account_fits(books.accounts[i], books.scale) }
     invariant sales.number() == exact.sum(side_totals(done, :sale))
     invariant bills.number() == exact.sum(side_totals(done, :bill))
@@ -87,7 +86,6 @@ pub fn of<F: Form>(books: Ledger<F>) -> Figures<F> {
     accounts.push(found)
   }
 
-  prove books.accounts[..books.accounts.size] == books.accounts
   net = sales.minus(bills) catch refusal { fail refused(none, "the net", refusal) }
   if books.members.is_empty() {
     return Figures { accounts, sales, bills, net, allocations: none }
@@ -105,9 +103,6 @@ pub fn of<F: Form>(books: Ledger<F>) -> Figures<F> {
 
   for at, split in books.splits {
     invariant wholes.size == at + 1 and is_whole(wholes[0], books.net(), books.scale)
-    invariant every i in 0..at {
-      is_whole(wholes[i + 1], books.splits[i].amount.number(), books.scale)
-    }
 
     invariant every i in 0..at { books.splits[i].amount.number().padded(books.scale).fits() }
 
@@ -137,7 +132,6 @@ pub proof fn batching_is_safe<F: Form>(quick: Ledger<F>, plain: Ledger<F>) {
 
     exact.smaller_fits(plain.net(), quick.net())
     exact.smaller_fits(plain.net().padded(plain.scale), quick.net().padded(quick.scale))
-    prove quick.members.size == quick.weights().size and plain.members.size == plain.weights().size
   }
 }
 
@@ -225,7 +219,6 @@ fn totals_in_any_order<F: Form>(account: Account<F>) -> (Amount<F>, Amount<F>) {
 
     invariant quantities.numbers == all_quantities[..done] and costs.numbers == all_costs[..done]
 
-    prove all_costs[done] == batch.total_cost() and all_quantities[done] == batch.total_quantity()
     prove all_costs[..done + 1] == all_costs[..done] + [all_costs[done]]
     prove all_quantities[..done + 1] == all_quantities[..done] + [all_quantities[done]]
     (quantity, cost) = batch.totals()

@@ -130,14 +130,7 @@ simd fn Outlines.find_lines(edit self, block: [u8]) {
     proof none_is_set(ends)
     proof window_is_done(block, @starts, count + found, at, ends)
     count += found
-    high = masks.bitmask_x64(k => block[at + k] >= 0x80)
-    prove if high == 0 {
-      every i in at..at + window { block[i] < 0x80 }
-    } by {
-      prove every i in at..at + window { has_bit(high, i - at) == (block[i] >= 0x80) }
-    }
-
-    not_ascii |= high
+    not_ascii |= masks.bitmask_x64(k => block[at + k] >= 0x80)
     spec searched += window
   }
 
@@ -151,15 +144,12 @@ simd fn describe_lines(block: [u8], starts: [Offset], edit inks: [u64], edit slo
   claim are_inks(block, starts, inks, starts.size)
 
   for at in 0..starts.size {
-    invariant are_inks(block, starts, inks, at)
-
     start = Int(starts[at])
     line = block[start..start + window]
     stops = masks.bitmask_x64(k => (line[k] == '\n') | (line[k] == '#'))
     content = (stops -% 1) & ~stops
     ink = (masks.bitmask_x64(k => (line[k] != ' ') & (line[k] != '\t')) | (1 << 63)) & content
     proof content_is_masked(line, stops)
-    prove is_ink(line, ink)
     inks[at] = ink
     slots[at] = slot_of(line, ink, masks.bitmask_x64(k => line[k] >= '0') & content)
   }

@@ -93,8 +93,6 @@ fn Reader.read_block(edit self, text: [u8], block: [u8]) -> Size {
 
   var at = 0
   loop {
-    invariant @outlines.are_of(block)
-
     at = accept_lines(edit @shapes, @first_in_slot, @outlines, block, at)
     if at == @outlines.count { return size }
 

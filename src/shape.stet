@@ -135,8 +135,6 @@ fn field_of<F: Form>(content: Str, first: Size, end: Size) -> Field? {
   if size > 8 { return none }
 
   places = (number.cut('.').1 else "").size
-  proof numeral.number_is_laid_out(number)
-  prove places == numeral.fraction(number).size
   before_point = if places == 0 { 0 } else { last_bytes(size) & ~last_bytes(places + 1) }
   last_digits = last_bytes(if places == 0 { size } else { places })
   proof masks_pick_digits(size, places, before_point, last_digits)
@@ -166,15 +164,7 @@ pub inline fn Shape.accept(edit self, line: [u8], ink: u64) -> Bool {
       and are_alike(@costs(), before.costs() + [before.queue.cost_in(line)])
   }
 
-  if ink != @ink { return false }
-
-  strays = masks.bitmask_x64(k => line[k] -% @model[k] > @slack[k])
-  prove every k in 0..window { has_bit(strays, k) == (line[k] -% @model[k] > @slack[k]) }
-  proof {
-    if strays != 0 { outline.has_first_bit(strays) }
-  }
-
-  if strays != 0 { return false }
+  if ink != @ink or masks.bitmask_x64(k => line[k] -% @model[k] > @slack[k]) != 0 { return false }
 
   prove is_within(line, @model, @slack)
   queued = @queued
@@ -202,7 +192,6 @@ pub proof fn matches_only_its_like<F: Form>(shape: Shape<F>, entry: [u8], line: 
   }
 
   width_ends_bits(ink)
-  prove not has_bit(ink, window - 1)
 }
 
 // Returns the entries that were accepted.
@@ -249,11 +238,6 @@ inline fn Field.convert(self, words: [u64], edit numbers: [Short]) {
 
     var firsts = [u32(0); 16], lasts = [u32(0); 16]
     for k in 0..16 {
-      invariant every i in 0..k {
-        firsts[i] == u32.wrap(@closed_up(words[at + i]))
-          and lasts[i] == @closed_up(words[at + i]) >> 32
-      }
-
       digits = ((words[at + k] & @before_point) <<% 8) | (words[at + k] & @last_digits)
       firsts[k] = u32.wrap(digits)
       lasts[k] = u32(digits >> 32)

@@ -60,7 +60,6 @@ pub fn of<F: Form>(shares: [Amount<F>]) -> Shares<F> {
     invariant total.value() == sum_of(weights) and total.value() == wanted[..at].sum()
 
     prove wanted[at] == share.units_at(places)
-    prove wanted.sum() >= wanted[..at].sum() + wanted[at]
     weight = if share.places == places { share.units } else { share.shortest(places).units }
     total = total.plus(weight) else fail Refusal.too_large
     weights.push(weight)
@@ -122,7 +121,6 @@ pub fn Shares.split(self, whole: Amount<F>, scale: Places) -> Parts<F> {
     :large(weights) => split_by_large(exact.units, weights, @total)
   }
 
-  prove values_of(units).sum() == exact.units.value() and @numbers().sum() == @total.value()
   proof fairness.fair_is_near(values_of(units), @numbers())
   Parts { is_negative: exact.is_negative, places: exact.places, units }
 }

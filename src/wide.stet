@@ -106,6 +106,8 @@ simd fn add_up(left: [Short], right: [Short], multiplies: Bool) -> (Wide, Wide) 
 
       // These bounds leave the loop with no overflow guards, so that it can be vectorized.
       invariant lefts <= (at - start) * (1 << 32)
+
+      // So do these, though no proof needs them.
       invariant lows <= (at - start) * (1 << 32) and highs <= (at - start) * (1 << 32)
 
       term = u64(right[at]) * u64(if multiplies { left[at] } else { 1 })

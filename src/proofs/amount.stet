@@ -10,7 +10,6 @@ proof fn sum_as_number(a: Int, a_places: Places, b: Int, b_places: Places) {
 
   exact.rescaled(a, a_places, places)
   exact.rescaled(b, b_places, places)
-  exact.fits_by_units(sum, places)
 }
 
 // A fraction rounds the same way when its top and bottom are multiplied by the same factor.
@@ -52,8 +51,6 @@ proof fn common_factor<F: Form>(number: Amount<F>, other_places: Places, scale: 
 proof fn without_leading_zeros(whole: [u8], zeros: Int, fraction: [u8]) {
   require 0 <= zeros <= whole.size, every at in 0..zeros { whole[at] == '0' }
   claim value_of(whole + fraction) == value_of(whole[zeros..] + fraction)
-
-  prove whole + fraction == whole[..zeros] + (whole[zeros..] + fraction)
 
   numeral.value_of_joined(whole[..zeros], whole[zeros..] + fraction)
   numeral.zeros_are_nothing(whole[..zeros])
@@ -99,7 +96,6 @@ proof fn next_digit(high: Int, low: Int, digits: [u8], remaining: Int) {
     }
   }
 
-  prove 10.power(half_digits) == form.half_limit
   prove every n in -40..=half_digits { 10.power(n) <= form.half_limit }
 }
 
@@ -108,12 +104,6 @@ proof fn halves_in_decimal(high: form.Half, low: form.Half) {
   claim are_digits(digits) and value_of(digits) == high * form.half_limit + low
   claim digits.size == 1 or (digits.size > 1 and digits[0] != '0')
 
-  numeral.decimal_is_tidy(high)
-  numeral.decimal_is_tidy(low)
-  numeral.value_is_bounded(decimal(low))
-  prove 10.power(half_digits) == form.half_limit
-  prove decimal(low).size <= half_digits
-  numeral.digits_are_chars(decimal(low))
   numeral.padding_keeps_value(decimal(low), half_digits)
   numeral.value_of_joined(decimal(high), zero_padded(low, half_digits))
 }

@@ -10,9 +10,10 @@ proof fn estimate_is_close(units: Int, weight: Int, total: Int, ratio: Int, esti
   spec lost = units * (1 << 32) - ratio * total
   spec dropped = weight * ratio - estimate * (1 << 32)
   prove 0 <= lost < total and 0 <= dropped < 1 << 32
+
+  // Each of the two roundings costs less than one unit.
   prove (units * weight - estimate * total) * (1 << 32) == weight * lost + dropped * total
-  prove 0 <= weight * lost <= small_limit * total
-  prove 0 <= dropped * total <= (1 << 32) * total
+  prove 0 <= weight * lost <= small_limit * total and 0 <= dropped * total <= (1 << 32) * total
 }
 
 // Each part has lost less than a unit, so more parts have lost something than there are units left.
@@ -27,10 +28,6 @@ proof fn enough_have_lost(losses: [i32], wanted: Int, total: Int) {
 proof fn losses_are_bounded(losses: [i32], total: Int) {
   require every loss in losses { 0 <= loss < total }
   claim 0 <= losses.sum() <= over(losses, 0) * total
-}
-
-proof fn over_or_equal(losses: [i32], cutoff: Int) {
-  claim over(losses, cutoff - 1) == over(losses, cutoff) + losses.count(loss => loss == cutoff)
 }
 
 // Passing the first tie leaves one tie fewer.
@@ -51,7 +48,7 @@ proof fn row_is_counted(losses: [i32], cutoff: Int, at: Int, row: u16) {
     over(losses[..at + k], cutoff) == over(losses[..at], cutoff) + bits_below(row, k)
   }
 
-  prove bits_below(row, lanes) == row.count_ones() by { unfold bits_below(row, 16) 17 }
+  prove bits_below(row, lanes) == row.count_ones()
 }
 
 spec fn bits_below(row: u16, count: Int) -> Int {

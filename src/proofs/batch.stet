@@ -1,32 +1,6 @@
 // Lemmas that adding digits adds the numbers that they stand for.
 part of batch
 
-proof fn terms_of_joined(
-  left: [Short],
-  right: [Short],
-  more_left: [Short],
-  more_right: [Short],
-  multiplies: Bool,
-) {
-  require left.size == right.size, more_left.size == more_right.size
-
-  spec all_left = left + more_left
-  spec all_right = right + more_right
-  claim sum_of_terms(all_left, all_right, multiplies, all_right.size)
-    == sum_of_terms(left, right, multiplies, right.size)
-      + sum_of_terms(more_left, more_right, multiplies, more_right.size)
-
-  prove every n in 0..=right.size {
-    sum_of_terms(all_left, all_right, multiplies, n) == sum_of_terms(left, right, multiplies, n)
-  }
-
-  prove every n in 0..=more_right.size {
-    sum_of_terms(all_left, all_right, multiplies, right.size + n)
-      == sum_of_terms(left, right, multiplies, right.size)
-        + sum_of_terms(more_left, more_right, multiplies, n)
-  }
-}
-
 spec fn signed(is_negative: Bool, digits: Int, places: Int) -> Figure {
   exact.number(if is_negative { -digits } else { digits }, places)
 }
@@ -121,7 +95,6 @@ proof fn gains_batch<F: Form>(later: Batch<F>, earlier: Batch<F>, other: Batch<F
   )
 
   terms_are_not_negative(earlier.quantities, earlier.costs, earlier.is_per_unit, earlier.costs.size)
-  terms_are_not_negative(other.quantities, other.costs, other.is_per_unit, other.costs.size)
   digits_add_up(
     later.cost_is_negative(),
     later.cost_places(),

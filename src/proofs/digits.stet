@@ -23,10 +23,7 @@ proof fn digits_of_quotient(number: Int, places: Int) {
   claim every place: Size { digit(quotient, place) == digit(number, place + places) }
   claim digit_count(quotient) == max(digit_count(number) - places, 1)
 
-  if places > 0 {
-    digits_of_quotient(number / 10, places - 1)
-    tenths_divide(number, 10.power(places - 1))
-  }
+  if places > 0 { digits_of_quotient(number / 10, places - 1) }
 }
 
 proof fn digits_of_remainder(number: Int, places: Int) {
@@ -36,16 +33,7 @@ proof fn digits_of_remainder(number: Int, places: Int) {
   spec remainder = number % 10.power(places)
   claim every place in 0..places { digit(remainder, place) == digit(number, place) }
 
-  if places > 0 {
-    digits_of_remainder(number / 10, places - 1)
-    tenths_divide(number, 10.power(places - 1))
-  }
-}
-
-proof fn tenths_divide(number: Int, divisor: Int) {
-  require number >= 0, divisor > 0
-  claim number / 10 / divisor == number / (10 * divisor)
-  claim number % (10 * divisor) == 10 * (number / 10 % divisor) + number % 10
+  if places > 0 { digits_of_remainder(number / 10, places - 1) }
 }
 
 proof fn count_is_bounded(number: Int) {
@@ -73,11 +61,8 @@ proof fn count_of_halves(high: Half, low: Half) {
   require high > 0
   claim digit_count(high * form.half_limit + low) == half_digits + digit_count(high)
 
-  prove 10.power(half_digits) == form.half_limit
-
   digits_of_quotient(high * form.half_limit + low, half_digits)
   count_is_bounded(high * form.half_limit + low)
-  prove digit_count(high * form.half_limit + low) > half_digits
 }
 
 proof fn digits_have_value(text: [u8], number: Int) {
@@ -111,7 +96,6 @@ proof fn laid_out_shows<F: Form>(out: [u8], end: Int, number: Amount<F>) {
   spec point = end - number.places - Int(number.places > 0)
   spec before = out[point - max(digit_count(units) - number.places, 1)..point]
   spec after = out[end - number.places..end]
-  prove out[end - printed_size(number)..end] == numeral.joined(number.is_negative, before, after)
   digits_have_value(before + after, units)
   count_ends_digits(units)
   numeral.joined_means(number.is_negative, before, after, after)
@@ -123,10 +107,8 @@ proof fn size_of_shown<F: Form>(text: [u8], number: Amount<F>) {
   claim text.size == printed_size(number)
 
   spec all = numeral.whole(text) + numeral.fraction(text)
-  prove numeral.value_of(all) == number.units.value()
   numeral.value_is_bounded(all)
   count_from_bounds(number.units.value(), all.size)
-  prove numeral.whole(text).size == max(digit_count(number.units.value()) - number.places, 1)
 }
 
 // Whether the word has a number's eight digits, with the first in its lowest byte.
@@ -141,10 +123,6 @@ proof fn eight_places(number: Int) {
   claim digit(number, 2) == number / 100 % 10 and digit(number, 3) == number / 1000 % 10
   claim digit(number, 4) == number / 10_000 % 10 and digit(number, 5) == number / 100_000 % 10
   claim digit(number, 6) == number / 1_000_000 % 10 and digit(number, 7) == number / 10_000_000 % 10
-
-  prove every places in 0..8 { digit(number / 10.power(places), 0) == digit(number, places) } by {
-    digits_of_quotient(number, places)
-  }
 }
 
 // The bits of the zeros at a spread number's start, if it shows at least `places` + 1 digits.
@@ -171,11 +149,6 @@ proof fn spread_as_text(word: u64, number: Int, blanks: Int, places: Int) {
   claim every k in 0..8 {
     byte_of((text <<% (8 * places)) | spaces, k)
       == if k < blanks + places { Int(' ') } else { '0' + digit(number, 7 - k + places) }
-  }
-
-  count_ends_digits(number)
-  prove every k in 0..8 {
-    byte_of(word, k) <= 9 and (k >= blanks or byte_of(word, k) == 0)
   }
 
   bytes_as_text(word, blanks, places)
@@ -220,7 +193,6 @@ proof fn next_eight(rest: Int, number: Int, done: Int) {
   digits_of_quotient(rest, 8)
   digits_of_remainder(rest, 8)
   count_is_bounded(rest)
-  prove (digit_count(rest) <= 8) == (rest < eight_digit_limit)
 }
 
 proof fn halves_fours(first: u64, last: u64, fours: u64, hundreds: u64, twos: u64) {
@@ -235,7 +207,6 @@ proof fn halves_fours(first: u64, last: u64, fours: u64, hundreds: u64, twos: u6
   spec d = twos >> 48
   prove a * 100 + b == first and b < 100 by bits
   prove c * 100 + d == last and d < 100 by bits
-  prove twos == a + (b << 16) + (c << 32) + (d << 48) by bits
 }
 
 proof fn halves_twos(a: u64, b: u64, c: u64, d: u64, twos: u64, tens: u64, word: u64) {

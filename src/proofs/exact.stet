@@ -28,7 +28,6 @@ pub proof fn smaller_fits(small: Figure, large: Figure) {
 
   if small.places <= large.places <= all_places {
     power_of_sum(10, large.places - small.places, all_places - large.places)
-    prove last_place(large.places) <= last_place(small.places)
   }
 }
 
@@ -44,10 +43,7 @@ pub proof fn prefixes_fit(numbers: [Figure]) {
     }
 
     prove every at in 0..numbers.size { numbers[at].fits() and sum(numbers[..at + 1]).fits() } by {
-      prove fits_in_any_order(numbers[..at + 1])
-      prove turnover(numbers[..at + 1]) == turnover(numbers[..at]) + numbers[at].value.abs()
       smaller_fits(numbers[at], worst_total(numbers[..at + 1]))
-      smaller_fits(sum(numbers[..at + 1]), worst_total(numbers[..at + 1]))
     }
   }
 }
@@ -68,13 +64,6 @@ pub proof fn one_more_fits(numbers: [Figure], next: Figure) {
   claim sum(numbers + [next]) == sum(numbers).plus(next)
   claim fits_in_order(numbers + [next])
     == (fits_in_order(numbers) and next.fits() and sum(numbers).plus(next).fits())
-
-  spec all = numbers + [next]
-  prove every at in 0..numbers.size {
-    all[at] == numbers[at] and all[..at + 1] == numbers[..at + 1]
-  }
-
-  prove all[numbers.size] == next and all[..numbers.size + 1] == all
 }
 
 // Adding a number to one of a list's is like putting it at the list's end.
@@ -85,12 +74,8 @@ pub proof fn merged_at(later: [Figure], earlier: [Figure], at: Int, added: Figur
   claim are_alike(later, earlier + [added])
 
   prove later == earlier[..at] + [later[at]] + earlier[at + 1..]
-  prove earlier == earlier[..at] + [earlier[at]] + earlier[at + 1..]
 
   sum_of_joined(earlier[..at] + [later[at]], earlier[at + 1..])
   sum_of_joined(earlier[..at] + [earlier[at]], earlier[at + 1..])
-  sum_of_joined(earlier[..at], [later[at]])
-  sum_of_joined(earlier[..at], [earlier[at]])
   sum_of_joined([earlier[at]], [added])
-  sum_of_joined(earlier, [added])
 }

@@ -16,29 +16,13 @@ proof fn next_account<F: Form>(accounts: [Account<F>], at: Int, side: Side) {
   }
 
   claim if fits_in_order(side_totals(accounts, side)) { fits_in_order(after) }
-
-  exact.one_more_fits(before, total)
-  fewer_accounts_fit(accounts, at + 1, side)
-}
-
-proof fn fewer_accounts_fit<F: Form>(accounts: [Account<F>], count: Int, side: Side) {
-  require 0 <= count <= accounts.size
-  decreases accounts.size
-  claim if fits_in_order(side_totals(accounts, side)) {
-    fits_in_order(side_totals(accounts[..count], side))
-  }
-
-  if count < accounts.size {
-    spec earlier = accounts[..accounts.size - 1]
-    exact.one_more_fits(side_totals(earlier, side), exact.sum(accounts[earlier.size].costs()))
-    fewer_accounts_fit(earlier, count, side)
-  }
 }
 
 proof fn batched_account_fits<F: Form>(quick: Account<F>, plain: Account<F>, scale: Int) {
   require is_batched_account(quick, plain), account_fits(quick, scale)
   claim account_fits(plain, scale)
 
+  // What fits in any order fits in the file's.
   if not quick.batches.is_empty() {
     exact.regrouping_fits(quick.quantities(), plain.quantities())
     exact.regrouping_fits(quick.costs(), plain.costs())
@@ -57,8 +41,6 @@ proof fn batched_side<F: Form>(quick: [Account<F>], plain: [Account<F>], side: S
     spec plain_total = exact.sum(plain[last].costs())
     prove quick_total.is_padded(plain_total) and quick[last].side == plain[last].side
     batched_side(quick[..last], plain[..last], side)
-    exact.one_more_fits(side_totals(quick[..last], side), quick_total)
-    exact.one_more_fits(side_totals(plain[..last], side), plain_total)
     exact.smaller_fits(plain_total, quick_total)
     exact.smaller_fits(exact.sum(side_totals(plain, side)), exact.sum(side_totals(quick, side)))
   }

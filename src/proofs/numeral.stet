@@ -5,10 +5,7 @@ pub proof fn value_of_joined(first: [u8], second: [u8]) {
   decreases second.size
   claim value_of(first + second) == value_of(first) * 10.power(second.size) + value_of(second)
 
-  if second.size > 0 {
-    value_of_joined(first, second[..second.size - 1])
-    prove (first + second)[..first.size + second.size - 1] == first + second[..second.size - 1]
-  }
+  if second.size > 0 { value_of_joined(first, second[..second.size - 1]) }
 }
 
 pub proof fn value_is_bounded(digits: [u8]) {
@@ -28,16 +25,6 @@ pub proof fn joined_comes_apart(is_negative: Bool, before: [u8], after: [u8]) {
   spec text = joined(is_negative, before, after)
   claim has_minus(text) == is_negative and whole(text) == before and fraction(text) == after
   claim is_number(text)
-
-  prove has_minus(text) == is_negative
-  if after.size == 0 {
-    prove unsigned(text) == before
-    prove before.find('.') is none
-  } else {
-    prove unsigned(text) == before + ['.'] + after
-    prove unsigned(text)[before.size] == '.'
-    prove unsigned(text).find('.') == some(before.size)
-  }
 }
 
 // Zeros at the end of a fraction don't change what it means.
@@ -50,7 +37,6 @@ proof fn padded_value(before: [u8], after: [u8], places: Int) {
     == value_of(before + after[..needed]) * 10.power(places - needed)
 
   spec kept = places.clamp(0, after.size)
-  prove before + after[..kept] == (before + after[..needed]) + after[needed..kept]
   value_of_joined(before + after[..needed], after[needed..kept])
   zeros_are_nothing(after[needed..kept])
   power_of_sum(10, kept - needed, places - kept)
@@ -72,7 +58,6 @@ pub proof fn joined_means(is_negative: Bool, before: [u8], exact: [u8], after: [
     is_tidy(text)
   }
 
-  prove every at in 0..needed { after[at] == exact[at] }
   prove are_digits(after) and significant_size(after) == needed
   joined_comes_apart(is_negative, before, after)
   padded_value(before, after, exact.size)
@@ -97,16 +82,6 @@ pub proof fn padding_keeps_value(digits: [u8], width: Int) {
   zeros_are_nothing(repeated_byte('0', width - digits.size))
 }
 
-pub proof fn decimal_is_tidy(number: Int) {
-  require number >= 0
-
-  spec digits = decimal(number)
-  claim are_digits(digits) and value_of(digits) == number
-  claim digits.size > 0 and (digits[0] != '0' or (number == 0 and digits.size == 1))
-
-  decimal_back(number)
-}
-
 pub proof fn more_places(text: [u8], places: Int) {
   spec needed = needed_places(text)
 
@@ -115,23 +90,4 @@ pub proof fn more_places(text: [u8], places: Int) {
   claim units_at(text, places) == units_at(text, needed) * 10.power(places - needed)
 
   padded_value(whole(text), fraction(text), places)
-}
-
-// A number has digits everywhere but at its sign and its point.
-pub proof fn number_is_laid_out(text: [u8]) {
-  require is_number(text)
-
-  spec sign = Int(has_minus(text))
-  spec places = fraction(text).size
-  spec point = if places == 0 { text.size } else { text.size - places - 1 }
-  claim sign < point and (text.cut('.').1 else []).size == places
-  claim every at in sign..text.size {
-    if at == point { text[at] == '.' } else { '0' <= text[at] <= '9' }
-  }
-
-  prove whole(text) == text[sign..point]
-  prove places == 0 or (fraction(text) == text[point + 1..] and text[point] == '.')
-  prove every at in sign..point { text[at] == whole(text)[at - sign] }
-  prove every at in point + 1..text.size { text[at] == fraction(text)[at - point - 1] }
-  prove text.find('.') == if places == 0 { none } else { some(point) }
 }

@@ -59,10 +59,6 @@ proof fn window_is_done(block: [u8], starts: [Offset], count: Int, at: Int, ends
   require has_found(block, starts, count, at, ends), ends == 0
   claim are_lines(block, starts, count) and starts[count] <= at + window
   claim has_no_end(block, starts[count], at + window)
-
-  prove every i in starts[count]..at + window { block[i] != '\n' } by {
-    prove i < at or not has_bit(ends, i - at)
-  }
 }
 
 proof fn none_is_set(mask: u64) { claim (mask.count_ones() == 0) == (mask == 0) }
@@ -75,13 +71,8 @@ proof fn content_is_masked(line: [u8], stops: u64) {
     has_bit((stops -% 1) & ~stops, k) == (k < content_size(line))
   }
 
-  clears_one(stops)
   prove content_size(line) == stops.trailing_zeros()
   prove every k in 0..64 {
     has_bit((stops -% 1) & ~stops, k) == (k < stops.trailing_zeros())
   } by bits
-}
-
-pub proof fn has_first_bit(mask: u64) {
-  claim mask == 0 or has_bit(mask, mask.trailing_zeros()) by bits
 }

@@ -51,15 +51,6 @@ proof fn joins_halves(field: Field, word: u64) {
       and are_four_digits(last)
       and field.digits_in(word) == four_joined(first) * 10_000 + four_joined(last)
   }
-
-  prove every k in 0..4 { byte_of(first, k) == byte_of(digits, k) } by bits
-  prove every k in 0..4 { byte_of(last, k) == byte_of(digits, k + 4) } by bits
-  if field.can_convert(word) {
-    prove every k in 0..8 { byte_of(digits, k) & 0xf == byte_of(digits, k) }
-    prove joined_bytes(digits, 8) == four_joined(first) * 10_000 + four_joined(last) by {
-      unfold joined_bytes(digits, 8) 9
-    }
-  }
 }
 
 // Closing up moves the bytes before the point over it, and clears those before the number.
@@ -116,7 +107,6 @@ proof fn reads_number(field: Field, line: [u8]) {
   spec blanks = 8 - all.size
   loaded_word_has_bytes(line, field.start)
   closes_up(word, field.size, places, field.before_point, field.last_digits)
-  prove numeral.are_digits(before) and numeral.are_digits(after)
   prove every k in 0..8 {
     byte_of(digits, k) == if k < blanks { 0 } else { all[k - blanks] - '0' }
   }
@@ -172,10 +162,6 @@ proof fn next_word(content: [u8], from: Int) {
   spec start = content.word_start(from)
   spec end = content.word_end(start)
   claim content[from..].word_list() == [content[start..end]] + content[end..].word_list()
-
-  spec rest = content[from..]
-  prove rest.word_start(0) == start - from
-  prove rest.word_end(start - from + 1) == end - from
 }
 
 proof fn width_ends_bits(mask: u64) {
