@@ -111,27 +111,55 @@ The build is guided by src/main.counts. After changing the busiest code, take it
 `stet build --profile -- tmp/main FILE...`, on ledgers of several kinds, with and without `--compare`.
 
 ## What's proved
-These hold in both forms, for all amounts. Each operation has only one right answer, so the forms
-give the same digits. A result's digits include all of its places, even those that are zeros.
+These hold in both forms. A result's digits include all of its places, even those that are zeros.
+
+**Arithmetic.** Each operation has only one right answer, so the forms give the same digits.
 - A sum, a difference or a product is exact. It's refused exactly when it needs more than 36 digits.
 - A quotient is rounded half to even at the scale. It's refused exactly when it needs more than 36
   digits, or the divisor is 0.
-- The parts of a split add up exactly to the amount.
-- Adding up many numbers of up to eight digits at once, or their products in pairs, is exact. That's
-  how most entries of a long ledger are added.
 
-The proofs cover calls that don't panic. Long division estimates each digit and then corrects it,
-and that the estimate is close enough to correct is checked on every call. So is that a split finds
-just enough members to take its spare cents.
+**Splits.**
+- The parts add up exactly to the amount, and each is less than one last place from the exact share.
+- The spare cents go to the parts that lost most, and a tie goes to the earlier member. Only one
+  split does that, so it's the same in both forms, for shares of any size.
+
+**A ledger's figures,** given the entries, members and splits that were read from it.
+- An item's quantity and total are the exact sums of its entries, and its unit price is their
+  quotient. Sales and bills each add up their own items, and the net is their difference.
+- The net and each split's amount are what's split, by the members' shares.
+- With the entries in the file's order, the figures are refused exactly when one of them, or a
+  running total, doesn't fit.
+
+**Numbers.**
+- A number is read exactly, and is refused only if it's malformed or needs more than 36 digits.
+- Both ways of printing a number write exactly its value, with no needless 0 in front and no `-0`.
+
+**The quick way of reading a long ledger,** a stage at a time.
+- The lines that it finds in a block are the block's first lines, with none left out.
+- A line matches an earlier entry only if it differs in nothing but its numbers' digits, and any
+  blanks or comment at its end. It then adds exactly the numbers written on it to a batch.
+- A batch's totals have the right sign and places, and joining batches loses nothing.
+- If the batches and the other entries of each item are those of the file, the totals are those of
+  the file's order, and nothing is accepted that the file's order would refuse.
+
+Claims are stated in the terms of src/exact.stet, src/fairness.stet, src/numeral.stet and src/terms/.
+
+## What's checked as it runs
+The proofs cover calls that don't panic. These would panic, and not give a wrong figure:
+- Long division estimates each digit and then corrects it. That the estimate is close enough to
+  correct is checked on every call.
+- That no part of a split is too large to hold, and that a batch's sums fit, as they do for any
+  ledger of under 10^19 entries.
+- That the two forms give the same report, on every `--compare`.
 
 ## What's only tested
-- That each part of a split is less than one last place from the member's exact share, and who gets
-  the spare cents.
-- Reading and printing numbers, reading a ledger, which amounts go into each total, and the report.
-- Which entries are added up at once, how those sums are joined and given their signs and places,
-  and that this accepts and refuses the same ledgers as adding in the file's order.
+- Splitting a line into words, which lines are accepted, and which item's row an entry belongs to.
+- That the quick reader hands every line to one stage or the other just once, gives each batch to
+  the right item, and cuts and joins a file's chunks and parts in the right places. So that a whole
+  file gives the same report either way is tested, and not proved.
+- Which figure goes in which cell of the report, the layout, the messages and the exit codes.
 - The timings' table and verdicts.
 
-The tests compare both forms with a model in big integers, compare the quick ways of reading and
-printing with plain ones on made-up and damaged ledgers, and check the built program against Python
-on a ledger of a million entries.
+The tests compare both forms with a model in big integers, and whole reports with a model that reads
+the ledger for itself. They compare the quick ways of reading and printing with plain ones on
+made-up and damaged ledgers, and the built program with Python on a ledger of a million entries.
