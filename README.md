@@ -127,8 +127,8 @@ These hold in both forms. A result's digits include all of its places, even thos
 - An item's quantity and total are the exact sums of its entries, and its unit price is their
   quotient. Sales and bills each add up their own items, and the net is their difference.
 - The net and each split's amount are what's split, by the members' shares.
-- With the entries in the file's order, the figures are refused exactly when one of them, or a
-  running total, doesn't fit.
+- With the entries in the file's order, the figures are refused exactly when one of them, an
+  entry's cost, a running total or the shares' total doesn't fit.
 
 **Numbers.**
 - A number is read exactly, and is refused only if it's malformed or needs more than 36 digits.

@@ -144,6 +144,7 @@ simd fn Reader.read_other(edit self, block: [u8], at: Size) {
   account = @plain.read_line(line) else return
   if @shapes.size == max_shapes or tried == max_shapes_in_slot { return }
 
+  proof shape.ink_ends_content(block[start..start + window], line, ink)
   var learned = shape.of<F>(line, ink, @keeps_entries) else return
   if learned.accept(block[start..start + window], ink) { @plain.take_back(account) }
   @shapes.push(learned)

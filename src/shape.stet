@@ -63,6 +63,9 @@ type Field {
 // `line` is an entry that has been accepted. It has no shape if its words don't end within a
 // window, or a number is longer than eight bytes, without its sign.
 pub fn of<F: Form>(line: Str, ink: u64, keeps_entries: Bool) -> Shape<F>? {
+  proved require ink >> 63 != 0 or ends_content(line, ink.bit_width())
+  claim if result is not none { ends_content(line, ink.bit_width()) }
+
   claim if result is some(found) {
     found.ink == ink and ink.bit_width() <= line.size and found.is_of(line.bytes[..ink.bit_width()])
   }
@@ -150,6 +153,12 @@ fn field_of<F: Form>(content: Str, first: Size, end: Size) -> Field? {
 // A mask for the values of the digits in the last `count` of eight bytes.
 fn last_bytes(count: Int) -> u64 { u64(0x0f0f_0f0f_0f0f_0f0f) <<% (64 - 8 * count) }
 
+// Whether only spaces and tabs come between the line's first `size` bytes and its comment or end.
+pub spec fn ends_content(line: [u8], size: Int) -> Bool {
+  0 <= size <= outline.content_size(line)
+    and every at in size..outline.content_size(line) { line[at] is ' ' | '\t' }
+}
+
 // Takes the line as an entry, if it has this shape.
 pub inline fn Shape.accept(edit self, line: [u8], ink: u64) -> Bool {
   require line.size == window
@@ -185,8 +194,7 @@ pub inline fn Shape.accept(edit self, line: [u8], ink: u64) -> Bool {
 // of its numbers, and has only spaces and tabs from there to its comment or its end.
 pub proof fn matches_only_its_like<F: Form>(shape: Shape<F>, entry: [u8], line: [u8], ink: u64) {
   require shape.is_of(entry), outline.is_ink(line, ink), shape.matches(line, ink)
-  claim entry.size <= outline.content_size(line) < window
-  claim every at in entry.size..outline.content_size(line) { line[at] is ' ' | '\t' }
+  claim outline.content_size(line) < window and ends_content(line, entry.size)
   claim every at, byte in entry {
     line[at] == byte or ('0' <= byte <= '9' and '0' <= line[at] <= '9' and shape.has_number_at(at))
   }

@@ -168,3 +168,16 @@ proof fn width_ends_bits(mask: u64) {
   claim mask == 0 or has_bit(mask, mask.bit_width() - 1) by bits
   claim every k in 0..64 { k < mask.bit_width() or not has_bit(mask, k) } by bits
 }
+
+// What a window's ink says holds of its line too.
+pub proof fn ink_ends_content(view: [u8], line: [u8], ink: u64) {
+  require outline.is_ink(view, ink), line.size >= window or view[line.size] == '\n'
+  require every at in 0..min(line.size, window) { line[at] == view[at] }
+  claim ink >> 63 != 0 or ends_content(line, ink.bit_width())
+
+  width_ends_bits(ink)
+  if ink >> 63 == 0 {
+    prove not has_bit(ink, window - 1)
+    prove outline.content_size(line) == outline.content_size(view)
+  }
+}
