@@ -74,6 +74,7 @@ pub proof fn only_one_is_fair(first: [Int], second: [Int], weights: [Int]) {
     is_no_larger(first, second, weights, i)
   }
 
+  // The same holds the other way around.
   prove every i in 0..first.size { second[i] <= first[i] } by {
     is_no_larger(second, first, weights, i)
   }

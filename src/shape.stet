@@ -175,7 +175,6 @@ pub inline fn Shape.accept(edit self, line: [u8], ink: u64) -> Bool {
 
   if ink != @ink or masks.bitmask_x64(k => line[k] -% @model[k] > @slack[k]) != 0 { return false }
 
-  prove is_within(line, @model, @slack)
   queued = @queued
   @queue.quantities[queued] = line.load_le64(@quantity_at)
   @queue.costs[queued] = line.load_le64(@cost_at)

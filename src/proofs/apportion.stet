@@ -9,7 +9,7 @@ proof fn estimate_is_close(units: Int, weight: Int, total: Int, ratio: Int, esti
 
   spec lost = units * (1 << 32) - ratio * total
   spec dropped = weight * ratio - estimate * (1 << 32)
-  prove 0 <= lost < total and 0 <= dropped < 1 << 32
+  prove 0 <= lost < total and 0 <= dropped < 1 << 32  // Both are remainders.
 
   // Each of the two roundings costs less than one unit.
   prove (units * weight - estimate * total) * (1 << 32) == weight * lost + dropped * total

@@ -98,6 +98,8 @@ proof fn laid_out_shows<F: Form>(out: [u8], end: Int, number: Amount<F>) {
   spec after = out[end - number.places..end]
   digits_have_value(before + after, units)
   count_ends_digits(units)
+
+  // The text is its sign, its whole part and its fraction, joined.
   numeral.joined_means(number.is_negative, before, after, after)
 }
 

@@ -176,8 +176,4 @@ pub proof fn ink_ends_content(view: [u8], line: [u8], ink: u64) {
   claim ink >> 63 != 0 or ends_content(line, ink.bit_width())
 
   width_ends_bits(ink)
-  if ink >> 63 == 0 {
-    prove not has_bit(ink, window - 1)
-    prove outline.content_size(line) == outline.content_size(view)
-  }
 }
