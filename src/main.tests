@@ -68,6 +68,14 @@ test "a ledger that's refused stops every report" with scenarios {
   })
 }
 
+test "a ledger whose lines end in CR alone isn't taken for one comment" with scenarios {
+  with_tool(() => {
+    write_file("mac", "# 2026 harvest\rsale corn 1200 bu at 4.3275\rbill feed 412.80\r")
+    expect run_command("mac")
+      == stopped(1, "mac:1: U+000D breaks the line, but only LF or CR LF can end one")
+  })
+}
+
 // This is long enough to be read in several chunks.
 fn long_ledger(middle: Str) -> Text {
   half = "sale corn 843.57 bu at 4.3275\nbill crème 412.80  # payé\n".repeat(2000)
