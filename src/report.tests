@@ -43,6 +43,33 @@ test "zeros at the end of a number take up no room in a long ledger" {
   expect printed<Wide>(text).flatten().contains("1{"0".repeat(33)}3.00")
 }
 
+// Unicode's mandatory breaks, each of which some editor shows as the end of a line.
+const line_breaks: List<Text> = [
+  "\n",
+  "\r\n",
+  "\r",
+  "\u{b}",
+  "\u{c}",
+  "\u{85}",
+  "\u{2028}",
+  "\u{2029}",
+]
+
+test "however a line ends, the next one is read or the ledger is refused" (seed: u64) {
+  var rng = random.new(seed)
+  lines = made_up.ledger(edit rng, max_copies: 6, has_odd_names: false).split('\n').list()
+  at = rng.below(lines.size)
+  before = "{lines[..=at].join("\n")}{["", "#", " # payé"][rng.below(3)]}"
+  after = "{lines[rng.below(lines.size)]}\n{lines[at + 1..].join("\n")}"
+  wanted = words_printed<Wide>("{before}\n{after}")
+  for ending in line_breaks {
+    text = "{before}{ending}{after}"
+    found = words_printed<Wide>(text)
+    expect found == wanted or (found is none and not ending.ends_with("\n"))
+    expect words_printed<Wide>(lengthened(text)) == found
+  }
+}
+
 fn words_printed<F: Form>(text: Str) -> Text? {
   some(model_ledger.squeezed(printed<F>(text).flatten().utf8_lossy())) catch _ { none }
 }
