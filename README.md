@@ -64,6 +64,9 @@ command line or a file that can't be read, and 3 if the output was lost.
 A name, an item or a unit is one word, and `#` starts a comment. A number looks like `1200.5` or
 `-4.3275`, and has at most 36 digits, before and after the point together.
 
+A line ends with LF or CR LF. A comment with another kind of line break in it, such as CR alone, is
+refused, since it could hide an entry.
+
 Only a unit price is rounded, half to even. Totals keep every place, even beyond the scale. A split
 rounds each part toward zero, and gives the spare cents to the parts that lost most. If the amount
 has more places than the scale, so do its parts.

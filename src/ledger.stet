@@ -3,6 +3,7 @@
 import unicode
 import ./amount { Amount, Places }
 import ./batch { Batch }
+import ./breaks
 import ./exact { Figure, are_alike }
 import ./form { Form, max_exponent }
 import ./shares
@@ -147,13 +148,15 @@ pub fn Reader.append(edit self, take later: Reader<F>) {
 pub fn Reader.read_line(edit self, line: Str) -> Int? {
   // No line has seven words, so any more would be refused in the same way.
   var words = [""; 7], count = 0
-  for word in line.cut('#').0.words() {
+  (content, comment) = line.cut('#')
+  for word in content.words() {
     words[count] = word
     count += 1
     if count == words.size { break }
   }
 
   @line_number += 1
+  if comment is some(text) { @check_comment(text) }
   match words[..count] {
     [] => {}
     ["sale", ..] => return @read_entry(:sale, words[1..count])
@@ -170,6 +173,14 @@ pub fn Reader.read_line(edit self, line: Str) -> Int? {
   }
 
   none
+}
+
+// Refuses a comment that could hide what looks like another line.
+pub fn Reader.check_comment(self, comment: Str) {
+  at = breaks.find_stray(comment.trim_end()) else return
+  (stray, _) = comment.decode_char(at) else panic("a line break is a whole character")
+  code = Int(stray).hex(4).upper_ascii()
+  fail @problem("U+{code} breaks the line, but only LF or CR LF can end one")
 }
 
 fn Reader.read_scale(edit self, word: Str) {

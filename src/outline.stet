@@ -5,6 +5,7 @@
 part proofs/outline
 
 import masks
+import ./breaks
 
 // A line is looked at through a window of this many bytes from its start.
 pub const window = 64
@@ -19,13 +20,13 @@ pub const slot_bits = 14
 pub type Slot = u16 where it < 1 << slot_bits
 pub type Offset = u16 where it <= block_size + 1
 
-// - `is_ascii` is true only if all the lines are.
+// - `is_plain` is true only if all the lines are ASCII, and have no stray line break.
 // - `starts` has one more item than there are lines.
 // - `inks` has a bit for each byte before a line's comment or end that isn't a space or a tab. The
 //   top bit is set if the window doesn't reach that far.
 // - `slots` has a hash, which is the same for entries that differ only in their numbers' digits.
 pub data Outlines {
-  is_ascii: Bool = true,
+  is_plain: Bool = true,
   count: Int where 0 <= it <= max_lines = 0,
   starts: [Offset; max_lines + 1] = [0; max_lines + 1],
   inks: [u64; max_lines] = [0; max_lines],
@@ -43,6 +44,10 @@ pub spec fn are_lines(block: [u8], starts: [Offset], count: Int) -> Bool {
       and has_no_end(block, starts[line], starts[line + 1] - 1)
       and block[starts[line + 1] - 1] == '\n'
   }
+}
+
+spec fn is_plain_at(block: [u8], at: Int) -> Bool {
+  0 <= at < block.size and block[at] < 0x80 and not breaks.is_stray_at(block, at)
 }
 
 // How much of a window comes before its line's comment or end.
@@ -74,8 +79,8 @@ pub spec fn are_inks(block: [u8], starts: [Offset], inks: [u64], count: Int) -> 
 pub fn Outlines.read(edit self, block: [u8]) {
   require block.size == padded_size
   claim @are_of(block)
-  claim if @is_ascii {
-    every at in 0..@starts[@count] { block[at] < 0x80 }
+  claim if @is_plain {
+    every at in 0..@starts[@count] { is_plain_at(block, at) }
   }
 
   @find_lines(block)
@@ -85,18 +90,18 @@ pub fn Outlines.read(edit self, block: [u8]) {
 simd fn Outlines.find_lines(edit self, block: [u8]) {
   require block.size == padded_size
   claim are_lines(block, @starts, @count)
-  claim if @is_ascii {
-    every at in 0..@starts[@count] { block[at] < 0x80 }
+  claim if @is_plain {
+    every at in 0..@starts[@count] { is_plain_at(block, at) }
   }
 
   @starts[0] = 0
-  var count: Size = 0, not_ascii: u64 = 0
+  var count: Size = 0, not_plain: u64 = 0
   spec var searched = 0
   for at in 0..block_size by window {
     invariant searched == at and are_lines(block, @starts, count) and @starts[count] <= searched
     invariant has_no_end(block, @starts[count], searched)
-    invariant if not_ascii == 0 {
-      every i in 0..searched { block[i] < 0x80 }
+    invariant if not_plain == 0 {
+      every i in 0..searched { is_plain_at(block, i) }
     }
 
     if count > max_lines - window { break }
@@ -130,12 +135,14 @@ simd fn Outlines.find_lines(edit self, block: [u8]) {
     proof none_is_set(ends)
     proof window_is_done(block, @starts, count + found, at, ends)
     count += found
-    not_ascii |= masks.bitmask_x64(k => block[at + k] >= 0x80)
+    not_plain |= masks.bitmask_x64(
+      k => (block[at + k] >= 0x80) | breaks.is_ascii_stray(block[at + k], block[at + k + 1])
+    )
     spec searched += window
   }
 
   @count = count
-  @is_ascii = not_ascii == 0
+  @is_plain = not_plain == 0
 }
 
 // This takes slices, since a loop over a record's fields gets no version for AVX-512.

@@ -4,6 +4,7 @@
 // Entries lose their order and their line numbers, so a problem is only a sign that the ledger has
 // to be read again in the plain way.
 import parallel
+import ./breaks
 import ./form { Form }
 import ./ledger { Ledger, Problem }
 import ./outline { Outlines, block_size, padded_size, slot_bits, window }
@@ -89,7 +90,7 @@ fn Reader.read_block(edit self, text: [u8], block: [u8]) -> Size {
   }
 
   size = Int(@outlines.starts[@outlines.count])
-  if not @outlines.is_ascii { _ = as_text(text[..size]) }
+  if not @outlines.is_plain { @check_comments(as_text(text[..size])) }
 
   var at = 0
   loop {
@@ -98,6 +99,15 @@ fn Reader.read_block(edit self, text: [u8], block: [u8]) -> Size {
 
     if @outlines.inks[at] != 0 { @read_other(block, at) }
     at += 1
+  }
+}
+
+// A shape doesn't look at its line's comment, so that's done here.
+fn Reader.check_comments(self, lines: Str) {
+  if breaks.find_stray(lines) is none { return }
+
+  for line in lines.split('\n') {
+    if line.cut('#').1 is some(comment) { @plain.check_comment(comment) }
   }
 }
 

@@ -92,6 +92,22 @@ test "a comment that isn't UTF-8 is refused, even on an entry of a known shape" 
   expect quick.read(text) fails Problem { .. }
 }
 
+test "a comment with a stray line break is refused, even on an entry of a known shape" {
+  lines = "sale corn 12\r\n".repeat(each(1, 584))
+  stray = each("\r", "\u{b}", "\u{c}", "\u{85}", "\u{2028}", "\u{2029}")
+  for size in 0..=window {
+    var quick = reader<Wide>(keeps_entries: false)
+    expect quick.read(
+      "{lines}sale corn 12\r#{"-".repeat(size)}{stray}bill feed 5\n"
+    ) fails Problem { .. }
+  }
+}
+
+test "a comment may end in any blanks, and have characters that are nearly line breaks" {
+  line = "sale corn 12 # {each("paid\r\r", "paid\u{c}", "é © … Å \u{2027} \u{202a}")}\n"
+  expect plain_entries(line.repeat(3)) == 0
+}
+
 fn outcome_in_parts(text: Str, parts: Int) -> Text {
   {
     books = parse_in_parts<Wide>(text, parts, keeps_entries: parts == 2)
