@@ -60,6 +60,11 @@ test "a line that can't be read is named" {
   expect problem_in("sale corn 5\nsplit bonus 5") == "2: there are no members to split among"
 }
 
+test "a member can't be listed again with a mark that doesn't show" {
+  expect problem_in("member Ana 1\nmember Ben 1\nmember Ana\u{200e} 1")
+    == "3: Ana\u{200e} is already a member"
+}
+
 test "a name's key is the one that Unicode gives it" (name: Text) {
   expect key_of(name) == unicode.name_key(name)
 }
