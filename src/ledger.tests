@@ -65,6 +65,19 @@ test "a member can't be listed again with a mark that doesn't show" {
     == "3: Ana\u{200e} is already a member"
 }
 
+test "no character that doesn't show makes a new member, wherever it's put" {
+  set_time_limit(120s)
+  (before, after) = each(("", "Ana"), ("An", "a"), ("Ana", ""), ("Zoe", "\u{308}"))
+  bounds = unicode.property_ranges("Default_Ignorable_Code_Point") else panic("Unicode has it")
+  for range in bounds.chunks(2) {
+    for code in range[0]..=range[1] {
+      marked = "{before}{Char.of(u32(code)) else panic("it's a character")}{after}"
+      expect problem_in("member {unicode.nfc(before + after)} 1\nmember {marked} 1")
+        == "2: {marked} is already a member"
+    }
+  }
+}
+
 test "a name's key is the one that Unicode gives it" (name: Text) {
   expect key_of(name) == unicode.name_key(name)
 }
