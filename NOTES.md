@@ -29,7 +29,8 @@
 - A row whose quantities add up to 0 has no unit price.
 - Quantities, prices and amounts may be negative, as for a refund. A loss is split as a gain is.
 - If two parts lost the same by rounding, the member who is listed first gets the spare cent.
-- Shares must be more than 0. A member can't be listed twice, even in different case.
+- Shares must be more than 0. A member can't be listed twice, even in different case, or with
+  characters that don't show, such as a zero-width space.
 - Lines may come in any order. There's at most one `scale`, and a `split` needs a member.
 - If any file is refused or can't be read, no report is printed. Only the first problem is named.
 - `--compare` calls a form faster only if it wins by over 5%, in more rounds than chance explains.

@@ -208,8 +208,12 @@ fn Reader.add_member(edit self, take member: Member<F>) {
 
 const visible_ascii = ascii_set_where(byte => byte is '!'..='~')
 
+// A name that was pasted in may have marks that don't show, and is still the same member's.
 fn key_of(name: Str) -> Text {
-  if name.skip(0, visible_ascii) == name.size { name.lower_ascii() } else { unicode.name_key(name) }
+  if name.skip(0, visible_ascii) == name.size { return name.lower_ascii() }
+
+  visible = name.char_list().filter(character => not unicode.is_default_ignorable(character))
+  unicode.name_key(Text.from_chars(visible))
 }
 
 fn Reader.read_entry(edit self, side: Side, words: [Str]) -> Int {

@@ -78,8 +78,13 @@ test "no character that doesn't show makes a new member, wherever it's put" {
   }
 }
 
-test "a name's key is the one that Unicode gives it" (name: Text) {
-  expect key_of(name) == unicode.name_key(name)
+test "a name's key is the one that Unicode gives the characters that show" (name: Text) {
+  var shown = ""
+  for character in name.chars {
+    if not unicode.is_default_ignorable(character) { shown.push_char(character) }
+  }
+
+  expect key_of(name) == unicode.name_key(shown)
 }
 
 test "so is that of any ASCII character" {
