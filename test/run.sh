@@ -43,3 +43,9 @@ time_taken='[0-9.]*[1-9][0-9.]* us'
 expect_line out "^eggs +1 +arithmetic +$time_taken +$time_taken "
 expect_line out "^eggs +1 +whole job +$time_taken +$time_taken "
 expect_line out '^For the arithmetic, '
+
+# A refusal doesn't wait for the ledgers before it to be timed, which would take a minute.
+set --
+for _ in $(seq 60); do set -- "$@" eggs; done
+expect_exit 1 timeout 20 "$PROGRAM" --compare "$@" wrong
+expect_line err '^farm-ledger: wrong:1: '
