@@ -94,6 +94,12 @@ fn print_reports(files: Files, reports: [Report<Wide>]) {
 }
 
 fn compare(files: Files) {
+  // Timing is slow, so neither a report nor a problem with a file waits for it.
+  claim before race.time(_, _) { write returned _ }
+  claim if fails :refused(_) or fails :read_failed(_) {
+    race.time never called and write never called
+  }
+
   var out = List<u8>(), timings = List<Timing>()
   for at, file in files {
     text = read_text(file)
