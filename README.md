@@ -74,8 +74,9 @@ has more places than the scale, so do its parts.
 ## Which form is faster
     tmp/farm-ledger --compare examples/harvest.ledger
 
-This works each ledger out in both forms, checks that they agree, prints the report, and then times
-them for about a second a ledger. Give it your real ledgers, small and large.
+This works each ledger out in both forms, checks that they agree, prints the reports, and then times
+them for about a second a ledger, or a few for a very slow one. Give it your real ledgers, small and
+large. It keeps them all in memory until they're timed.
 
     Both forms gave the same digits.
 

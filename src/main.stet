@@ -100,20 +100,22 @@ fn compare(files: Files) {
     race.time never called and write never called
   }
 
-  var out = List<u8>(), timings = List<Timing>()
+  // The texts are kept, since a pipe can be read only once, and a file may change.
+  var out = List<u8>(), texts = List<Text>()
   for at, file in files {
     text = read_text(file)
     out.extend(preface(files, at))
-    {
-      out.extend(race.agreed_report(text))
-      timings.append(race.time(file.text(), text))
-    } catch problem {
-      fail refusal(file.text(), problem)
-    }
+    out.extend(race.agreed_report(text) catch problem { fail refusal(file.text(), problem) })
+    texts.push(text)
   }
 
-  out.extend("\n{race.summary(timings)}")
   write(out)
+  var timings = List<Timing>()
+  for at, text in texts {
+    timings.append(race.time(files[at].text(), text) catch _ { panic("the ledger was accepted") })
+  }
+
+  write("\n{race.summary(timings)}")
 }
 
 fn run(options: Options) {

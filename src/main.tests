@@ -146,6 +146,17 @@ test "--compare prints the same report, and then the timings" with scenarios {
   })
 }
 
+test "--compare times each ledger under its own name, after all the reports" with scenarios {
+  with_tool(() => {
+    write_file("eggs", "sale eggs 8 each for 1")
+    (reports, timings) = run_command("--compare harvest eggs").stdout.cut_text("\nBoth forms")
+    expect reports == run_command("harvest eggs").stdout
+    rows = (timings else "").lines().filter(line => line.contains(" us "))
+    expect rows.map(row => row.words().list()[..2].join(" "))
+      == ["harvest 12", "harvest 12", "eggs 1", "eggs 1"]
+  })
+}
+
 test "--compare refuses what a plain run does" with scenarios {
   with_tool(() => {
     write_file("huge", "sale corn {"9".repeat(36)} bu at 2")
