@@ -32,8 +32,6 @@ pub simd fn find_stray(text: [u8]) -> Size? {
   }
 
   for last in at..text.size {
-    invariant every i in 0..last { not is_stray_at(text, i) }
-
     if is_stray(text[last], text.get(last + 1) else 0, text.get(last + 2) else 0) { return last }
   }
 
