@@ -1,6 +1,16 @@
 # Notes
 
 ## Open questions
+- **Does anyone write `#` for pounds?** It always starts a comment, so `sale calves 1200# at 1.85`
+  is a sale of 1200.00, and not 2220.00, with no warning. A `#` that touches a word could be
+  refused.
+- **Should a refund's signs be checked?** They're taken as written, so `sale corn -100 bu for 400`
+  adds 400 to the sales, and so does `sale corn -100 bu at -4`. Such lines could be refused.
+- **Should a last line with no line ending be refused?** It's accepted, as many editors leave it so.
+  But a file that's cut off in `sale corn 1200 bu at 4.3275` can then be read as `sale corn 1200`.
+- **Should more names count as the same?** Two items that look alike get a row each if an accent
+  was typed in two ways, or one has an invisible mark. And the Turkish `Işık` and `IŞIK` are two
+  members, since pairing `ı` with `I` would also make one member of `Sıla` and `Sila`.
 - **Should a line such as `1200.5 bu at 4.3275` be rounded to cents?** The spec rounds only
   division, and asks for exact totals, so the product keeps all its places. Parts must add up
   exactly, so the parts of such a total have those places too. A bookkeeper who wants cents writes
@@ -23,7 +33,8 @@
 - A sum has the places of whichever side has more, and a product has those of both. They all count
   toward the 36 digits, even if they come out as zeros, and so does the 0 of `0.5`. Zeros at either
   end of a number as it's written don't count.
-- Totals are added up in the file's order, and a running total has to fit too.
+- A row's entries are added up in the file's order, and the sales and the bills in their rows'
+  order. A running total has to fit too.
 - An item has a row for each unit, and another for its entries with no quantity. Items and units
   must be spelled the same, case included, to share a row. Rows are in order of first appearance.
 - A row whose quantities add up to 0 has no unit price.
@@ -31,6 +42,7 @@
 - If two parts lost the same by rounding, the member who is listed first gets the spare cent.
 - Shares must be more than 0. A member can't be listed twice, even in different case, or with
   characters that don't show, such as a zero-width space.
+- Words are separated by spaces, tabs, CR or a form feed, but not by a no-break space.
 - Lines may come in any order. There's at most one `scale`, and a `split` needs a member.
 - If any file is refused or can't be read, no report is printed. Only the first problem is named.
 - `--compare` calls a form faster only if it wins by over 5%, in more rounds than chance explains.
