@@ -131,20 +131,28 @@ These hold in both forms. A result's digits include all of its places, even thos
 - An item's quantity and total are the exact sums of its entries, and its unit price is their
   quotient. Sales and bills each add up their own items, and the net is their difference.
 - The net and each split's amount are what's split, by the members' shares.
-- With the entries in the file's order, the figures are refused exactly when one of them, an
-  entry's cost, a running total or the shares' total doesn't fit.
+- With the entries in the file's order, the figures are refused exactly when something needs more
+  than 36 digits: one of them, an entry's cost, a running total, the shares' total, or an amount to
+  be split once it has the scale's places.
 
 **Numbers.**
 - A number is read exactly, and is refused only if it's malformed or needs more than 36 digits.
 - Both ways of printing a number write exactly its value, with no needless 0 in front and no `-0`.
 
-**The quick way of reading a long ledger,** a stage at a time.
+**The quick way of reading a long ledger.** It finds the lines in a block of the file, matches each
+against earlier entries, and adds up those that match in batches. Each of these stages is proved,
+but the code that joins them is only tested.
 - The lines that it finds in a block are the block's first lines, with none left out.
 - A line matches an earlier entry only if it differs in nothing but its numbers' digits, and any
   blanks or comment at its end. It then adds exactly the numbers written on it to a batch.
 - A batch's totals have the right sign and places, and joining batches loses nothing.
-- If the batches and the other entries of each item are those of the file, the totals are those of
-  the file's order, and nothing is accepted that the file's order would refuse.
+- As long as every entry reaches its own item just once, batches change no total, and let nothing
+  through that would be too large in the file's order.
+
+**Line breaks.** The search for a line break other than LF or CR LF misses none.
+
+**`--compare`** prints before it times. If a file is refused or can't be read, it prints no report
+and times nothing.
 
 Claims are stated in the terms of src/exact.stet, src/fairness.stet, src/numeral.stet and src/terms/.
 
@@ -158,6 +166,7 @@ The proofs cover calls that don't panic. These would panic, and not give a wrong
 
 ## What's only tested
 - Splitting a line into words, which lines are accepted, and which item's row an entry belongs to.
+- That every comment is searched for line breaks, and that no member is listed twice.
 - That the quick reader hands every line to one stage or the other just once, gives each batch to
   the right item, and cuts and joins a file's chunks and parts in the right places. So that a whole
   file gives the same report either way is tested, and not proved.
