@@ -118,6 +118,57 @@ test "the first problem in several long ledgers is the one that's named" with sc
   })
 }
 
+// The ledger is refused alone and among others, with and without --compare.
+fn check_refused(name: Str, text: Str, message: Str) {
+  write_file("{name}", text)
+  for command in [name, "harvest {name}", "--compare {name}", "--compare harvest {name}"] {
+    expect run_command(command) == stopped(1, "{name}:{message}")
+  }
+}
+
+const needs_space = "a # touches the word before it: put a space before a comment"
+
+test "a # for pounds isn't taken for a comment" with scenarios {
+  set_time_limit(120s)
+  with_tool(() => {
+    check_refused("calves", "member Ana 1\nsale calves 1200# at 1.85\n", "2: {needs_space}")
+
+    sales = List.filled_by(1100, at => "sale calves {1000 + at}\n").join("")
+    market = "{sales}sale calves 1350# at 1.85\nsale calves 1400\n"
+    check_refused("market", market, "1101: {needs_space}")
+    check_refused("year", long_ledger("bill crème 412.80# at 2"), "4002: {needs_space}")
+  })
+}
+
+test "a # that's first, follows a blank or is in a comment is accepted" with scenarios {
+  with_tool(() => {
+    write_file(
+      "notes",
+      "\u{feff}# Fall sale, lot#7\nsale calves 1200 lb at 1.85  # 1200# on the ticket\r\n"
+        + "\t#weighed twice\nbill trucking 140\t#2 trailer\nbill vet 65.50 #",
+    )
+
+    wanted = """
+      Sales   Quantity  Unit    Total  Per unit
+      calves      1200  lb    2220.00      1.85
+
+      Bills     Quantity  Unit   Total  Per unit
+      trucking                  140.00
+      vet                        65.50
+
+      Totals   Amount
+      Sales   2220.00
+      Bills    205.50
+      Net     2014.50
+
+      """
+    expect run_command("notes") == CommandResult { stdout: wanted }
+
+    write_file("spaced", "sale calves 1200 # at 1.85")
+    expect run_command("spaced").stdout.ends_with("Net     1200.00\n")
+  })
+}
+
 test "a file that can't be read, or isn't named, exits with 2" with scenarios {
   with_tool(() => {
     expect run_command("x") == stopped(2, "\"x\": no such file or folder")
