@@ -6,6 +6,7 @@ import ./batch { Batch }
 import ./breaks
 import ./exact { Figure, are_alike }
 import ./form { Form, max_exponent }
+import ./outline
 import ./shares
 
 const default_scale = 2
@@ -146,6 +147,8 @@ pub fn Reader.append(edit self, take later: Reader<F>) {
 
 // Returns the number of the line's account, if it's an entry.
 pub fn Reader.read_line(edit self, line: Str) -> Int? {
+  claim if succeeds { outline.is_comment_apart(line) }
+
   // No line has seven words, so any more would be refused in the same way.
   var words = [""; 7], count = 0
   (content, comment) = line.cut('#')

@@ -67,7 +67,17 @@ fn variation(edit rng: Rng, line: Str) -> Text {
 }
 
 const spacings: List<Text> = [" ", " ", " ", "\t", "   ", "\u{c}", " ".repeat(12)]
-const endings: List<Text> = ["\r", " ", "#", " # 1 at 2", "\t# café\r", "\n", " #{"-".repeat(70)}"]
+
+const endings: List<Text> = [
+  "\r",
+  " ",
+  " #",
+  "\r#",
+  " # 1# at 2",
+  "\t# café\r",
+  "\n",
+  " #{"-".repeat(70)}",
+]
 
 // Most of these are accepted. Each entry is followed by up to `max_copies` like it.
 pub fn ledger(edit rng: Rng, max_copies: Int = 0, has_odd_names: Bool = true) -> Text {

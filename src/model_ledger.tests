@@ -124,11 +124,21 @@ pub fn squeezed(text: Str) -> Text {
     .join("\n")
 }
 
+fn words_of(line: Str) -> List<Str> {
+  (content, comment) = line.cut('#')
+  words = content.words().list()
+  if comment is not none and words.last() is some(last) and content.ends_with(last) {
+    fail Refused {}
+  }
+
+  words
+}
+
 // Returns none if the ledger should be refused.
 pub fn report(text: Str) -> Text? {
   {
     var books = Books {}
-    for line in text.split('\n') { books.add_line(line.cut('#').0.words().list()) }
+    for line in text.split('\n') { books.add_line(words_of(line)) }
     some(squeezed(books.lines().join("\n")))
   } catch Refused {} {
     none

@@ -55,6 +55,12 @@ pub spec fn content_size(line: [u8]) -> Int {
   line.find_where(byte => byte == '\n' or byte == '#') else line.size
 }
 
+// Whether the line's comment, if it has one, is first on it or follows what separates words.
+pub spec fn is_comment_apart(line: [u8]) -> Bool {
+  size = content_size(line)
+  size == 0 or line.get(size) != some('#') or line[size - 1] is ' ' | '\t' | '\r' | 0x0c
+}
+
 pub spec fn is_ink(line: [u8], ink: u64) -> Bool {
   opaque
 

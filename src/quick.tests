@@ -57,6 +57,7 @@ test "words beyond the window aren't overlooked" {
     check_as_plain("sale corn 12\nsale corn 34{" ".repeat(gap)}bu at 2\n")
     check_as_plain("sale corn{" ".repeat(gap)}12\nsale corn{" ".repeat(gap)}34\n")
     check_as_plain("sale corn{" ".repeat(gap)}12\nsale corn{" ".repeat(gap)}345\n")
+    check_as_plain("sale corn{" ".repeat(gap)}12\nsale corn{" ".repeat(gap)}34# at 2\n")
   }
 }
 

@@ -59,7 +59,7 @@ test "however a line ends, the next one is read or the ledger is refused" (seed:
   var rng = random.new(seed)
   lines = made_up.ledger(edit rng, max_copies: 6, has_odd_names: false).split('\n').list()
   at = rng.below(lines.size)
-  before = "{lines[..=at].join("\n")}{["", "#", " # payé"][rng.below(3)]}"
+  before = "{lines[..=at].join("\n")}{["", "#", " #", " # payé"][rng.below(4)]}"
   after = "{lines[rng.below(lines.size)]}\n{lines[at + 1..].join("\n")}"
   wanted = words_printed<Wide>("{before}\n{after}")
   for ending in line_breaks {
@@ -84,6 +84,26 @@ fn check_with_model(text: Str) {
 test "a made-up ledger has the model's report, or both refuse it" (seed: u64) {
   var rng = random.new(seed)
   check_with_model(made_up.ledger(edit rng, max_copies: 6, has_odd_names: false))
+}
+
+// The line comes after the whole one, so that an entry's shape is known.
+test "wherever a # is put, it starts a comment or the ledger is refused" (seed: u64) {
+  var rng = random.new(seed)
+  text = made_up.ledger(edit rng, max_copies: 2, has_odd_names: false)
+  lines = text.split('\n').list()
+  line = lines[rng.below(lines.size)].cut('#').0
+  for at in 0..=line.size { check_with_model("{text}\n{line[..at]}#{line[at..]}\n") }
+}
+
+test "a # may follow only what separates words, on any kind of line" {
+  set_time_limit(120s)
+  line = each("", "scale 2", "member Ben 1", "split bonus 5", "sale corn 5", "bill hay 2 t at 5")
+  known = "member Ana 1\nsale corn 5\nsale corn 5\r\nsale corn 5\u{c}\nbill hay 2 t at 5\n"
+  check_with_model("{known}{line}#\n")
+  for byte in 0..128 { check_with_model("{known}{line}{Char(u8(byte))}# at 2\n") }
+  for blank in "\u{85}\u{a0}\u{2003}\u{200b}\u{feff}".chars {
+    check_with_model("{known}{line}{blank}# at 2\n")
+  }
 }
 
 test "entries share a row only if they're spelled the same" {

@@ -190,10 +190,12 @@ pub inline fn Shape.accept(edit self, line: [u8], ink: u64) -> Bool {
 }
 
 // No line is mistaken for an entry. One that matches is the same as the entry, but for the digits
-// of its numbers, and has only spaces and tabs from there to its comment or its end.
+// of its numbers, and has only spaces and tabs from there to its comment or its end. Its comment
+// never touches a word.
 pub proof fn matches_only_its_like<F: Form>(shape: Shape<F>, entry: [u8], line: [u8], ink: u64) {
   require shape.is_of(entry), outline.is_ink(line, ink), shape.matches(line, ink)
   claim outline.content_size(line) < window and ends_content(line, entry.size)
+  claim outline.is_comment_apart(line)
   claim every at, byte in entry {
     line[at] == byte or ('0' <= byte <= '9' and '0' <= line[at] <= '9' and shape.has_number_at(at))
   }
