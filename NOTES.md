@@ -1,9 +1,6 @@
 # Notes
 
 ## Open questions
-- **Does anyone write `#` for pounds?** It always starts a comment, so `sale calves 1200# at 1.85`
-  is a sale of 1200.00, and not 2220.00, with no warning. A `#` that touches a word could be
-  refused.
 - **Should a refund's signs be checked?** They're taken as written, so `sale corn -100 bu for 400`
   adds 400 to the sales, and so does `sale corn -100 bu at -4`. Such lines could be refused.
 - **Should a last line with no line ending be refused?** It's accepted, as many editors leave it so.
@@ -28,6 +25,7 @@
 5. The parts of a split add up exactly to the amount.
 6. Nobody's part is a whole last place away from their exact share.
 7. A line that can't be read stops the report. It's never skipped or rounded to fit.
+8. A `#` that touches the word before it never hides the rest of an entry.
 
 ## Other rules
 - A sum has the places of whichever side has more, and a product has those of both. They all count

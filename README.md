@@ -61,8 +61,13 @@ command line or a file that can't be read, and 3 if the output was lost.
 | `bill …` | Money that went out, in any of those three ways. |
 | `split NAME AMOUNT` | An amount to share among the members. It doesn't change the net. |
 
-A name, an item or a unit is one word, and `#` starts a comment. A number looks like `1200.5` or
-`-4.3275`, and has at most 36 digits, before and after the point together.
+A name, an item or a unit is one word. A number looks like `1200.5` or `-4.3275`, and has at most 36
+digits, before and after the point together.
+
+A `#` starts a comment, and any more in that comment are ordinary text. It has to be first on its
+line, or come right after a space, a tab or anything else that separates words. So
+`sale calves 1200# at 1.85`, with `#` for pounds, is refused. But `sale calves 1200 # at 1.85` can't
+be told from a sale of 1200.00 with a comment, and is read as one. Write `1200 lb at 1.85`.
 
 A line ends with LF or CR LF. A comment with another kind of line break in it, such as CR alone, is
 refused, since it could hide an entry.

@@ -159,7 +159,14 @@ pub fn Reader.read_line(edit self, line: Str) -> Int? {
   }
 
   @line_number += 1
-  if comment is some(text) { @check_comment(text) }
+  if comment is some(text) {
+    if content.bytes.last() is some(byte) and not byte.is_space() {
+      fail @problem("a # touches the word before it: put a space before a comment")
+    }
+
+    @check_comment(text)
+  }
+
   match words[..count] {
     [] => {}
     ["sale", ..] => return @read_entry(:sale, words[1..count])

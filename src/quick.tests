@@ -40,6 +40,11 @@ test "ordinary entries are all put in batches" {
   check_as_plain(text)
 }
 
+test "a comment keeps no entry out of a batch, whatever blank it follows or # it holds" {
+  line = "sale corn 12{each(" ", "\t", "\r", "\u{c}")}# 1200# on lot#7 ##\n"
+  expect plain_entries(line.repeat(3)) == 0
+}
+
 test "a line that differs by one byte isn't mistaken for a known shape" {
   set_time_limit(120s)
   line = each(entries)

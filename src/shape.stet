@@ -14,7 +14,8 @@ const queue_size = 32
 const whitespace = ascii_set(" \t\n\r\u{c}")
 
 // Each byte of a line may be above the model's by at most its slack. That's 9 for a number's digit,
-// anything after the last word, and otherwise 0. Equal ink shows that no more words follow.
+// anything after the last word but a `#` that touches it, and otherwise 0. Equal ink shows that no
+// more words follow.
 pub type Shape<F: Form> {
   model: [u8; window],
   slack: [u8; window],
@@ -80,6 +81,9 @@ pub fn of<F: Form>(line: Str, ink: u64, keeps_entries: Bool) -> Shape<F>? {
   var model = [u8(0); window], slack = [u8(255); window]
   model[..size].copy_from(line.bytes[..size])
   slack[..size].fill(0)
+
+  // Bytes wrap around, so this allows all of them but `#`.
+  if not line[size - 1].is_space() { (model[size], slack[size]) = ('#' + 1, 254) }
 
   content = line[..size]
   spec words = content.bytes.word_list()

@@ -106,7 +106,8 @@ spec fn are_numbers(quantity: Field, cost: Field, content: [u8], count: Int) -> 
     }
 }
 
-// Whether a line has to begin with the content, but may have any digits in the two fields.
+// Whether a line has to begin with the content, but may have any digits in the two fields, and
+// can't have a `#` right after its last word.
 spec fn is_pattern(
   model: [u8; window],
   slack: [u8; window],
@@ -115,7 +116,9 @@ spec fn is_pattern(
   cost: Field,
 ) -> Bool {
   every at in 0..window {
-    if at >= content.size {
+    if at == content.size and content.last() is some(byte) and not byte.is_space() {
+      model[at] == '#' + 1 and slack[at] == 254
+    } else if at >= content.size {
       slack[at] == 255
     } else if quantity.has_digit_at(at) or cost.has_digit_at(at) {
       model[at] == '0' and slack[at] == 9
