@@ -169,6 +169,62 @@ test "a # that's first, follows a blank or is in a comment is accepted" with sce
   })
 }
 
+const adds_money =
+  "a quantity below 0 can't add money: " + "write a return as `-100 bu for -400` or `-100 bu at 4`"
+
+test "a return that would add money is refused" with scenarios {
+  set_time_limit(120s)
+  with_tool(() => {
+    check_refused(
+      "return",
+      "sale corn 1200 bu at 4\nsale corn -100 bu for 400\n",
+      "2: {adds_money}",
+    )
+
+    fuel = "bill diesel 940 L at 1.0495\nsale corn 5\nbill diesel -40 L at -1.0495\n"
+    check_refused("fuel", fuel, "3: {adds_money}")
+
+    shrink = "sale corn 9000 bu at 4.3275\n{"sale corn -1.5 bu for 0.00\n".repeat(700)}"
+      + "sale corn -1.5 bu for 6.49\nsale corn -2.5 bu for 0.00\n"
+    check_refused("shrink", shrink, "702: {adds_money}")
+
+    year = long_ledger("sale corn -0 bu at -4\nsale corn -1 bu at -4")
+    check_refused("year", year, "4003: {adds_money}")
+  })
+}
+
+test "every other mix of signs is taken as it's written" with scenarios {
+  with_tool(() => {
+    signs = """
+      sale corn 1200 bu at 4
+      sale corn -100 bu for -400
+      sale corn -100 bu at 4
+      sale corn -1.5 bu for 0
+      sale corn 0 bu for 25
+      sale corn -0 bu for 10
+      sale whey 100 t at -0.05
+      bill feed -12.80
+
+      """
+    wanted = """
+      Sales  Quantity  Unit    Total  Per unit
+      corn      998.5  bu    4035.00      4.04
+      whey      100    t       -5.00     -0.05
+
+      Bills  Quantity  Unit   Total  Per unit
+      feed                   -12.80
+
+      Totals   Amount
+      Sales   4030.00
+      Bills    -12.80
+      Net     4042.80
+
+      """
+    write_file("signs", signs)
+    expect run_command("signs") == CommandResult { stdout: wanted }
+  })
+}
+
 test "a file that can't be read, or isn't named, exits with 2" with scenarios {
   with_tool(() => {
     expect run_command("x") == stopped(2, "\"x\": no such file or folder")
