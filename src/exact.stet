@@ -41,6 +41,11 @@ pub spec fn Figure.padded(self, places: Int) -> Figure {
   Figure { value: @value, places: max(@places, places) }
 }
 
+// Whether an entry takes goods back, and yet adds to the sales or the bills.
+pub spec fn return_adds_money(quantity: Figure, cost: Figure) -> Bool {
+  quantity.value < 0 and cost.value > 0
+}
+
 pub spec fn sum(numbers: [Figure]) -> Figure {
   claim result.places >= 0 and every each in numbers { each.places <= result.places }
 

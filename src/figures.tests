@@ -92,8 +92,14 @@ test "a whole ledger agrees with the model" (seed: u64) {
       var quantities = List<Number>(), costs = List<Number>()
       for _ in 0..=rng.below(4) {
         quantity = ledger_number(edit rng)
-        number = ledger_number(edit rng)
+        var number = ledger_number(edit rng)
         word = ["at", "for"][rng.below(2)]
+
+        // A return has to take money away.
+        if quantity.units.sign() < 0 and (number.units.sign() < 0) == (word == "at") {
+          number.units = number.units.neg()
+        }
+
         lines.push("{side} item{item} {quantity.full_text()} bu {word} {number.full_text()}")
         quantities.push(quantity)
         costs.push(if word == "at" { quantity.times(number) } else { number })

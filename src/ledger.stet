@@ -4,7 +4,7 @@ import unicode
 import ./amount { Amount, Places }
 import ./batch { Batch }
 import ./breaks
-import ./exact { Figure, are_alike }
+import ./exact { Figure, are_alike, return_adds_money }
 import ./form { Form, max_exponent }
 import ./outline
 import ./shares
@@ -16,7 +16,12 @@ pub type Side = sale | bill
 pub type Cost<F: Form> = per_unit(Amount<F>) | in_all(Amount<F>)
 
 // An entry that gives no quantity has a quantity of 0.
-pub data Entry<F: Form> { line_number: Int, quantity: Amount<F>, cost: Cost<F> }
+pub type Entry<F: Form> {
+  pub readonly line_number: Int,
+  pub readonly quantity: Amount<F>,
+  pub readonly cost: Cost<F>,
+}
+  claim not return_adds_money(@quantity.number(), @cost.of(@quantity))
 
 // Each unit of an item has an account of its own, so that bushels are never added to tons. So do
 // its entries without a quantity, which would otherwise distort the price of a unit.
@@ -29,13 +34,15 @@ pub data Account<F: Form> {
 }
 
 // A product has the places of both its numbers.
-pub spec fn Entry.exact_cost(self) -> Figure {
-  match @cost {
+spec fn Cost.of(self, quantity: Amount<F>) -> Figure {
+  match self {
     :in_all(total) => total.number()
     :per_unit(price) =>
-      exact.number(@quantity.signed_units() * price.signed_units(), @quantity.places + price.places)
+      exact.number(quantity.signed_units() * price.signed_units(), quantity.places + price.places)
   }
 }
+
+pub spec fn Entry.exact_cost(self) -> Figure { @cost.of(@quantity) }
 
 // Each entry's quantity, and then each batch's.
 pub spec fn Account.quantities(self) -> [Figure] {
@@ -248,6 +255,8 @@ fn Reader.add_entry(
   quantity: Amount<F>,
   cost: Cost<F>,
 ) -> Int {
+  claim fails == return_adds_money(quantity.number(), cost.of(quantity))
+
   number = @account_number(side, item, unit)
   @accounts[number].entries.push(Entry { line_number: @line_number, quantity, cost })
   number

@@ -52,7 +52,15 @@ fn entry(edit rng: Rng, max_digits: Int, is_odd: Bool) -> Text {
   if rng.below(4) == 0 { return "{side} {item} {cost}" }
 
   unit = name(edit rng, one_of(edit rng, ["bu", "m2", "m3"]), is_odd)
-  "{side} {item} {signed(edit rng, max_digits)} {unit} {one_of(edit rng, ["at", "for"])} {cost}"
+  quantity = signed(edit rng, max_digits)
+  "{side} {item} {priced(quantity, unit, one_of(edit rng, ["at", "for"]), cost)}"
+}
+
+// The end of an entry. A return's cost gets the sign that takes money away.
+pub fn priced(quantity: Str, unit: Str, word: Str, cost: Str) -> Text {
+  if not quantity.starts_with("-") { return "{quantity} {unit} {word} {cost}" }
+
+  "{quantity} {unit} {word} {if word == "for" { "-" } else { "" }}{cost.trim_prefix("-")}"
 }
 
 // The same line with other digits, sometimes even in its names.

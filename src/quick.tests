@@ -30,7 +30,11 @@ const entries: List<Text> = [
   "sale corn-grade2 843.57 bu at 4.3275",
   "bill feed-7 12.480 m3 for 3500.19",
   "bill repairs -412.80\r",
-  "  sale\tmaïs\t-99999999\tkg\tat\t-0.000001",
+  "  sale\tmaïs\t-99999999\tkg\tat\t0.000001",
+  "sale whey 100 t at -0.000001",
+  "sale corn -100 bu for -400",
+  "sale corn -1.5 bu for 0.00",
+  "bill diesel -0.0 L at -1.0495",
 ]
 
 test "ordinary entries are all put in batches" {

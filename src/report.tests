@@ -106,6 +106,31 @@ test "a # may follow only what separates words, on any kind of line" {
   }
 }
 
+// The second line may have the shape of the first, with a 0 in either that isn't in the other.
+test "any two mixes of signs are read or refused as the model says" {
+  set_time_limit(120s)
+  (side, word) = (each("sale", "bill"), each("at", "for"))
+  numbers = ["-0.5", "-0.0", "0.0", "2.0"]
+  lines = numbers.flat_map(count => numbers.map(cost => "{side} corn {count} bu {word} {cost}\n"))
+  for first in lines {
+    for second in lines { check_with_model(first + second) }
+  }
+}
+
+test "no digit of a return that has a 0 can be changed so that it adds money" (seed: u64) {
+  var rng = random.new(seed)
+  var numbers = List.filled_by(2, _ => made_up.number(edit rng, 4))
+  edit zero = numbers[rng.below(2)]
+  for digit in ["1", "4", "5", "7", "9"] { zero = zero.replace(digit, "0") }
+
+  line = "sale corn -{numbers[0]} bu {["for ", "at -"][rng.below(2)]}{numbers[1]}\n"
+  for at, byte in line.bytes {
+    if byte.is_digit() {
+      check_with_model("{line}{line[..at]}{rng.below(10)}{line[at + 1..]}")
+    }
+  }
+}
+
 test "entries share a row only if they're spelled the same" {
   names = ["a b", "a B", "A b", "ab c", "a bc", "b a", "a1 b", "a2 b", "a b1", "a b2"]
   var text = "sale ab 1\nsale a 2\nbill a 3 b at 4\n"
@@ -145,8 +170,9 @@ test "a ledger near the limit is accepted or refused as the model says" (seed: u
   var text = "scale {rng.below(3)}\n{"member Ana 1\nmember Ben 2\n".repeat(rng.below(2))}"
   for _ in 0..=rng.below(4) {
     picked = List.filled_by(2, _ => "{["", "-"][rng.below(2)]}{numbers[rng.below(numbers.size)]}")
-    cost = ["", "{picked[0]} bu at", "{picked[0]} bu for"][rng.below(3)]
-    text.add("{["sale", "bill"][rng.below(2)]} item{rng.below(2)} {cost} {picked[1]}\n")
+    word = ["", "at", "for"][rng.below(3)]
+    cost = if word == "" { picked[1] } else { made_up.priced(picked[0], "bu", word, picked[1]) }
+    text.add("{["sale", "bill"][rng.below(2)]} item{rng.below(2)} {cost}\n")
   }
 
   check_with_model(text)

@@ -177,6 +177,10 @@ pub inline fn Shape.accept(edit self, line: [u8], ink: u64) -> Bool {
       and are_alike(@costs(), before.costs() + [before.queue.cost_in(line)])
   }
 
+  claim if result {
+    not exact.return_adds_money(before.queue.quantity_in(line), before.queue.cost_in(line))
+  }
+
   if ink != @ink or masks.bitmask_x64(k => line[k] -% @model[k] > @slack[k]) != 0 { return false }
 
   queued = @queued
