@@ -1,8 +1,6 @@
 # Notes
 
 ## Open questions
-- **Should a refund's signs be checked?** They're taken as written, so `sale corn -100 bu for 400`
-  adds 400 to the sales, and so does `sale corn -100 bu at -4`. Such lines could be refused.
 - **Should a last line with no line ending be refused?** It's accepted, as many editors leave it so.
   But a file that's cut off in `sale corn 1200 bu at 4.3275` can then be read as `sale corn 1200`.
 - **Should more names count as the same?** Two items that look alike get a row each if an accent
@@ -26,6 +24,7 @@
 6. Nobody's part is a whole last place away from their exact share.
 7. A line that can't be read stops the report. It's never skipped or rounded to fit.
 8. A `#` that touches the word before it never hides the rest of an entry.
+9. A quantity below 0 never adds money to the sales or the bills.
 
 ## Other rules
 - A sum has the places of whichever side has more, and a product has those of both. They all count
@@ -36,7 +35,7 @@
 - An item has a row for each unit, and another for its entries with no quantity. Items and units
   must be spelled the same, case included, to share a row. Rows are in order of first appearance.
 - A row whose quantities add up to 0 has no unit price.
-- Quantities, prices and amounts may be negative, as for a refund. A loss is split as a gain is.
+- A loss is split as a gain is.
 - If two parts lost the same by rounding, the member who is listed first gets the spare cent.
 - Shares must be more than 0. A member can't be listed twice, even in different case, or with
   characters that don't show, such as a zero-width space.

@@ -69,6 +69,10 @@ line, or come right after a space, a tab or anything else that separates words. 
 `sale calves 1200# at 1.85`, with `#` for pounds, is refused. But `sale calves 1200 # at 1.85` can't
 be told from a sale of 1200.00 with a comment, and is read as one. Write `1200 lb at 1.85`.
 
+A return is written `-100 bu for -400` or `-100 bu at 4`. A sale or a bill whose quantity is below 0
+and whose amount is above 0, such as `-100 bu for 400` or `-100 bu at -4`, is refused. Any other mix
+of signs is taken as it's written, such as `-1.5 bu for 0` for shrink, and `-0` is 0.
+
 A line ends with LF or CR LF. A comment with another kind of line break in it, such as CR alone, is
 refused, since it could hide an entry.
 

@@ -98,6 +98,11 @@ pub fn Batch.is_like(self, other: Batch<F>) -> Bool {
   @quantity == other.quantity and @cost == other.cost and @is_per_unit == other.is_per_unit
 }
 
+// Whether an entry with these signs is a return that adds money, unless one of its numbers is 0.
+pub fn Batch.needs_a_zero(self) -> Bool {
+  @quantity.is_negative and @cost.is_negative == @is_per_unit
+}
+
 // Takes over the other batch's entries.
 pub fn Batch.absorb(edit self, other: Batch<F>) {
   require @is_like(other)

@@ -257,9 +257,23 @@ fn Reader.add_entry(
 ) -> Int {
   claim fails == return_adds_money(quantity.number(), cost.of(quantity))
 
+  if quantity.is_negative and cost.is_gain_on_return() {
+    fail @problem(
+      "a quantity below 0 can't add money: write a return as `-100 bu for -400` or `-100 bu at 4`"
+    )
+  }
+
   number = @account_number(side, item, unit)
   @accounts[number].entries.push(Entry { line_number: @line_number, quantity, cost })
   number
+}
+
+// Whether it comes to more than 0, for a quantity below 0.
+fn Cost.is_gain_on_return(self) -> Bool {
+  match self {
+    :in_all(total) => not total.is_negative and not total.is_zero()
+    :per_unit(price) => price.is_negative
+  }
 }
 
 // Opens the account if it's new.

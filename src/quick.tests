@@ -49,6 +49,14 @@ test "a comment keeps no entry out of a batch, whatever blank it follows or # it
   expect plain_entries(line.repeat(3)) == 0
 }
 
+test "returns that have a 0 are all put in batches, whichever number it is" {
+  cost = each("for ", "at -")
+  pairs = [("0.0", "0.00"), ("1.5", "0.00"), ("0.0", "6.49"), ("2.5", "0.00"), ("0.0", "1.25")]
+  text = pairs.map(pair => "sale corn -{pair.0} bu {cost}{pair.1}\n").join("").repeat(40)
+  expect plain_entries(text) == 0
+  check_as_plain(text)
+}
+
 test "a line that differs by one byte isn't mistaken for a known shape" {
   set_time_limit(120s)
   line = each(entries)

@@ -14,8 +14,8 @@ const queue_size = 32
 const whitespace = ascii_set(" \t\n\r\u{c}")
 
 // Each byte of a line may be above the model's by at most its slack. That's 9 for a number's digit,
-// anything after the last word but a `#` that touches it, and otherwise 0. Equal ink shows that no
-// more words follow.
+// unless the number has to stay 0. It's anything after the last word but a `#` that touches it, and
+// otherwise 0. Equal ink shows that no more words follow.
 pub type Shape<F: Form> {
   model: [u8; window],
   slack: [u8; window],
@@ -28,6 +28,9 @@ pub type Shape<F: Form> {
   claim @quantity_at == @queue.quantity.start and @cost_at == @queue.cost.start
   claim @queue.can_convert(@queued)
   claim @queue.quantity.is_fixed_by(@model, @slack) and @queue.cost.is_fixed_by(@model, @slack)
+  claim if @queue.batch.needs_a_zero() {
+    @queue.quantity.stays_zero(@slack) or @queue.cost.stays_zero(@slack)
+  }
 
 // What the entries that have been accepted add to their account.
 pub spec fn Shape.quantities(self) -> [Figure] { @queue.all_quantities(@queued) }
@@ -55,7 +58,7 @@ type Field {
   notation: Notation = Notation {},
   before_point: u64 = 0,
   last_digits: u64 = 0,
-  size: ProofOnly<Int> = proof_only(0),  // without the sign, and 0 if there's no number
+  size: Int = 0,  // without the sign, and 0 if there's no number
 }
   claim 0 <= @size <= 8 and (@notation.places == 0 or @notation.places + 2 <= @size)
   claim not @notation.is_negative or (@size > 0 and @start + 8 > @size)
@@ -110,6 +113,11 @@ pub fn of<F: Form>(line: Str, ink: u64, keeps_entries: Bool) -> Shape<F>? {
   }
 
   batch = batch.new<F>(quantity.notation, cost.notation, is_per_unit)
+  if batch.needs_a_zero() {
+    zero = if cost.is_zero_in(content) { cost } else { quantity }
+    slack[zero.digits_start()..zero.end()].fill(0)
+  }
+
   queue = Box.of(Queue { quantity, cost, keeps_entries, batch })
   Shape { model, slack, ink, quantity_at: quantity.start, cost_at: cost.start, queue }
 }
@@ -150,8 +158,15 @@ fn field_of<F: Form>(content: Str, first: Size, end: Size) -> Field? {
     notation: Notation { is_negative: size < number.size, places },
     before_point,
     last_digits,
-    size: proof_only(size),
+    size,
   }
+}
+
+fn Field.end(self) -> Int { Int(@start) + 8 }
+fn Field.digits_start(self) -> Int { @end() - @size }
+
+fn Field.is_zero_in(self, line: [u8]) -> Bool {
+  line[@digits_start()..@end()].all(byte => byte is '0' | '.')
 }
 
 // A mask for the values of the digits in the last `count` of eight bytes.
@@ -183,6 +198,7 @@ pub inline fn Shape.accept(edit self, line: [u8], ink: u64) -> Bool {
 
   if ink != @ink or masks.bitmask_x64(k => line[k] -% @model[k] > @slack[k]) != 0 { return false }
 
+  proof takes_money_back(self, line)
   queued = @queued
   @queue.quantities[queued] = line.load_le64(@quantity_at)
   @queue.costs[queued] = line.load_le64(@cost_at)

@@ -148,6 +148,31 @@ proof fn queues_entry<F: Form>(later: Queue<F>, earlier: Queue<F>, count: Int, l
   }
 }
 
+// A line's numbers have its shape's signs, so a return either takes money back or has a 0.
+proof fn takes_money_back<F: Form>(shape: Shape<F>, line: [u8]) {
+  require is_within(line, shape.model, shape.slack)
+  claim not exact.return_adds_money(shape.queue.quantity_in(line), shape.queue.cost_in(line))
+
+  reads_number(shape.queue.quantity, line)
+  reads_number(shape.queue.cost, line)
+  reads_zero(shape.queue.quantity, line, shape.model, shape.slack)
+  reads_zero(shape.queue.cost, line, shape.model, shape.slack)
+}
+
+proof fn reads_zero(field: Field, line: [u8], model: [u8; window], slack: [u8; window]) {
+  require field.is_fixed_by(model, slack), is_within(line, model, slack)
+
+  spec word = line.load_le64(field.start)
+  claim if field.stays_zero(slack) { field.digits_in(word) == 0 }
+
+  if field.stays_zero(slack) {
+    loaded_word_has_bytes(line, field.start)
+    closes_up(word, field.size, field.notation.places, field.before_point, field.last_digits)
+    prove every k in 0..8 { byte_of(field.closed_up(word), k) == 0 }
+    prove every count in 0..=8 { joined_bytes(field.closed_up(word), count) == 0 }
+  }
+}
+
 proof fn masks_pick_digits(size: Int, places: Int, before_point: u64, last_digits: u64) {
   require 1 <= size <= 8, 0 <= places <= 6, places == 0 or places + 2 <= size
   require before_point == if places == 0 { 0 } else { last_bytes(size) & ~last_bytes(places + 1) }

@@ -9,7 +9,6 @@ spec fn are_masks(size: Int, places: Int, before_point: u64, last_digits: u64) -
   }
 }
 
-spec fn Field.end(self) -> Int { @start + 8 }
 spec fn Field.first(self) -> Int { @end() - @size - Int(@notation.is_negative) }
 
 spec fn Field.text(self, line: [u8]) -> [u8] {
@@ -107,7 +106,8 @@ spec fn are_numbers(quantity: Field, cost: Field, content: [u8], count: Int) -> 
 }
 
 // Whether a line has to begin with the content, but may have any digits in the two fields, and
-// can't have a `#` right after its last word.
+// can't have a `#` right after its last word. If the quantity has a minus sign, a digit may have to
+// be 0.
 spec fn is_pattern(
   model: [u8; window],
   slack: [u8; window],
@@ -121,7 +121,7 @@ spec fn is_pattern(
     } else if at >= content.size {
       slack[at] == 255
     } else if quantity.has_digit_at(at) or cost.has_digit_at(at) {
-      model[at] == '0' and slack[at] == 9
+      model[at] == '0' and (slack[at] == 9 or (slack[at] == 0 and quantity.notation.is_negative))
     } else {
       model[at] == content[at] and slack[at] == 0
     }
@@ -149,8 +149,12 @@ spec fn is_within(line: [u8], model: [u8; window], slack: [u8; window]) -> Bool 
 // Whether the model and the slack allow only a number of this notation in the field.
 spec fn Field.is_fixed_by(self, model: [u8; window], slack: [u8; window]) -> Bool {
   @is_in(model) and every at in @first()..@end() {
-    if @has_digit_at(at) { model[at] == '0' and slack[at] == 9 } else { slack[at] == 0 }
+    if @has_digit_at(at) { model[at] == '0' and slack[at] <= 9 } else { slack[at] == 0 }
   }
+}
+
+spec fn Field.stays_zero(self, slack: [u8; window]) -> Bool {
+  every at in @digits_start()..@end() { slack[at] == 0 }
 }
 
 spec fn Shape.has_number_at(self, at: Int) -> Bool {
