@@ -133,6 +133,11 @@ fn words_of(line: Str) -> List<Str> {
     fail Refused {}
   }
 
+  remark = (comment else "").trim_end()
+  if "\r\u{b}\u{c}\u{85}\u{2028}\u{2029}".chars.any(stray => remark.contains("{stray}")) {
+    fail Refused {}
+  }
+
   words
 }
 
