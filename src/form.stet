@@ -33,6 +33,9 @@ pub trait Form: Plain + Copy + Equal {
   spec value(self) -> Int
     claim 0 <= result < limit()
 
+  // One word, which no other form has.
+  name() -> Text uses nothing
+
   from_halves(halves: Halves) -> Self uses nothing
     claim result.value() == halves.high * half_limit + halves.low
 

@@ -57,6 +57,8 @@ pub Limbs is Equal
 pub Limbs is Form {
   spec fn value(self) -> Int { @number() }
 
+  fn name() -> Text { "limbs" }
+
   fn from_halves(halves: Halves) -> Limbs {
     (l0, l1) = carry_out(u64(halves.low))
     (l2, l3) = carry_out(u64(halves.high))

@@ -60,16 +60,41 @@ pub fn time(file_name: Str, ledger_text: Str) -> List<Timing> {
   as_text = timing.inputs([ledger_text])
 
   measured = timing.run(timing.Options { time_per_case: 250ms, rounds: 50 }, (edit bench) => {
-    bench.time("limbs arithmetic", in_limbs, books => arithmetic(books))
-    bench.time("wide arithmetic", in_wide, books => arithmetic(books))
-    bench.time("limbs whole_job", as_text, text => report.printed<Limbs>(text))
-    bench.time("wide whole_job", as_text, text => report.printed<Wide>(text))
+    for work in Work.all {
+      time_case(edit bench, work, in_limbs, as_text)
+      time_case(edit bench, work, in_wide, as_text)
+    }
   })
 
-  lines = ledger_text.lines().size
+  timings_in(measured, file_name, ledger_text.lines().size)
+}
+
+fn case_name<F: Form>(work: Work) -> Text { "{F.name()} {work.name}" }
+
+// A case is named for the form that does its work, so a time can't be filed under the other.
+// Either kind of work calls `figures.of`, which shows the form that it's really done in.
+fn time_case<F: Form>(
+  edit bench: timing.Bench,
+  work: Work,
+  as_books: timing.Inputs<Ledger<F>>,
+  as_text: timing.Inputs<Str>,
+) {
+  claim figures.of.calls.size == figures.of<F>.calls.size
+  claim before timing.Bench.time(_, name, _, _) { name == case_name<F>(work) }
+  claim before arithmetic(_) { work is :arithmetic }
+  claim before report.printed(_) { work is :whole_job }
+
+  name = case_name<F>(work)
+  match work {
+    :arithmetic => bench.time(name, as_books, books => arithmetic(books))
+    :whole_job => bench.time(name, as_text, text => report.printed<F>(text))
+  }
+}
+
+fn timings_in(measured: timing.Report, file_name: Str, lines: Size) -> List<Timing> {
   Work.all.map(work => {
-    limbs_case = measured.get("limbs {work.name}") else panic("every case was timed")
-    wide_case = measured.get("wide {work.name}") else panic("every case was timed")
+    limbs_case = measured.get(case_name<Limbs>(work)) else panic("every case was timed")
+    wide_case = measured.get(case_name<Wide>(work)) else panic("every case was timed")
     Timing {
       file_name,
       lines,

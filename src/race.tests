@@ -30,3 +30,40 @@ test "a verdict says so if the ledgers disagree" {
   expect verdict_on([:faster(2.0), :faster(1.2), :slower(0.5)])
     == "128-bit integers are faster on 2 of 3 ledgers, and limbs on 1"
 }
+
+// The samples are the nanoseconds that a call took in each round.
+fn case_of<F: Form>(work: Work, samples_ns: [F64]) -> timing.Case {
+  timing.Case { name: case_name<F>(work), samples_ns: copy samples_ns }
+}
+
+fn steady(micros: Int) -> List<F64> { List.filled(50, F64(micros) * 1000.0) }
+
+// Any two of these are more than 5% apart.
+type Micros = Int where 1 <= it <= 12
+data Took { limbs: Micros, wide: Micros }
+
+test "each time and each win is printed for the form that earned it" (sums: Took, job: Took) {
+  works = [(Work.arithmetic, sums), (Work.whole_job, job)]
+  var cases = List<timing.Case>()
+  for (work, took) in works {
+    cases.push(case_of<Wide>(work, steady(took.wide)))
+    cases.push(case_of<Limbs>(work, steady(took.limbs)))
+  }
+
+  printed = summary(timings_in(timing.Report { cases }, "may", 40))
+  lines = printed.lines().map(line => line.words().list().join(" "))
+  expect lines.has("Ledger Lines Work Limbs 128-bit Faster")
+  for (work, took) in works {
+    ratio = (F64(max(took.limbs, took.wide)) / F64(min(took.limbs, took.wide))).to_fixed(2)
+    (faster, in_all) = if took.limbs < took.wide {
+      ("limbs, {ratio}x", "limbs are faster on 1 of 1 ledger")
+    } else if took.wide < took.limbs {
+      ("128-bit, {ratio}x", "128-bit integers are faster on 1 of 1 ledger")
+    } else {
+      ("too close to call", "neither form is clearly faster")
+    }
+
+    expect lines.has("may 40 {work.title} {took.limbs}.00 us {took.wide}.00 us {faster}")
+    expect lines.has("For the {work.title}, {in_all}.")
+  }
+}

@@ -26,6 +26,8 @@ pub Wide is Equal
 pub Wide is Form {
   spec fn value(self) -> Int { @bits.value() }
 
+  fn name() -> Text { "wide" }
+
   fn from_halves(halves: Halves) -> Wide {
     Wide { bits: u128.wrap(i128(halves.high) * half_limit + halves.low) }
   }
