@@ -67,3 +67,17 @@ test "each time and each win is printed for the form that earned it" (sums: Took
     expect lines.has("For the {work.title}, {in_all}.")
   }
 }
+
+// What's printed if both kinds of work had these rounds.
+fn summary_of(limbs_ns: [F64], wide_ns: [F64]) -> Text {
+  cases = Work.all.flat_map(work => [case_of<Limbs>(work, limbs_ns), case_of<Wide>(work, wide_ns)])
+  summary(timings_in(timing.Report { cases }, "may", 40))
+}
+
+// The machine slows to half its speed halfway through, and one form feels it two rounds sooner.
+test "a form isn't called faster beside a longer time" {
+  limbs_ns = steady(10)[..26] + steady(20)[..24]
+  wide_ns = steady(9)[..24] + steady(18)[..26]
+  expect summary_of(limbs_ns, wide_ns).contains("10.00 us  18.00 us  too close to call\n")
+  expect summary_of(wide_ns, limbs_ns).contains("18.00 us  10.00 us  too close to call\n")
+}
