@@ -16,7 +16,7 @@ pub table Work | title: Str {
 }
 
 // The times are medians. `wide_is` compares 128-bit integers with limbs.
-pub data Timing {
+pub type Timing {
   file_name: Text,
   lines: Size,
   work: Work,
@@ -24,6 +24,9 @@ pub data Timing {
   wide_ns: F64,
   wide_is: Comparison,
 }
+  // The form that's called faster took less.
+  claim if @wide_is is :faster(_) { @wide_ns < @limbs_ns }
+  claim if @wide_is is :slower(_) { @limbs_ns < @wide_ns }
 
 type Outcome = printed(List<u8>) | refused(Problem)
 

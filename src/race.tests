@@ -1,5 +1,6 @@
 fn timed(work: Work, wide_is: Comparison) -> Timing {
-  Timing { file_name: "may", lines: 40, work, limbs_ns: 3000.0, wide_ns: 1500.0, wide_is }
+  wide_ns = if wide_is is :slower(_) { 3750.0 } else { 1500.0 }
+  Timing { file_name: "may", lines: 40, work, limbs_ns: 3000.0, wide_ns, wide_is }
 }
 
 fn verdict_on(comparisons: [Comparison]) -> Text {
@@ -7,8 +8,7 @@ fn verdict_on(comparisons: [Comparison]) -> Text {
 }
 
 test "the summary has a row and a verdict for each kind of work" {
-  slower = Timing { ..timed(:whole_job, :slower(0.8)), wide_ns: 3750.0 }
-  expect summary([timed(:arithmetic, :faster(2.0)), slower]) == """
+  expect summary([timed(:arithmetic, :faster(2.0)), timed(:whole_job, :slower(0.8))]) == """
     Both forms gave the same digits.
 
     Ledger  Lines  Work          Limbs  128-bit  Faster
