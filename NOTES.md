@@ -25,6 +25,7 @@
 7. A line that can't be read stops the report. It's never skipped or rounded to fit.
 8. A `#` that touches the word before it never hides the rest of an entry.
 9. A quantity below 0 never adds money to the sales or the bills.
+10. `--compare` credits each time, and each win, to the form that earned it.
 
 ## Other rules
 - A sum has the places of whichever side has more, and a product has those of both. They all count
@@ -42,5 +43,6 @@
 - Words are separated by spaces, tabs, CR or a form feed, but not by a no-break space.
 - Lines may come in any order. There's at most one `scale`, and a `split` needs a member.
 - If any file is refused or can't be read, no report is printed. Only the first problem is named.
-- `--compare` calls a form faster only if it wins by over 5%, in more rounds than chance explains.
-  If the forms ever disagreed, it would panic.
+- `--compare` calls a form faster only if it wins by over 5%, in more rounds than chance explains,
+  and has the lower median, which is the time that's printed. If the forms ever disagreed, it would
+  panic.

@@ -98,14 +98,16 @@ fn timings_in(measured: timing.Report, file_name: Str, lines: Size) -> List<Timi
   Work.all.map(work => {
     limbs_case = measured.get(case_name<Limbs>(work)) else panic("every case was timed")
     wide_case = measured.get(case_name<Wide>(work)) else panic("every case was timed")
-    Timing {
-      file_name,
-      lines,
-      work,
-      limbs_ns: limbs_case.median(),
-      wide_ns: wide_case.median(),
-      wide_is: wide_case.compare(limbs_case),
+    (limbs_ns, wide_ns) = (limbs_case.median(), wide_case.median())
+
+    // Rounds are compared in pairs, so if the machine's speed changes, the medians may disagree.
+    wide_is: Comparison = match wide_case.compare(limbs_case) {
+      :faster(ratio) => if wide_ns < limbs_ns { :faster(ratio) } else { :inconclusive(ratio) }
+      :slower(ratio) => if limbs_ns < wide_ns { :slower(ratio) } else { :inconclusive(ratio) }
+      undecided => undecided
     }
+
+    Timing { file_name, lines, work, limbs_ns, wide_ns, wide_is }
   })
 }
 
