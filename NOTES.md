@@ -1,19 +1,7 @@
 # Notes
 
 ## Open questions
-- **Should a last line with no line ending be refused?** It's accepted, as many editors leave it so.
-  But a file that's cut off in `sale corn 1200 bu at 4.3275` can then be read as `sale corn 1200`.
-- **Should more names count as the same?** Two items that look alike get a row each if an accent
-  was typed in two ways, or one has an invisible mark. And the Turkish `Işık` and `IŞIK` are two
-  members, since pairing `ı` with `I` would also make one member of `Sıla` and `Sila`.
-- **Should a line such as `1200.5 bu at 4.3275` be rounded to cents?** The spec rounds only
-  division, and asks for exact totals, so the product keeps all its places. Parts must add up
-  exactly, so the parts of such a total have those places too. A bookkeeper who wants cents writes
-  the invoiced amount, as in `1200.5 bu for 5195.16`.
-- **How large are the cooperative's ledgers?** The spec doesn't say, so `--compare` times the files
-  that it's given, and no made-up ones. The program is tuned for about 100,000 entries a ledger.
-- **How large is too large?** Four limbs hold 36 digits, and 128 bits hold 38. Both forms stop at
-  36, so that they refuse the same results.
+None.
 
 ## Rules that must always hold
 1. I get the same digits whichever form does the work.
@@ -33,16 +21,21 @@
   end of a number as it's written don't count.
 - A row's entries are added up in the file's order, and the sales and the bills in their rows'
   order. A running total has to fit too.
+- Both forms stop at 36 digits, though 128 bits hold 38, so that they refuse the same results.
+- A quantity times a price is never rounded. For cents, write the invoiced amount after `for`.
 - An item has a row for each unit, and another for its entries with no quantity. Items and units
   must be spelled the same, case included, to share a row. Rows are in order of first appearance.
+- Items that only look alike, such as with an accent that was typed in two ways, get a row each.
 - A row whose quantities add up to 0 has no unit price.
 - A loss is split as a gain is.
 - If two parts lost the same by rounding, the member who is listed first gets the spare cent.
 - Shares must be more than 0. A member can't be listed twice, even in different case, or with
-  characters that don't show, such as a zero-width space.
+  characters that don't show, such as a zero-width space. The Turkish `Işık` and `IŞIK` are two
+  members.
 - Words are separated by spaces, tabs, CR or a form feed, but not by a no-break space.
 - Lines may come in any order. There's at most one `scale`, and a `split` needs a member.
 - If any file is refused or can't be read, no report is printed. Only the first problem is named.
+- `--compare` times the files that it's given, and no made-up ones.
 - `--compare` calls a form faster only if it wins by over 5%, in more rounds than chance explains,
   and has the lower median, which is the time that's printed. If the forms ever disagreed, it would
   panic.

@@ -74,7 +74,8 @@ and whose amount is above 0, such as `-100 bu for 400` or `-100 bu at -4`, is re
 of signs is taken as it's written, such as `-1.5 bu for 0` for shrink, and `-0` is 0.
 
 A line ends with LF or CR LF. A comment with another kind of line break in it, such as CR alone, is
-refused, since it could hide an entry.
+refused, since it could hide an entry. The last line needs no ending, so a file that was cut short
+can't always be told from a whole one: `sale corn 1200 bu at 4` may end up as `sale corn 1200`.
 
 Only a unit price is rounded, half to even. Totals keep every place, even beyond the scale. A split
 rounds each part toward zero, and gives the spare cents to the parts that lost most. If the amount
