@@ -161,8 +161,18 @@ but the code that joins them is only tested.
 
 **Line breaks.** The search for a line break other than LF or CR LF misses none.
 
-**`--compare`** prints before it times. If a file is refused or can't be read, it prints no report
-and times nothing.
+**Comments and returns.** These hold for a line that's read by itself, and for one that matches an
+earlier entry.
+- A line isn't accepted if its first `#` touches the word before it.
+- No entry has a quantity below 0 and an amount above 0. Once an entry's numbers have been read,
+  it's refused for no other mix of signs.
+
+**`--compare`.**
+- It prints before it times. If a file is refused or can't be read, it prints no report and times
+  nothing.
+- The figures that are timed under a form's name are worked out in that form.
+- Of the two times in a row, the form that's called faster has the lower. Looking each time up by
+  its form's name, and printing it and the winner in the right places, are only tested.
 
 Claims are stated in the terms of src/exact.stet, src/fairness.stet, src/numeral.stet and src/terms/.
 
@@ -175,13 +185,14 @@ The proofs cover calls that don't panic. These would panic, and not give a wrong
 - That the two forms give the same report, on every `--compare`.
 
 ## What's only tested
-- Splitting a line into words, which lines are accepted, and which item's row an entry belongs to.
+- Splitting a line into words, which other lines are refused, and which item's row an entry belongs
+  to.
 - That every comment is searched for line breaks, and that no member is listed twice.
 - That the quick reader hands every line to one stage or the other just once, gives each batch to
   the right item, and cuts and joins a file's chunks and parts in the right places. So that a whole
   file gives the same report either way is tested, and not proved.
 - Which figure goes in which cell of the report, the layout, the messages and the exit codes.
-- The timings' table and verdicts.
+- The timings' table and verdicts, on made-up times, so it doesn't matter which form is faster.
 
 The tests compare both forms with a model in big integers, and whole reports with a model that reads
 the ledger for itself. They compare the quick ways of reading and printing with plain ones on
