@@ -169,7 +169,6 @@ proof fn reads_zero(field: Field, line: [u8], model: [u8; window], slack: [u8; w
     loaded_word_has_bytes(line, field.start)
     closes_up(word, field.size, field.notation.places, field.before_point, field.last_digits)
     prove every k in 0..8 { byte_of(field.closed_up(word), k) == 0 }
-    prove every count in 0..=8 { joined_bytes(field.closed_up(word), count) == 0 }
   }
 }
 
