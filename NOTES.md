@@ -12,8 +12,11 @@ None.
 6. Nobody's part is a whole last place away from their exact share.
 7. A line that can't be read stops the report. It's never skipped or rounded to fit.
 8. A `#` that touches the word before it never hides the rest of an entry.
-9. A quantity below 0 never adds money to the sales or the bills.
+9. A quantity below 0 never adds money to the sales, the bills or a member's deliveries.
 10. `--compare` credits each time, and each win, to the form that earned it.
+11. A payout neither makes nor loses money: Net plus the splits' amounts is exactly Fraction plus
+    Reserve plus all Advances and Pay, less all Owes.
+12. Every Pay and Owes is a whole number of the scale's last place, so I can write the check.
 
 ## Other rules
 - A sum has the places of whichever side has more, and a product has those of both. They all count
@@ -34,7 +37,16 @@ None.
   members.
 - Words are separated by spaces, tabs, CR or a form feed, but not by a no-break space.
 - Lines may come in any order. There's at most one `scale`, and a `split` needs a member.
-- If any file is refused or can't be read, no report is printed. Only the first problem is named.
+- If any file is refused or can't be read, no report or payout is printed. Only the first problem is
+  named. A line that can't be read comes before one that names no member, and both come before a
+  problem with a figure.
+- A member's deliveries are added up in the file's order, whatever their units, and so are their
+  advances and their parts of the splits. Pay adds Part and Splits before it takes off Advances, and
+  a Total goes down its column. Each of those running totals has to fit, but may dip below 0.
+- The quantities of deliveries are never added up, and a report doesn't work out their values. So
+  only `--payout` refuses a delivery whose quantity times its price is too large.
+- In the reserve's product, the cut net has all the scale's places. A loss has no such product.
+- One `delivery` line, even of 0, makes the whole payout go by deliveries. Splits still go by shares.
 - `--compare` times the files that it's given, and no made-up ones.
 - `--compare` calls a form faster only if it wins by over 5%, in more rounds than chance explains,
   and has the lower median, which is the time that's printed. If the forms ever disagreed, it would
