@@ -7,6 +7,7 @@ import ./breaks
 import ./exact { Figure, are_alike, return_adds_money }
 import ./form { Form, max_exponent }
 import ./outline
+import ./percent { Percent }
 import ./shares
 
 const default_scale = 2
@@ -58,6 +59,7 @@ pub data Split<F: Form> { line_number: Int, name: Text, amount: Amount<F> }
 
 pub data Ledger<F: Form> {
   scale: Places,
+  reserve: Percent<F>,
   accounts: List<Account<F>>,
   members: List<Member<F>>,
   splits: List<Split<F>>,
@@ -83,6 +85,7 @@ pub data Problem { line_number: Int?, message: Text }
 pub type Reader<F: Form> {
   line_number: Int = 0,
   scale: Places? = none,
+  reserve: Percent<F>? = none,
   accounts: List<Account<F>> = [],
   account_numbers: Map<Text, Int> = Map(),
   account_key: Text = "",  // scratch space
@@ -106,6 +109,7 @@ pub fn Reader.finish(take self) -> Ledger<F> {
 
   Ledger {
     scale: @scale else default_scale,
+    reserve: @reserve else percent.zero(),
     accounts: @accounts,
     members: @members,
     splits: @splits,
@@ -143,6 +147,7 @@ pub fn Reader.take_back(edit self, account_number: Int) { @accounts[account_numb
 // Adds what another reader found in the next part of the same ledger.
 pub fn Reader.append(edit self, take later: Reader<F>) {
   if later.scale is some(places) { @read_scale("{places}") }
+  if later.reserve is some(reserve) { @set_reserve(reserve) }
   for member in take later.members { @add_member(member) }
   @splits.append(take later.splits)
   for account in take later.accounts {
@@ -186,7 +191,9 @@ pub fn Reader.read_line(edit self, line: Str) -> Int? {
       @splits.push(Split { line_number: @line_number, name, amount: @number(whole) })
     }
     ["split", ..] => fail @problem("expected `split NAME AMOUNT`")
-    else => fail @problem("expected scale, member, sale, bill or split")
+    ["reserve", word] => @read_reserve(word)
+    ["reserve", ..] => fail @problem("expected `reserve PERCENT`")
+    else => fail @problem("expected scale, member, sale, bill, split or reserve")
   }
 
   none
@@ -206,6 +213,17 @@ fn Reader.read_scale(edit self, word: Str) {
   places = word.parse_digits_max(10, max_exponent)
     else fail @problem("the scale must be a whole number from 0 to {max_exponent}")
   @scale = places
+}
+
+fn Reader.read_reserve(edit self, word: Str) {
+  reserve = percent.of(@number(word)) else fail @problem("the reserve must be from 0 to 100")
+  @set_reserve(reserve)
+}
+
+fn Reader.set_reserve(edit self, reserve: Percent<F>) {
+  if @reserve is not none { fail @problem("the reserve is already set") }
+
+  @reserve = reserve
 }
 
 fn Reader.read_member(edit self, name: Str, word: Str) {

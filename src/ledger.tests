@@ -40,12 +40,27 @@ test "entries share an account only if their side, item and unit match" {
 
 test "the scale is 2 unless it's set" { expect parse<Wide>("").scale == 2 }
 
+test "the reserve is 0 unless it's set, and may be anything from 0 to 100" {
+  expect parse<Wide>("").reserve.amount.is_zero()
+
+  word = each("0", "-0", "12.5", "100", "100.000", "99.{"9".repeat(34)}", "0.{"0".repeat(34)}1")
+  expect parse<Wide>("reserve {word}").reserve.amount == amount.parse<Wide>(word)
+}
+
+test "a reserve that breaks the rules is named" {
+  word = each("-0.01", "100.01", "101", "100.{"0".repeat(32)}1", "9".repeat(36))
+  expect problem_in("\nreserve {word}") == "2: the reserve must be from 0 to 100"
+  expect problem_in("reserve 10%") == "1: 10% isn't a number such as 1200.5 or -4.3275"
+  expect problem_in(each("reserve", "reserve 10 %")) == "1: expected `reserve PERCENT`"
+  expect problem_in("reserve 0\nreserve 0") == "2: the reserve is already set"
+}
+
 test "a file from Windows is read" {
   expect problem_in("\u{feff}scale 2\r\nsale\tcorn\t5\r\n") == "none"
 }
 
 test "a line that can't be read is named" {
-  expect problem_in("\n\nsold corn 5") == "3: expected scale, member, sale, bill or split"
+  expect problem_in("\n\nsold corn 5") == "3: expected scale, member, sale, bill, split or reserve"
   expect problem_in("sale corn 1,200") == "1: 1,200 isn't a number such as 1200.5 or -4.3275"
   expect problem_in("bill feed {"1".repeat(37)}") == "1: {"1".repeat(37)} needs more than 36 digits"
   expect problem_in("sale corn 1 200").starts_with("1: expected `sale ITEM` and then")

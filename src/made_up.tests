@@ -93,6 +93,7 @@ pub fn ledger(edit rng: Rng, max_copies: Int = 0, has_odd_names: Bool = true) ->
   is_odd = rng.below(2) == 0 and has_odd_names
   var lines = List<Text>()
   if rng.below(2) == 0 { lines.push("scale {rng.below(1 + rng.below(24))}") }
+  if rng.below(2) == 0 { lines.push("reserve {rng.below(100)}.{digits(edit rng, 2)}") }
   for at in 0..rng.below(6) {
     lines.push("member {name(edit rng, "m{at}", is_odd)} 1{number(edit rng, max_digits)}")
     if rng.below(3) == 0 {

@@ -36,6 +36,7 @@ fn row_of(words: [Str]) -> Row {
 
 type Books {
   scale: Int? = none,
+  reserve: Number? = none,
   rows: List<Row> = [],
   members: List<(Text, Number)> = [],
   splits: List<(Text, Number)> = [],
@@ -58,6 +59,14 @@ fn Books.add_line(edit self, words: [Str]) {
       scale = places.to_int() else fail Refused {}
       if scale > 35 { fail Refused {} }
       @scale = scale
+    }
+    ["reserve", word] if @reserve is none => {
+      percent = number(word)
+      if percent.units.sign() < 0 or percent.minus(model.read("100")).units.sign() > 0 {
+        fail Refused {}
+      }
+
+      @reserve = percent
     }
     ["member", name, shares] if number(shares).units.sign() > 0 => {
       if @members.any(member => member.0.equals_no_case_ascii(name)) { fail Refused {} }

@@ -130,7 +130,7 @@ fn outcome_in_parts(text: Str, parts: Int) -> Text {
   {
     books = parse_in_parts<Wide>(text, parts, keeps_entries: parts == 2)
     "{accounts_of(books)} {books.scale} {books.members.map(it => (it.name, it.shares.text(0)))}"
-      + " {books.splits.map(it => (it.name, it.amount.text(0)))}"
+      + " {books.splits.map(it => (it.name, it.amount.text(0)))} {books.reserve.amount.text(0)}"
   } catch _ {
     "refused"
   }
@@ -144,8 +144,9 @@ test "a ledger is the same in any number of parts" (seed: u64) {
   }
 }
 
-test "a scale or a member can't be given again in a later part" {
-  (first, again) = each(("scale 2", "scale 2"), ("member Ana 1", "member ANA 2"))
+test "a scale, a reserve or a member can't be given again in a later part" {
+  (first, again) =
+    each(("scale 2", "scale 2"), ("reserve 0", "reserve 0"), ("member Ana 1", "member ANA 2"))
   text = "{first}\n{"sale corn 1\n".repeat(9)}"
   expect outcome_in_parts(text, 2) != "refused"
   expect outcome_in_parts(text + again, 2) == "refused"

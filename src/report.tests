@@ -142,7 +142,7 @@ test "entries share a row only if they're spelled the same" {
 // "at" and "for" also serve as names, and as words that aren't numbers.
 test "a line of any few words is read or refused as the model says" {
   set_time_limit(120s)
-  first = each("scale", "member", "split", "sale", "bill", "Sale")
+  first = each("scale", "member", "split", "sale", "bill", "Sale", "reserve")
   var lines: List<Text> = [first]
   for _ in 0..=7 {
     for line in lines {
