@@ -41,7 +41,7 @@ pub spec fn Figure.padded(self, places: Int) -> Figure {
   Figure { value: @value, places: max(@places, places) }
 }
 
-// Whether an entry takes goods back, and yet adds to the sales or the bills.
+// Whether an entry takes goods back, and yet adds to the sales, the bills or the deliveries.
 pub spec fn return_adds_money(quantity: Figure, cost: Figure) -> Bool {
   quantity.value < 0 and cost.value > 0
 }

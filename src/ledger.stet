@@ -54,7 +54,16 @@ pub spec fn Account.costs(self) -> [Figure] {
   @entries.map(entry => entry.exact_cost()) + @batches.map(each => each.total_cost())
 }
 
-pub data Member<F: Form> { name: Text, shares: Amount<F> }
+pub data Advance<F: Form> { line_number: Int, amount: Amount<F> }
+
+// The lists are in the file's order.
+pub data Member<F: Form> {
+  name: Text,
+  shares: Amount<F>,
+  deliveries: List<Entry<F>> = [],
+  advances: List<Advance<F>> = [],
+}
+
 pub data Split<F: Form> { line_number: Int, name: Text, amount: Amount<F> }
 
 pub data Ledger<F: Form> {
@@ -90,8 +99,18 @@ pub type Reader<F: Form> {
   account_numbers: Map<Text, Int> = Map(),
   account_key: Text = "",  // scratch space
   members: List<Member<F>> = [],
-  member_keys: Set<Text> = Set(),
+  member_numbers: Map<Text, Int> = Map(),  // by `key_of` their names
+  payees: Map<Text, Payee<F>> = Map(),     // by the same key, in order of first appearance
   splits: List<Split<F>> = [],
+}
+
+// Someone with deliveries or advances, whose `member` line may be yet to come. The name and the
+// line are those of the first.
+type Payee<F: Form> {
+  name: Text,
+  line_number: Int,
+  deliveries: List<Entry<F>> = [],
+  advances: List<Advance<F>> = [],
 }
 
 pub fn reader<F: Form>() -> Reader<F> { Reader {} }
@@ -103,8 +122,17 @@ pub fn parse<F: Form>(text: Str) -> Ledger<F> {
 }
 
 pub fn Reader.finish(take self) -> Ledger<F> {
-  if @members.is_empty() and @splits.first() is some(split) {
+  if @members.is_empty()
+      and @splits.first() is some(split)
+      and @payees.all((_, payee) => split.line_number < payee.line_number) {
     fail Problem { line_number: split.line_number, message: "there are no members to split among" }
+  }
+
+  for key, payee in take @payees {
+    number = @member_numbers.get(key)
+      else fail Problem { line_number: payee.line_number, message: "{payee.name} isn't a member" }
+    @members[number].deliveries = take payee.deliveries
+    @members[number].advances = take payee.advances
   }
 
   Ledger {
@@ -149,6 +177,12 @@ pub fn Reader.append(edit self, take later: Reader<F>) {
   if later.scale is some(places) { @read_scale("{places}") }
   if later.reserve is some(reserve) { @set_reserve(reserve) }
   for member in take later.members { @add_member(member) }
+  for _, payee in take later.payees {
+    edit known = @payee(payee.name)
+    known.deliveries.append(take payee.deliveries)
+    known.advances.append(take payee.advances)
+  }
+
   @splits.append(take later.splits)
   for account in take later.accounts {
     number = @account_number(account.side, account.item, account.unit)
@@ -157,7 +191,7 @@ pub fn Reader.append(edit self, take later: Reader<F>) {
   }
 }
 
-// Returns the number of the line's account, if it's an entry.
+// Returns the number of the line's account, if it's a sale or a bill.
 pub fn Reader.read_line(edit self, line: Str) -> Int? {
   claim if succeeds { outline.is_comment_apart(line) }
 
@@ -191,9 +225,18 @@ pub fn Reader.read_line(edit self, line: Str) -> Int? {
       @splits.push(Split { line_number: @line_number, name, amount: @number(whole) })
     }
     ["split", ..] => fail @problem("expected `split NAME AMOUNT`")
+    ["delivery", ..] => {
+      (_, entry) = @read_value(words[1..count], "delivery", "MEMBER")
+      @payee(words[1]).deliveries.push(entry)
+    }
+    ["advance", name, word] => {
+      advance = Advance { line_number: @line_number, amount: @number(word) }
+      @payee(name).advances.push(advance)
+    }
+    ["advance", ..] => fail @problem("expected `advance MEMBER AMOUNT`")
     ["reserve", word] => @read_reserve(word)
     ["reserve", ..] => fail @problem("expected `reserve PERCENT`")
-    else => fail @problem("expected scale, member, sale, bill, split or reserve")
+    else => fail @problem("expected scale, member, sale, bill, split, delivery, advance or reserve")
   }
 
   none
@@ -234,11 +277,16 @@ fn Reader.read_member(edit self, name: Str, word: Str) {
 }
 
 fn Reader.add_member(edit self, take member: Member<F>) {
-  if not @member_keys.add(key_of(member.name)) {
+  if @member_numbers.get_or_insert(key_of(member.name), @members.size) != @members.size {
     fail @problem("{member.name} is already a member")
   }
 
   @members.push(member)
+}
+
+fn Reader.payee(edit self, name: Str) -> edit Payee<F> {
+  line_number = @line_number
+  @payees.get_or_insert_by(key_of(name), () => Payee { name, line_number })
 }
 
 const visible_ascii = ascii_set_where(byte => byte is '!'..='~')
@@ -252,27 +300,29 @@ fn key_of(name: Str) -> Text {
 }
 
 fn Reader.read_entry(edit self, side: Side, words: [Str]) -> Int {
+  (unit, entry) = @read_value(words, side.name, "ITEM")
+  number = @account_number(side, words[0], unit)
+  @accounts[number].entries.push(entry)
+  number
+}
+
+// `words` has a name, and then a value in any of the three ways. Returns its unit, if it has one.
+// `kind` and `name` are for the message that shows how such a line is written.
+fn Reader.read_value(self, words: [Str], kind: Str, name: Str) -> (Str?, Entry<F>) {
+  from words
+
   match words {
-    [item, total] => @add_entry(side, item, none, amount.zero(), :in_all(@number(total)))
-    [item, quantity, unit, "for", total] =>
-      @add_entry(side, item, unit, @number(quantity), :in_all(@number(total)))
-    [item, quantity, unit, "at", price] =>
-      @add_entry(side, item, unit, @number(quantity), :per_unit(@number(price)))
+    [_, total] => (none, @entry(amount.zero(), :in_all(@number(total))))
+    [_, quantity, unit, "for", total] => (unit, @entry(@number(quantity), :in_all(@number(total))))
+    [_, quantity, unit, "at", price] => (unit, @entry(@number(quantity), :per_unit(@number(price))))
     else => fail @problem(
-      "expected `{side.name} ITEM` and then `AMOUNT`, `QUANTITY UNIT at PRICE` or "
+      "expected `{kind} {name}` and then `AMOUNT`, `QUANTITY UNIT at PRICE` or "
         + "`QUANTITY UNIT for AMOUNT`"
     )
   }
 }
 
-fn Reader.add_entry(
-  edit self,
-  side: Side,
-  item: Str,
-  unit: Str?,
-  quantity: Amount<F>,
-  cost: Cost<F>,
-) -> Int {
+fn Reader.entry(self, quantity: Amount<F>, cost: Cost<F>) -> Entry<F> {
   claim fails == return_adds_money(quantity.number(), cost.of(quantity))
 
   if quantity.is_negative and cost.is_gain_on_return() {
@@ -281,9 +331,7 @@ fn Reader.add_entry(
     )
   }
 
-  number = @account_number(side, item, unit)
-  @accounts[number].entries.push(Entry { line_number: @line_number, quantity, cost })
-  number
+  Entry { line_number: @line_number, quantity, cost }
 }
 
 // Whether it comes to more than 0, for a quantity below 0.

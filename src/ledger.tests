@@ -55,12 +55,49 @@ test "a reserve that breaks the rules is named" {
   expect problem_in("reserve 0\nreserve 0") == "2: the reserve is already set"
 }
 
+test "deliveries and advances go to their member in order, however the name is written" {
+  ledger = parse<Wide>("""
+    delivery ana 500
+    member Zoë 1
+    advance ZOE\u{308} 20
+    delivery A\u{200b}NA 1200 bu at 4.1
+    member Ana 1
+    advance Zoë -5
+    delivery Ana 3 t for 492
+    """)
+
+  expect ledger.accounts.is_empty()
+  expect ledger.members.map(it => it.name) == ["Zoë", "Ana"]
+  expect ledger.members.map(it => it.deliveries.map(entry => entry.line_number)) == [[], [1, 4, 7]]
+  expect ledger.members.map(it => it.advances.map(advance => advance.amount.text(0)))
+    == [["20", "-5"], []]
+}
+
+test "a delivery or an advance that breaks the rules is named" {
+  expect problem_in(each("delivery", "delivery Ana", "delivery Ana 5 bu by 2"))
+    .starts_with("1: expected `delivery MEMBER` and then")
+  expect problem_in("delivery Ana -1 bu {each("for 4", "at -4")}")
+    .starts_with("1: a quantity below 0 can't add money")
+  expect problem_in(each("advance Ana", "advance Ana 5 bu at 2"))
+    == "1: expected `advance MEMBER AMOUNT`"
+  expect problem_in("advance Ana 1,200") == "1: 1,200 isn't a number such as 1200.5 or -4.3275"
+}
+
+test "the first line that has no member is named" {
+  (first, second) = (each("delivery", "advance"), each("delivery", "advance"))
+  expect problem_in("{first} Ana 1\n{first} Anna 1\n{second} Al 1\n{second} ANNA 1\nmember Ana 1")
+    == "2: Anna isn't a member"
+  expect problem_in("{first} Ana 1\nsplit bonus 5") == "1: Ana isn't a member"
+  expect problem_in("split bonus 5\n{first} Ana 1") == "1: there are no members to split among"
+}
+
 test "a file from Windows is read" {
   expect problem_in("\u{feff}scale 2\r\nsale\tcorn\t5\r\n") == "none"
 }
 
 test "a line that can't be read is named" {
-  expect problem_in("\n\nsold corn 5") == "3: expected scale, member, sale, bill, split or reserve"
+  expect problem_in("\n\nsold corn 5")
+    == "3: expected scale, member, sale, bill, split, delivery, advance or reserve"
   expect problem_in("sale corn 1,200") == "1: 1,200 isn't a number such as 1200.5 or -4.3275"
   expect problem_in("bill feed {"1".repeat(37)}") == "1: {"1".repeat(37)} needs more than 36 digits"
   expect problem_in("sale corn 1 200").starts_with("1: expected `sale ITEM` and then")

@@ -48,12 +48,27 @@ fn name(edit rng: Rng, plain: Str, is_odd: Bool) -> Text {
 fn entry(edit rng: Rng, max_digits: Int, is_odd: Bool) -> Text {
   side = one_of(edit rng, ["sale", "bill"])
   item = name(edit rng, one_of(edit rng, ["corn-grade1", "corn-grade2", "feed-7", "x"]), is_odd)
+  "{side} {item} {value(edit rng, max_digits, is_odd)}"
+}
+
+// What follows the name in a sale, a bill or a delivery.
+fn value(edit rng: Rng, max_digits: Int, is_odd: Bool) -> Text {
   cost = signed(edit rng, max_digits)
-  if rng.below(4) == 0 { return "{side} {item} {cost}" }
+  if rng.below(4) == 0 { return cost }
 
   unit = name(edit rng, one_of(edit rng, ["bu", "m2", "m3"]), is_odd)
   quantity = signed(edit rng, max_digits)
-  "{side} {item} {priced(quantity, unit, one_of(edit rng, ["at", "for"]), cost)}"
+  priced(quantity, unit, one_of(edit rng, ["at", "for"]), cost)
+}
+
+// A few of a member's deliveries or advances.
+fn dealings(edit rng: Rng, member: Str, max_digits: Int) -> List<Text> {
+  List.filled_by(rng.below(4), _ => {
+    spelled = one_of(edit rng, [member, member.upper_ascii()])
+    if rng.below(3) == 0 { return "advance {spelled} {signed(edit rng, max_digits)}" }
+
+    "delivery {spelled} {value(edit rng, max_digits, false)}"
+  })
 }
 
 // The end of an entry. A return's cost gets the sign that takes money away.
@@ -95,7 +110,9 @@ pub fn ledger(edit rng: Rng, max_copies: Int = 0, has_odd_names: Bool = true) ->
   if rng.below(2) == 0 { lines.push("scale {rng.below(1 + rng.below(24))}") }
   if rng.below(2) == 0 { lines.push("reserve {rng.below(100)}.{digits(edit rng, 2)}") }
   for at in 0..rng.below(6) {
-    lines.push("member {name(edit rng, "m{at}", is_odd)} 1{number(edit rng, max_digits)}")
+    member = name(edit rng, "m{at}", is_odd)
+    lines.push("member {member} 1{number(edit rng, max_digits)}")
+    lines.append(dealings(edit rng, member, max_digits))
     if rng.below(3) == 0 {
       lines.push("split {name(edit rng, "bonus", is_odd)} {signed(edit rng, max_digits)}")
     }

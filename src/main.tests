@@ -111,8 +111,10 @@ test "the first problem in several long ledgers is the one that's named" with sc
 
     expect run_command("good typo short latin1")
       == stopped(1, "typo:4002: 843,57 isn't a number such as 1200.5 or -4.3275")
-    expect run_command("marked {each("missing", "short")}")
-      == stopped(1, "marked:4002: expected scale, member, sale, bill, split or reserve")
+    expect run_command("marked {each("missing", "short")}") == stopped(
+      1,
+      "marked:4002: expected scale, member, sale, bill, split, delivery, advance or reserve",
+    )
     expect run_command("good latin1 typo") == run_command("latin1")
     expect run_command("good latin1 typo").exit_code == 2
   })

@@ -25,7 +25,7 @@ fn row_of(words: [Str]) -> Row {
     [_, total] => ("", zero(), number(total))
     [_, quantity, unit, "for", total] => (unit, number(quantity), number(total))
     [_, quantity, unit, "at", price] =>
-      (unit, number(quantity), held(number(quantity).times(number(price))))
+      (unit, number(quantity), number(quantity).times(number(price)))
     else => fail Refused {}
   }
 
@@ -40,9 +40,12 @@ type Books {
   rows: List<Row> = [],
   members: List<(Text, Number)> = [],
   splits: List<(Text, Number)> = [],
+  deliveries: List<(Text, Number)> = [],
+  advances: List<(Text, Number)> = [],
 }
 
 fn Books.add_row(edit self, new: Row) {
+  _ = held(new.total)
   edit row = @rows.first_where(it => (it.side, it.item, it.unit) == (new.side, new.item, new.unit))
     else return @rows.push(new)
   row.quantity = held(row.quantity.plus(new.quantity))
@@ -55,6 +58,8 @@ fn Books.add_line(edit self, words: [Str]) {
     [] => {}
     ["sale" | "bill", ..] => @add_row(row_of(words))
     ["split", name, whole] => @splits.push((name, number(whole)))
+    ["delivery", name, ..] => @deliveries.push((name, row_of(words).total))
+    ["advance", name, paid] => @advances.push((name, number(paid)))
     ["scale", places] if @scale is none and is_digits(places) => {
       scale = places.to_int() else fail Refused {}
       if scale > 35 { fail Refused {} }
@@ -150,13 +155,17 @@ fn words_of(line: Str) -> List<Str> {
   words
 }
 
+fn books_of(text: Str) -> Books {
+  var books = Books {}
+  for line in text.split('\n') { books.add_line(words_of(line)) }
+  for (name, _) in books.deliveries + books.advances {
+    if not books.members.any(member => member.0.equals_no_case_ascii(name)) { fail Refused {} }
+  }
+
+  books
+}
+
 // Returns none if the ledger should be refused.
 pub fn report(text: Str) -> Text? {
-  {
-    var books = Books {}
-    for line in text.split('\n') { books.add_line(words_of(line)) }
-    some(squeezed(books.lines().join("\n")))
-  } catch Refused {} {
-    none
-  }
+  some(squeezed(books_of(text).lines().join("\n"))) catch Refused {} { none }
 }

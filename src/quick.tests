@@ -126,10 +126,20 @@ test "a comment may end in any blanks, and have characters that are nearly line 
   expect plain_entries(line.repeat(3)) == 0
 }
 
+fn listed(member: ledger.Member<Wide>) -> Text {
+  deliveries = member.deliveries.map(entry => match entry.cost {
+    :per_unit(price) => "{entry.quantity.text(0)} at {price.text(0)}"
+    :in_all(total) => "{entry.quantity.text(0)} for {total.text(0)}"
+  })
+
+  advances = member.advances.map(advance => advance.amount.text(0))
+  "{member.name} {member.shares.text(0)} {deliveries} {advances}"
+}
+
 fn outcome_in_parts(text: Str, parts: Int) -> Text {
   {
     books = parse_in_parts<Wide>(text, parts, keeps_entries: parts == 2)
-    "{accounts_of(books)} {books.scale} {books.members.map(it => (it.name, it.shares.text(0)))}"
+    "{accounts_of(books)} {books.scale} {books.members.map(it => listed(it))}"
       + " {books.splits.map(it => (it.name, it.amount.text(0)))} {books.reserve.amount.text(0)}"
   } catch _ {
     "refused"

@@ -43,6 +43,18 @@ test "zeros at the end of a number take up no room in a long ledger" {
   expect printed<Wide>(text).flatten().contains("1{"0".repeat(33)}3.00")
 }
 
+test "deliveries, advances and a reserve change nothing in the report, however large" {
+  huge = "9".repeat(36)
+  text = "member Ana 1\nsale corn 5\n"
+  more = "delivery Ana {huge} bu at {huge}\nadvance Ana {huge}\nadvance Ana 0.001\nreserve 50\n"
+  expect printed<Wide>(each(text + more, lengthened(more + text))) == printed<Wide>(text)
+}
+
+test "a long ledger names the line that has no member" {
+  text = lengthened("member Ana 1\n{"sale corn 5\ndelivery Ana 5\n".repeat(9)}advance Anna 5")
+  expect printed<Wide>(text) fails ledger.Problem { line_number: 21, .. }
+}
+
 // Unicode's mandatory breaks, each of which some editor shows as the end of a line.
 const line_breaks: List<Text> = [
   "\n",
@@ -109,11 +121,11 @@ test "a # may follow only what separates words, on any kind of line" {
 // The second line may have the shape of the first, with a 0 in either that isn't in the other.
 test "any two mixes of signs are read or refused as the model says" {
   set_time_limit(120s)
-  (side, word) = (each("sale", "bill"), each("at", "for"))
+  (side, word) = (each("sale", "bill", "delivery"), each("at", "for"))
   numbers = ["-0.5", "-0.0", "0.0", "2.0"]
   lines = numbers.flat_map(count => numbers.map(cost => "{side} corn {count} bu {word} {cost}\n"))
   for first in lines {
-    for second in lines { check_with_model(first + second) }
+    for second in lines { check_with_model("{first}{second}member corn 1") }
   }
 }
 
@@ -142,11 +154,11 @@ test "entries share a row only if they're spelled the same" {
 // "at" and "for" also serve as names, and as words that aren't numbers.
 test "a line of any few words is read or refused as the model says" {
   set_time_limit(120s)
-  first = each("scale", "member", "split", "sale", "bill", "Sale", "reserve")
+  first = each("scale", "member", "split", "sale", "bill", "Sale", "reserve", "delivery", "advance")
   var lines: List<Text> = [first]
   for _ in 0..=7 {
     for line in lines {
-      text = "member Ana 1\n{line}"
+      text = "member Ana 1\nmember at 1\n{line}"
       expect words_printed<Wide>(text) == model_ledger.report(text)
     }
 
