@@ -427,3 +427,10 @@ pub fn Amount.shortest(self, min_places: Places) -> Amount<F> {
   proof exact.rescaled(if @is_negative { -units.value() } else { units.value() }, places, @places)
   Amount { ..self, units, places }
 }
+
+// Drops any digits after so many places, which cuts the amount toward zero.
+pub fn Amount.truncated(self, places: Places) -> Amount<F> {
+  if @places <= places { return self }
+
+  new(@is_negative, @units.divide(F.power_of_ten(@places - places)).quotient, places)
+}

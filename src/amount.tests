@@ -179,3 +179,22 @@ test "ties of every length go to the even neighbor" (seed: u64) {
       == model_answer(dividend, operation, divisor)
   }
 }
+
+fn truncated<F: Form>(text: Str, places: Places) -> Text {
+  parse<F>(text).truncated(places).text(0)
+}
+
+test "an amount is cut toward zero" {
+  expect truncated<Wide>("10275.83975", 2) == "10275.83"
+  expect truncated<Wide>("-100.0352", 2) == "-100.03"
+  expect truncated<Wide>("-0.009", 2) == "0"
+  expect truncated<Wide>("12.5", 2) == "12.5"
+}
+
+test "cutting any amount drops the end of its text" (seed: u64, places: Places) {
+  var rng = random.new(seed)
+  number = random_amount(edit rng)
+  text = number.full_text()
+  wanted = model.read(text[..text.size - max(number.places - places, 0)]).shortest().full_text()
+  expect truncated<Wide>(text, places) == wanted and truncated<Limbs>(text, places) == wanted
+}

@@ -18,3 +18,11 @@ pub fn of<F: Form>(number: Amount<F>) -> Percent<F>? {
 
   Percent { amount: number }
 }
+
+// What's kept of `whole`, rounded half to even at its places. Nothing is kept of a loss.
+pub fn Percent.kept_of(self, whole: Amount<F>) -> Amount<F> {
+  if whole.is_negative { return amount.zero() }
+
+  hundred = amount.new(false, F.power_of_ten(2), 0)
+  whole.times(@amount).divided_by(hundred, whole.places)
+}
