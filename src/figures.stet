@@ -1,4 +1,4 @@
-// Works out a ledger's totals, prices and allocations. This is all the arithmetic of a run.
+// Works out a ledger's totals, prices and allocations. This is all the arithmetic of a report.
 part terms/figures, proofs/figures
 
 import ./amount { Amount, Places, Refusal }
@@ -265,7 +265,7 @@ fn Tally.total(self) -> Amount<F> {
   @gains.plus(@losses)
 }
 
-fn cost_of<F: Form>(entry: Entry<F>) -> Amount<F> {
+pub fn cost_of<F: Form>(entry: Entry<F>) -> Amount<F> {
   claim succeeds == entry.exact_cost().fits()
   claim if succeeds { result.number() == entry.exact_cost() }
 
@@ -277,6 +277,6 @@ fn cost_of<F: Form>(entry: Entry<F>) -> Amount<F> {
   }
 }
 
-fn refused(line_number: Int?, what: Str, refusal: Refusal) -> Problem {
+pub fn refused(line_number: Int?, what: Str, refusal: Refusal) -> Problem {
   Problem { line_number, message: "{what} {refusal.message}" }
 }
