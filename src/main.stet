@@ -1,6 +1,6 @@
-// farm-ledger [--compare] FILE...
+// farm-ledger [--payout] [--compare] FILE...
 //
-// Prints a report on each ledger. If any of them is refused, it prints none.
+// Prints a report on each ledger, or its payout. If any of them is refused, it prints none.
 import cli
 import cores
 import io
@@ -8,7 +8,7 @@ import system
 import ./ledger { Problem }
 import ./race { Timing }
 import ./reading
-import ./report { Report }
+import ./report { Kind, Report }
 import ./wide { Wide }
 
 // About this much is written at a time. Shorter writes cost more for each byte.
@@ -17,6 +17,7 @@ const run_size = 240 * 1024
 // Prints the exact totals, unit prices and members' parts of farm ledgers.
 data Options {
   files: Files,
+  payout: Bool,   // print what each member is paid, in place of the report
   compare: Bool,  // work in base-10^9 limbs and in 128-bit integers, and say which is faster
 }
 
@@ -48,9 +49,9 @@ fn preface(files: Files, at: Int) -> Text {
   "{if at == 0 { "" } else { "\n" }}{report.heading(files[at].text())}\n"
 }
 
-fn report_on(file: cli.File) -> Report<Wide> {
+fn report_on(file: cli.File, kind: Kind) -> Report<Wide> {
   text = read_text(file)
-  report.of<Wide>(text) catch problem { fail refusal(file.text(), problem) }
+  report.of<Wide>(text, kind) catch problem { fail refusal(file.text(), problem) }
 }
 
 type Piece { file: Int, number: Int }
@@ -121,7 +122,9 @@ fn compare(files: Files) {
 fn run(options: Options) {
   if options.compare { return compare(options.files) }
 
-  print_reports(options.files, reading.reports_on(options.files, file => report_on(file)))
+  kind: Kind = if options.payout { :payout } else { :report }
+  reports = reading.reports_on(options.files, kind, file => report_on(file, kind))
+  print_reports(options.files, reports)
 }
 
 // Prints the message on standard error, with any control characters escaped, and returns the code.

@@ -6,9 +6,12 @@ import ./plain_report
 
 const harvest: Str = embed "../examples/harvest.ledger"
 const harvest_report: Str = embed "../examples/harvest.report"
+const year_ledger: Str = embed "../examples/year.ledger"
+const year_report: Str = embed "../examples/year.report"
+const year_payout: Str = embed "../examples/year.payout"
 
 fn with_tool(scene: fn()) {
-  scenarios.run(main, autostart: false, files: [("harvest", harvest)], scene)
+  scenarios.run(main, autostart: false, files: [("harvest", harvest), ("year", year_ledger)], scene)
 }
 
 fn stopped(exit_code: u8, message: Str) -> CommandResult {
@@ -227,6 +230,152 @@ test "every other mix of signs is taken as it's written" with scenarios {
   })
 }
 
+test "the example's payout is printed in place of its report" with scenarios {
+  with_tool(() => {
+    expect run_command("--payout year") == CommandResult { stdout: year_payout }
+    expect run_command("year") == CommandResult { stdout: year_report }
+  })
+}
+
+test "a payout with no deliveries has a column of shares" with scenarios {
+  with_tool(() => {
+    write_file(
+      "shares",
+      "member Ana 1\nmember Ben 1\nmember Chidi 1.5\nsale corn 1200.5 bu at 4.3275\n",
+    )
+    wanted = """
+      Payout        Amount
+      Net       5195.16375
+      Fraction     0.00375
+      Reserve      0.00
+      Shared    5195.16
+
+      Member  Shares     Part  Splits  Advances      Pay  Owes
+      Ana        1    1484.33    0.00      0.00  1484.33  0.00
+      Ben        1    1484.33    0.00      0.00  1484.33  0.00
+      Chidi      1.5  2226.50    0.00      0.00  2226.50  0.00
+      Total      3.5  5195.16    0.00      0.00  5195.16  0.00
+
+      """
+    expect run_command("--payout shares") == CommandResult { stdout: wanted }
+  })
+}
+
+test "each of several payouts has a heading, for a loss or at a scale of 0" with scenarios {
+  with_tool(() => {
+    loss = """
+      member Dee 5
+      member Ana 1
+      member Ben 1
+      reserve 10
+      sale oats 100
+      bill diesel 100.5 L at 1.9904
+      delivery Ana 50
+      delivery Ben 20
+      delivery Ben 30
+      advance Ben -60
+      split dividend 7
+
+      """
+    whole = """
+      scale 0
+      member Ana 1
+      member Ben 1
+      reserve 10
+      sale hay 125.9
+      delivery Ana 0.5
+      delivery Ben 1
+
+      """
+    wanted = """
+      == loss ==
+
+      Payout       Amount
+      Net       -100.0352
+      Fraction    -0.0052
+      Reserve      0.00
+      Shared    -100.03
+
+      Member  Delivered     Part  Splits  Advances    Pay   Owes
+      Dee          0.00     0.00    5.00      0.00   5.00   0.00
+      Ana         50.00   -50.02    1.00      0.00   0.00  49.02
+      Ben         50.00   -50.01    1.00    -60.00  10.99   0.00
+      Total      100.00  -100.03    7.00    -60.00  15.99  49.02
+
+      == whole ==
+
+      Payout    Amount
+      Net        125.9
+      Fraction     0.9
+      Reserve     12
+      Shared     113
+
+      Member  Delivered  Part  Splits  Advances  Pay  Owes
+      Ana           0.5    38       0         0   38     0
+      Ben           1      75       0         0   75     0
+      Total         1.5   113       0         0  113     0
+
+      """
+    write_file("loss", loss)
+    write_file("whole", whole)
+    expect run_command("--payout loss whole") == CommandResult { stdout: wanted }
+  })
+}
+
+test "a delivery by someone who isn't a member is refused, with any options" with scenarios {
+  with_tool(() => {
+    check_refused(
+      "typo",
+      "member Ana 1\nsale corn 900\ndelivery Ana 400\ndelivery Anna 100 bu at 4\n",
+      "4: Anna isn't a member",
+    )
+    expect run_command("--payout typo") == run_command("typo")
+  })
+}
+
+// The ledger has a report, but its payout is refused alone and among others.
+fn check_not_paid(name: Str, text: Str, message: Str) {
+  write_file("{name}", text)
+  expect run_command(name).exit_code == 0
+  for command in [name, "year {name}"] {
+    expect run_command("--payout {command}") == stopped(1, "{name}:{message}")
+  }
+}
+
+test "a payout that's refused stops every payout, but no report" with scenarios {
+  set_time_limit(120s)
+  with_tool(() => {
+    too_fine = "the amount has more places than the scale of 2, so it can't be paid out"
+    mills = "member Ana 1\nsale corn 900\nadvance Ana 10.125\nadvance Ana 0.875\nscale 2\n"
+    check_not_paid("mills", mills, "3: {too_fine}")
+    check_not_paid("long", long_ledger("split bonus 0.001"), "4002: {too_fine}")
+
+    returns = """
+      member Ana 1
+      member Ben 1
+      sale corn 900
+      delivery Ana 800
+      delivery Ben 10 bu at 4
+      delivery Ben -11 bu at 4
+
+      """
+    check_not_paid("returns", returns, " Ben's deliveries add up to less than 0")
+  })
+}
+
+test "long ledgers that are read at the same time have the payouts that they have alone"
+    with scenarios {
+  set_time_limit(120s)
+  with_tool(() => {
+    write_file("a", long_ledger(year_ledger.replace("member Ana 3", "")))
+    write_file("b", long_ledger("member Ben 1\n{"delivery Ben 2 t at 1.5\n".repeat(5000)}"))
+    (a, b) = (run_command("--payout a").stdout, run_command("--payout b").stdout)
+    expect b.contains("\nBen      15000.00  ")
+    expect run_command("--payout a year b")
+      == CommandResult { stdout: "== a ==\n\n{a}\n== year ==\n\n{year_payout}\n== b ==\n\n{b}" }
+  })
+}
+
 test "a file that can't be read, or isn't named, exits with 2" with scenarios {
   with_tool(() => {
     expect run_command("x") == stopped(2, "\"x\": no such file or folder")
@@ -240,7 +389,7 @@ test "a file that can't be read, or isn't named, exits with 2" with scenarios {
 test "a ledger can't send escape codes to the terminal" with scenarios {
   with_tool(() => {
     write_file("odd", each("member \u{1b}[2J 1\nsplit \u{1b}[2J 1", "sale corn \u{1b}[2J"))
-    ran = run_command("odd")
+    ran = run_command(each("odd", "--payout odd"))
     expect not (ran.stdout + ran.stderr).contains("\u{1b}")
   })
 }

@@ -56,10 +56,14 @@ fn arithmetic<F: Form>(books: Ledger<F>) -> (Figures<F>, List<Parts<F>>) {
   (found, parts)
 }
 
+fn books_to_time<F: Form>(ledger_text: Str) -> Ledger<F> {
+  report.work_out<F, Figures<F>>(ledger_text, keeps_entries: true, books => figures.of(books)).0
+}
+
 // Takes about a second, or longer for a ledger so large that one pass takes 40 ms.
 pub fn time(file_name: Str, ledger_text: Str) -> List<Timing> {
-  in_limbs = timing.inputs([report.work_out<Limbs>(ledger_text, keeps_entries: true).0])
-  in_wide = timing.inputs([report.work_out<Wide>(ledger_text, keeps_entries: true).0])
+  in_limbs = timing.inputs([books_to_time<Limbs>(ledger_text)])
+  in_wide = timing.inputs([books_to_time<Wide>(ledger_text)])
   as_text = timing.inputs([ledger_text])
 
   measured = timing.run(timing.Options { time_per_case: 250ms, rounds: 50 }, (edit bench) => {
@@ -85,7 +89,7 @@ fn time_case<F: Form>(
   claim figures.of.calls.size == figures.of<F>.calls.size
   claim before timing.Bench.time(_, name, _, _) { name == case_name<F>(work) }
   claim before arithmetic(_) { work is :arithmetic }
-  claim before report.printed(_) { work is :whole_job }
+  claim before report.printed(_, _) { work is :whole_job }
 
   name = case_name<F>(work)
   match work {

@@ -2,11 +2,10 @@
 import cli
 import cores
 import io
-import ./figures
 import ./form { Form }
 import ./ledger { Ledger }
 import ./quick
-import ./report { Report }
+import ./report { Kind, Report }
 
 // This much of a file is read at a time, so that it's still in the cache when it's parsed.
 const chunk_size = 96 * 1024
@@ -17,6 +16,7 @@ const min_shared_files = 32
 // problem. If several fail, so does this, as the first of them does.
 pub fn reports_on<F: Form, E: Copy>(
   files: [cli.File],
+  kind: Kind,
   read_whole: concurrent fn(cli.File) -> Report<F> fails E,
 ) -> List<Report<F>> {
   if files.size == 1 or not are_worth_sharing(files) { return files.map(file => read_whole(file)) }
@@ -25,7 +25,7 @@ pub fn reports_on<F: Form, E: Copy>(
     files,
     :in_order,
     List<Report<F>>(),
-    file => streamed_report<F>(file.path()) else read_whole(file),
+    file => streamed_report<F>(file.path(), kind) else read_whole(file),
     (edit reports, take found) => reports.push(found),
   )
 }
@@ -43,13 +43,13 @@ fn are_worth_sharing(files: [cli.File]) -> Bool {
   is_much
 }
 
-fn streamed_report<F: Form>(path: Path) -> Report<F>? {
+fn streamed_report<F: Form>(path: Path, kind: Kind) -> Report<F>? {
   {
     file = io.open(path)
     if file.size() < chunk_size { return none }
 
     books = file.fail_if_changed(() => read_in_chunks<F>(file))
-    report.from(books, figures.of(books))
+    report.from(books, kind)
   } catch _ {
     none  // The problem is found again, and named, when the file is read whole.
   }

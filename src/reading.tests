@@ -1,4 +1,5 @@
 import system { FakeDisk }
+import ./figures
 import ./wide { Wide }
 
 with Fs, Disk, FileInfo, FileControl = FakeDisk.new()

@@ -2,9 +2,11 @@
 import parallel
 import printf
 import unicode { Align }
+import ./amount { Places }
 import ./figures { Allocations, Figures }
 import ./form { Form }
-import ./ledger { Ledger, Side }
+import ./ledger { Ledger, Problem, Side }
+import ./payout { Column, Payout }
 import ./quick
 import ./roster { Roster }
 
@@ -14,37 +16,51 @@ const min_quick_size = 16 * 1024
 // A shorter report is laid out before other cores could start on it.
 const min_parallel_size = 64 * 1024
 
-// Reads a ledger and works out its figures. `keeps_entries` leaves all the arithmetic to
-// `figures.of`, so that it can be done again.
-pub fn work_out<F: Form>(text: Str, keeps_entries: Bool = false) -> (Ledger<F>, Figures<F>) {
+// What's printed of a ledger.
+pub type Kind = report | payout
+
+// Reads a ledger and does some work on it. `keeps_entries` leaves all the arithmetic to that work,
+// so that it can be done again.
+pub fn work_out<F: Form, R: Owned>(
+  text: Str,
+  keeps_entries: Bool,
+  work: fn(Ledger<F>) -> R fails Problem,
+) -> (Ledger<F>, R) {
   if text.size >= min_quick_size {
     {
       books = quick.parse<F>(text, keeps_entries)
-      found = figures.of(books)
+      found = work(books)
       return (books, found)
     } catch _ {}  // Only the plain way can tell if there's really a problem, and which is first.
   }
 
   books = ledger.parse<F>(text)
-  found = figures.of(books)
+  found = work(books)
   (books, found)
 }
 
 // All that's needed to print a ledger's report, which is far less than the report itself. It's
 // printed in pieces: first the accounts and totals, and then a table for each amount that's split.
+// A payout is all in the first piece.
 pub type Report<F: Form> {
   totals: Text,
   members: Roster,
-  split_names: List<Text>,
-  allocations: Allocations<F>?,
+  split_names: List<Text> = [],
+  allocations: Allocations<F>? = none,
 }
 
-pub fn of<F: Form>(ledger_text: Str) -> Report<F> {
-  (books, found) = work_out<F>(ledger_text)
-  from(books, found)
+pub fn of<F: Form>(ledger_text: Str, kind: Kind) -> Report<F> {
+  work_out<F, Report<F>>(ledger_text, keeps_entries: false, books => from(books, kind)).1
 }
 
-pub fn from<F: Form>(books: Ledger<F>, take found: Figures<F>) -> Report<F> {
+pub fn from<F: Form>(books: Ledger<F>, kind: Kind) -> Report<F> {
+  match kind {
+    :report => of_figures(books, figures.of(books))
+    :payout => of_payout(books, payout.of(books))
+  }
+}
+
+fn of_figures<F: Form>(books: Ledger<F>, take found: Figures<F>) -> Report<F> {
   var tables = List<Text>()
   for side in Side.all {
     if books.accounts.any(account => account.side == side) {
@@ -59,6 +75,11 @@ pub fn from<F: Form>(books: Ledger<F>, take found: Figures<F>) -> Report<F> {
     split_names: books.splits.map(split => split.name),
     allocations: found.allocations,
   }
+}
+
+fn of_payout<F: Form>(books: Ledger<F>, paid: Payout<F>) -> Report<F> {
+  totals = "{payout_table(books, paid)}\n{members_table(books, paid)}"
+  Report { totals, members: roster.of<F>([]) }
 }
 
 pub fn Report.piece_count(self) -> Int { 1 + (@allocations?.wholes.size else 0) }
@@ -87,8 +108,8 @@ fn Report.allocated(self) -> read Allocations<F> {
 }
 
 // Does the whole job in one form, from a ledger's text to the pieces of its report.
-pub fn printed<F: Form>(ledger_text: Str) -> List<List<u8>> {
-  report = of<F>(ledger_text)
+pub fn printed<F: Form>(ledger_text: Str, kind: Kind = :report) -> List<List<u8>> {
+  report = of<F>(ledger_text, kind)
   count = report.piece_count()
   if count * report.piece_size(count - 1) < min_parallel_size {
     return List.filled_by(count, number => report.piece(number))
@@ -136,6 +157,35 @@ fn totals_table<F: Form>(books: Ledger<F>, found: Figures<F>) -> Text {
   ]
 
   lay_out(["Totals", "Amount"], rows, number_columns: [1])
+}
+
+fn payout_table<F: Form>(books: Ledger<F>, paid: Payout<F>) -> Text {
+  rows: List<List<Text>> = [
+    ["Net", paid.net.text(books.scale)],
+    ["Fraction", paid.fraction.text(books.scale)],
+    ["Reserve", paid.reserve.text(books.scale)],
+    ["Shared", paid.shared.text(books.scale)],
+  ]
+
+  lay_out(["Payout", "Amount"], rows, number_columns: [1])
+}
+
+fn members_table<F: Form>(books: Ledger<F>, paid: Payout<F>) -> Text {
+  var rows: List<List<Text>> = books.members.map(member => [member.name])
+  rows.push(["Total"])
+  add_column(edit rows, paid.basis, if paid.is_by_deliveries { books.scale } else { 0 })
+  for column in [paid.parts, paid.splits, paid.advances, paid.pay, paid.owes] {
+    add_column(edit rows, column, books.scale)
+  }
+
+  basis = if paid.is_by_deliveries { "Delivered" } else { "Shares" }
+  headings: List<Text> = ["Member", basis, "Part", "Splits", "Advances", "Pay", "Owes"]
+  lay_out(headings, rows, number_columns: [1, 2, 3, 4, 5, 6])
+}
+
+fn add_column<F: Form>(edit rows: [List<Text>], column: Column<F>, min_places: Places) {
+  for at, cell in column.cells { rows[at].push(cell.text(min_places)) }
+  rows[column.cells.size].push(column.total.text(min_places))
 }
 
 // Numbers are lined up on their decimal points.
