@@ -94,9 +94,9 @@ fn print_reports(files: Files, reports: [Report<Wide>]) {
   )
 }
 
-fn compare(files: Files) {
+fn compare(files: Files, kind: Kind) {
   // Timing is slow, so neither a report nor a problem with a file waits for it.
-  claim before race.time(_, _) { write returned _ }
+  claim before race.time(_, _, _) { write returned _ }
   claim if fails :refused(_) or fails :read_failed(_) {
     race.time never called and write never called
   }
@@ -106,23 +106,25 @@ fn compare(files: Files) {
   for at, file in files {
     text = read_text(file)
     out.extend(preface(files, at))
-    out.extend(race.agreed_report(text) catch problem { fail refusal(file.text(), problem) })
+    out.extend(race.agreed_report(text, kind) catch problem { fail refusal(file.text(), problem) })
     texts.push(text)
   }
 
   write(out)
   var timings = List<Timing>()
   for at, text in texts {
-    timings.append(race.time(files[at].text(), text) catch _ { panic("the ledger was accepted") })
+    timings.append(race.time(files[at].text(), text, kind) catch _ {
+      panic("the ledger was accepted")
+    })
   }
 
   write("\n{race.summary(timings)}")
 }
 
 fn run(options: Options) {
-  if options.compare { return compare(options.files) }
-
   kind: Kind = if options.payout { :payout } else { :report }
+  if options.compare { return compare(options.files, kind) }
+
   reports = reading.reports_on(options.files, kind, file => report_on(file, kind))
   print_reports(options.files, reports)
 }

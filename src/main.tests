@@ -337,7 +337,7 @@ test "a delivery by someone who isn't a member is refused, with any options" wit
 fn check_not_paid(name: Str, text: Str, message: Str) {
   write_file("{name}", text)
   expect run_command(name).exit_code == 0
-  for command in [name, "year {name}"] {
+  for command in [name, "year {name}", "--compare {name}", "--compare year {name}"] {
     expect run_command("--payout {command}") == stopped(1, "{name}:{message}")
   }
 }
@@ -400,6 +400,15 @@ test "--compare prints the same report, and then the timings" with scenarios {
     ran = run_command("--compare harvest")
     expect ran.exit_code == 0
     expect ran.stdout.starts_with("{harvest_report}\nBoth forms gave the same digits.\n")
+    expect ran.stdout.ends_with("For the whole job, neither form is clearly faster.\n")
+  })
+}
+
+test "--compare with --payout prints the same payout, and then the timings" with scenarios {
+  with_tool(() => {
+    ran = run_command("--payout --compare year")
+    expect ran.exit_code == 0
+    expect ran.stdout.starts_with("{year_payout}\nBoth forms gave the same digits.\n")
     expect ran.stdout.ends_with("For the whole job, neither form is clearly faster.\n")
   })
 }

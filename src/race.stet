@@ -5,7 +5,8 @@ import ./figures { Figures }
 import ./form { Form }
 import ./ledger { Ledger, Problem }
 import ./limbs { Limbs }
-import ./report
+import ./payout { Payout }
+import ./report { Kind }
 import ./shares { Parts }
 import ./wide { Wide }
 
@@ -30,19 +31,21 @@ pub type Timing {
 
 type Outcome = printed(List<u8>) | refused(Problem)
 
-fn outcome<F: Form>(ledger_text: Str) -> Outcome {
-  Outcome.printed(report.printed<F>(ledger_text).flatten()) catch problem { :refused(problem) }
+fn outcome<F: Form>(ledger_text: Str, kind: Kind) -> Outcome {
+  Outcome.printed(report.printed<F>(ledger_text, kind).flatten()) catch problem {
+    :refused(problem)
+  }
 }
 
-// Returns the report that both forms give, or fails with the problem that both find.
-pub fn agreed_report(ledger_text: Str) -> List<u8> {
+// Returns the report or payout that both forms give, or fails with the problem that both find.
+pub fn agreed_report(ledger_text: Str, kind: Kind) -> List<u8> {
   claim if succeeds {
-    outcome<Wide>(ledger_text) == :printed(result)
-      and outcome<Limbs>(ledger_text) == :printed(result)
+    outcome<Wide>(ledger_text, kind) == :printed(result)
+      and outcome<Limbs>(ledger_text, kind) == :printed(result)
   }
 
-  agreed = outcome<Wide>(ledger_text)
-  if outcome<Limbs>(ledger_text) != agreed { panic("the two forms disagree about a ledger") }
+  agreed = outcome<Wide>(ledger_text, kind)
+  if outcome<Limbs>(ledger_text, kind) != agreed { panic("the two forms disagree about a ledger") }
 
   match agreed {
     :printed(text) => text
@@ -50,26 +53,37 @@ pub fn agreed_report(ledger_text: Str) -> List<u8> {
   }
 }
 
-fn arithmetic<F: Form>(books: Ledger<F>) -> (Figures<F>, List<Parts<F>>) {
-  found = figures.of(books)
-  parts = found.all_parts()
-  (found, parts)
+type Answers<F: Form> = report(Figures<F>, List<Parts<F>>) | payout(Payout<F>)
+
+fn arithmetic<F: Form>(books: Ledger<F>, kind: Kind) -> Answers<F> {
+  match kind {
+    :report => {
+      found = figures.of(books)
+      parts = found.all_parts()
+      :report(found, parts)
+    }
+    :payout => :payout(payout.of(books))
+  }
 }
 
-fn books_to_time<F: Form>(ledger_text: Str) -> Ledger<F> {
-  report.work_out<F, Figures<F>>(ledger_text, keeps_entries: true, books => figures.of(books)).0
+fn books_to_time<F: Form>(ledger_text: Str, kind: Kind) -> Ledger<F> {
+  report.work_out<F, Answers<F>>(
+    ledger_text,
+    keeps_entries: true,
+    books => arithmetic(books, kind),
+  ).0
 }
 
 // Takes about a second, or longer for a ledger so large that one pass takes 40 ms.
-pub fn time(file_name: Str, ledger_text: Str) -> List<Timing> {
-  in_limbs = timing.inputs([books_to_time<Limbs>(ledger_text)])
-  in_wide = timing.inputs([books_to_time<Wide>(ledger_text)])
+pub fn time(file_name: Str, ledger_text: Str, kind: Kind) -> List<Timing> {
+  in_limbs = timing.inputs([books_to_time<Limbs>(ledger_text, kind)])
+  in_wide = timing.inputs([books_to_time<Wide>(ledger_text, kind)])
   as_text = timing.inputs([ledger_text])
 
   measured = timing.run(timing.Options { time_per_case: 250ms, rounds: 50 }, (edit bench) => {
     for work in Work.all {
-      time_case(edit bench, work, in_limbs, as_text)
-      time_case(edit bench, work, in_wide, as_text)
+      time_case(edit bench, work, kind, in_limbs, as_text)
+      time_case(edit bench, work, kind, in_wide, as_text)
     }
   })
 
@@ -83,18 +97,19 @@ fn case_name<F: Form>(work: Work) -> Text { "{F.name()} {work.name}" }
 fn time_case<F: Form>(
   edit bench: timing.Bench,
   work: Work,
+  kind: Kind,
   as_books: timing.Inputs<Ledger<F>>,
   as_text: timing.Inputs<Str>,
 ) {
   claim figures.of.calls.size == figures.of<F>.calls.size
   claim before timing.Bench.time(_, name, _, _) { name == case_name<F>(work) }
-  claim before arithmetic(_) { work is :arithmetic }
+  claim before arithmetic(_, _) { work is :arithmetic }
   claim before report.printed(_, _) { work is :whole_job }
 
   name = case_name<F>(work)
   match work {
-    :arithmetic => bench.time(name, as_books, books => arithmetic(books))
-    :whole_job => bench.time(name, as_text, text => report.printed<F>(text))
+    :arithmetic => bench.time(name, as_books, books => arithmetic(books, kind))
+    :whole_job => bench.time(name, as_text, text => report.printed<F>(text, kind))
   }
 }
 

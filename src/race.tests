@@ -81,3 +81,10 @@ test "a form isn't called faster beside a longer time" {
   expect summary_of(limbs_ns, wide_ns).contains("10.00 us  18.00 us  too close to call\n")
   expect summary_of(wide_ns, limbs_ns).contains("18.00 us  10.00 us  too close to call\n")
 }
+
+test "the arithmetic that's timed is that of what's printed" {
+  text = "member Ana 1\nsale corn 8\nreserve 25"
+  expect arithmetic(books_to_time<Limbs>(text, :report), :report) is :report(_, [_])
+  expect arithmetic(books_to_time<Limbs>(text, :payout), :payout) is :payout(paid)
+    and paid.pay.total.text(0) == "6"
+}

@@ -44,6 +44,12 @@ expect_line out "^eggs +1 +arithmetic +$time_taken +$time_taken "
 expect_line out "^eggs +1 +whole job +$time_taken +$time_taken "
 expect_line out '^For the arithmetic, '
 
+printf 'member Ana 1\nsale eggs 8\ndelivery Ana 3\nreserve 25\n' > paid
+expect_exit 0 "$PROGRAM" --payout --compare paid
+expect_line out '^Ana +3\.00 +6\.00 +0\.00 +0\.00 +6\.00 +0\.00$'
+expect_line out "^paid +4 +arithmetic +$time_taken +$time_taken "
+expect_line out "^paid +4 +whole job +$time_taken +$time_taken "
+
 # A refusal doesn't wait for the ledgers before it to be timed, which would take a minute.
 set --
 for _ in $(seq 60); do set -- "$@" eggs; done
