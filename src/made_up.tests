@@ -131,3 +131,40 @@ pub fn ledger(edit rng: Rng, max_copies: Int = 0, has_odd_names: Bool = true) ->
   rng.shuffle(edit lines)
   lines.join("\n")
 }
+
+// Most of these can be paid out. They have ties, losses, debts and members who delivered nothing.
+pub fn year(edit rng: Rng) -> Text {
+  scale = rng.below(5)
+  max_digits = [1, 2, 4, 6, 9][rng.below(5)]
+  has_deliveries = rng.below(4) > 0
+  var lines: List<Text> = ["scale {scale}"]
+  if rng.below(4) > 0 {
+    lines.push("reserve {one_of(edit rng, ["0", "100", "50", "12.5", number(edit rng, 2)])}")
+  }
+
+  for at in 0..=rng.below(6) {
+    lines.push("member m{at} {one_of(edit rng, ["1", "1{number(edit rng, max_digits)}"])}")
+    for _ in 0..rng.below(if has_deliveries { 4 } else { 1 }) {
+      quantity = "{if rng.below(16) == 0 { "-" } else { "" }}{number(edit rng, max_digits)}"
+      worth = priced(quantity, "bu", one_of(edit rng, ["at", "for"]), number(edit rng, max_digits))
+      lines.push("delivery {one_of(edit rng, ["m", "M"])}{at} {one_of(edit rng, ["5", worth])}")
+    }
+
+    for _ in 0..rng.below(3) {
+      lines.push("advance m{at} {payable(edit rng, max_digits, scale)}")
+    }
+  }
+
+  for _ in 0..rng.below(4) {
+    lines.push("split bonus {payable(edit rng, max_digits, scale)}")
+  }
+
+  for _ in 0..rng.below(5) { lines.push(entry(edit rng, max_digits, false)) }
+  rng.shuffle(edit lines)
+  lines.join("\n")
+}
+
+// A whole number of the scale's last place, with a zero after that.
+fn payable(edit rng: Rng, max_digits: Int, scale: Int) -> Text {
+  "{signed(edit rng, max_digits).cut('.').0}.{digits(edit rng, scale)}0"
+}

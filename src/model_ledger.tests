@@ -1,5 +1,5 @@
-// A ledger's report, worked out from README.md and NOTES.md with none of the program's code. It has
-// the report's words, but not its layout.
+// A ledger's report and payout, worked out from README.md and NOTES.md with none of the program's
+// code. They have the right words, but not the layout.
 import ./model { Number }
 
 type Refused {}
@@ -132,6 +132,83 @@ fn Books.lines(self) -> List<Text> {
   lines
 }
 
+fn running_total(numbers: [Number]) -> Number {
+  var total = zero()
+  for next in numbers { total = held(total.plus(held(next))) }
+  total
+}
+
+// What each member's lines of one kind add up to.
+fn Books.totals_of(self, lines: [(Text, Number)]) -> List<Number> {
+  @members.map(member => {
+    running_total(lines.filter(line => line.0.equals_no_case_ascii(member.0)).map(line => line.1))
+  })
+}
+
+// The number with just the scale's places, and no digits after those.
+fn cut_at(figure: Number, scale: Int) -> Number {
+  padded = figure.shortest(scale)
+  text = padded.full_text()
+  model.read(text[..text.size - (padded.places - scale)].trim_suffix("."))
+}
+
+fn not_below_zero(figure: Number) -> Number {
+  if figure.units.sign() < 0 { zero() } else { figure }
+}
+
+fn Books.payout_lines(self) -> List<Text> {
+  scale = @scale else 2
+  report_lines = @lines()
+  if @members.is_empty() { fail Refused {} }
+
+  for (_, paid) in @advances + @splits {
+    if not paid.minus(cut_at(paid, scale)).units.is_zero() { fail Refused {} }
+  }
+
+  net_line = report_lines.first_where(line => line.starts_with("Net ")) else panic("there's a net")
+  net = model.read(net_line.trim_prefix("Net "))
+  cut = cut_at(net, scale)
+  reserve = if net.units.sign() < 0 {
+    zero()
+  } else {
+    held(cut.times(@reserve else zero())).divided_by(model.read("100"), scale)
+      else panic("100 isn't 0")
+  }
+
+  shares = @members.map(member => member.1)
+  basis = if @deliveries.is_empty() { shares } else { @totals_of(@deliveries) }
+  if basis.any(it => it.units.sign() < 0) or basis.all(it => it.units.is_zero()) { fail Refused {} }
+
+  parts = model.split(cut.minus(reserve), basis, scale)
+  dealt = @splits.map(split => model.split(split.1, shares, scale))
+  splits = List.filled_by(shares.size, at => running_total(dealt.map(it => it[at])))
+  advances = @totals_of(@advances)
+  due = List.filled_by(shares.size, at => {
+    running_total([parts[at], splits[at], zero().minus(advances[at])])
+  })
+
+  pay = due.map(it => not_below_zero(it))
+  owes = due.map(it => not_below_zero(zero().minus(it)))
+  var rows = @members.map(member => member.0)
+  rows.push("Total")
+  for index, column in [basis, parts, splits, advances, pay, owes] {
+    places = if index == 0 and @deliveries.is_empty() { 0 } else { scale }
+    for at, cell in column + [running_total(column)] { rows[at].add(" {shown(cell, places)}") }
+  }
+
+  top: List<Text> = [
+    "Payout Amount",
+    net_line,
+    "Fraction {shown(net.minus(cut), scale)}",
+    "Reserve {shown(reserve, scale)}",
+    "Shared {shown(cut.minus(reserve), scale)}",
+    "Member {if @deliveries.is_empty() { "Shares" } else { "Delivered" }}"
+      + " Part Splits Advances Pay Owes",
+  ]
+
+  top + rows
+}
+
 // Leaves out blank lines, and has one space between words.
 pub fn squeezed(text: Str) -> Text {
   text.lines()
@@ -168,4 +245,9 @@ fn books_of(text: Str) -> Books {
 // Returns none if the ledger should be refused.
 pub fn report(text: Str) -> Text? {
   some(squeezed(books_of(text).lines().join("\n"))) catch Refused {} { none }
+}
+
+// Returns none if the payout should be refused.
+pub fn payout(text: Str) -> Text? {
+  some(books_of(text).payout_lines().join("\n")) catch Refused {} { none }
 }

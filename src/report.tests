@@ -1,6 +1,7 @@
 import random
 import ./limbs { Limbs }
 import ./made_up
+import ./model
 import ./model_ledger
 import ./plain_report
 import ./wide { Wide }
@@ -82,8 +83,8 @@ test "however a line ends, the next one is read or the ledger is refused" (seed:
   }
 }
 
-fn words_printed<F: Form>(text: Str) -> Text? {
-  some(model_ledger.squeezed(printed<F>(text).flatten().utf8_lossy())) catch _ { none }
+fn words_printed<F: Form>(text: Str, kind: Kind = :report) -> Text? {
+  some(model_ledger.squeezed(printed<F>(text, kind).flatten().utf8_lossy())) catch _ { none }
 }
 
 // The ledger is read both the plain way and the quick way.
@@ -188,4 +189,66 @@ test "a ledger near the limit is accepted or refused as the model says" (seed: u
   }
 
   check_with_model(text)
+}
+
+fn check_payout_with_model(text: Str) {
+  wanted = model_ledger.payout(text)
+  expect words_printed<Limbs>(text, :payout) == wanted
+  expect words_printed<Wide>(lengthened(text), :payout) == wanted
+}
+
+test "a made-up ledger has the model's payout, or both refuse it" (seed: u64) {
+  var rng = random.new(seed)
+  for _ in 0..3 { check_payout_with_model(made_up.year(edit rng)) }
+  check_payout_with_model(made_up.ledger(edit rng, max_copies: 6, has_odd_names: false))
+}
+
+test "most made-up years can be paid out" {
+  var rng = random.new(1)
+  years = List.filled_by(100, _ => made_up.year(edit rng))
+  expect years.count(text => words_printed<Wide>(text, :payout) is not none) > 60
+}
+
+test "a payout near the limit is accepted or refused as the model says" (seed: u64) {
+  var rng = random.new(seed)
+  starts = [
+    "sale corn", "split bonus", "advance Ana", "advance Ben", "delivery Ana", "delivery Ben",
+  ]
+  for _ in 0..10 {
+    scale = [0, 1, 2, 34, 35][rng.below(5)]
+    largest = "9".repeat(36 - scale)
+    numbers: List<Text> = [largest, "4{largest[1..]}", "9".repeat(36), "0.5", "3", "0"]
+    reserve = ["0", "1", "2", "0.5", "100"][rng.below(5)]
+    var text = "scale {scale}\nreserve {reserve}\nmember Ana 1\nmember Ben 2\n"
+    for _ in 0..=rng.below(5) {
+      number = "{["", "", "-"][rng.below(3)]}{numbers[rng.below(numbers.size)]}"
+      text.add("{starts[rng.below(starts.size)]} {number}\n")
+    }
+
+    check_payout_with_model(text)
+  }
+}
+
+// This reads the printed figures back, and doesn't use the model's rules.
+test "a printed payout neither makes nor loses money, and its checks can be written" (seed: u64) {
+  var rng = random.new(seed)
+  text = made_up.year(edit rng)
+  lines = text.lines().map(line => line.words().list())
+  rows = (words_printed<Wide>(text, :payout) else return).lines().map(line => line.words().list())
+  scale = lines.first_where(words => words[0] == "scale")?.last()?.to_int() else panic("it's set")
+
+  var left = model.read(rows[1][1]).minus(model.read(rows[2][1])).minus(model.read(rows[3][1]))
+  for words in lines {
+    if words[0] == "split" { left = left.plus(model.read(words[2])) }
+    if words[0] == "advance" { left = left.minus(model.read(words[2])) }
+  }
+
+  for row in rows[6..rows.size - 1] {
+    (pay, owes) = (model.read(row[5]), model.read(row[6]))
+    expect pay.places == scale and owes.places == scale
+    expect not pay.units.negative and not owes.units.negative
+    left = left.minus(pay).plus(owes)
+  }
+
+  expect left.units.is_zero()
 }
