@@ -1,6 +1,6 @@
 """Writes made-up yearly ledgers of a large cooperative, to time the program on.
 
-    python3 bench/make_load.py FOLDER [YEARS]
+    python3 bench/make_load.py FOLDER [YEARS [DELIVERIES]]
 """
 import random
 import sys
@@ -32,7 +32,15 @@ def entry(rng):
     return line
 
 
-def ledger(year):
+def dealings(rng, members, deliveries):
+    lines = ["reserve 12.5"]
+    for _ in range(deliveries):
+        quantity, price = rng.uniform(10, 2000), rng.uniform(3, 14)
+        lines.append(f"delivery {rng.choice(members)} {quantity:.2f} bu at {price:.4f}")
+    return lines + [f"advance {member} {rng.uniform(0, 5e5):.2f}" for member in members]
+
+
+def ledger(year, deliveries):
     rng = random.Random(year)
     lines = [f"# Ledger for {1826 + year}", "scale 2"]
     for number in range(800):
@@ -43,10 +51,14 @@ def ledger(year):
     for number in range(1, 13):
         at = rng.randrange(len(entries))
         entries.insert(at, f"split dividend-{number} {rng.uniform(1e4, 9e5):.2f}")
+    if deliveries:
+        entries += dealings(rng, [line.split()[1] for line in lines[2:]], deliveries)
+        rng.shuffle(entries)
     return "\n".join(lines + entries) + "\n"
 
 
 folder = Path(sys.argv[1])
 folder.mkdir(parents=True, exist_ok=True)
+deliveries = int(sys.argv[3]) if len(sys.argv) > 3 else 0
 for year in range(int(sys.argv[2]) if len(sys.argv) > 2 else 200):
-    (folder / f"y{year:03}.ledger").write_text(ledger(year))
+    (folder / f"y{year:03}.ledger").write_text(ledger(year, deliveries))
