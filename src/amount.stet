@@ -430,7 +430,11 @@ pub fn Amount.shortest(self, min_places: Places) -> Amount<F> {
 
 // Drops any digits after so many places, which cuts the amount toward zero.
 pub fn Amount.truncated(self, places: Places) -> Amount<F> {
+  claim result.places == min(@places, places) and result.number().is_cut_from(@number(), places)
+
   if @places <= places { return self }
 
-  new(@is_negative, @units.divide(F.power_of_ten(@places - places)).quotient, places)
+  kept = @units.divide(F.power_of_ten(@places - places)).quotient
+  proof quotient_is_cut(@units.value(), @places, kept.value(), places)
+  new(@is_negative, kept, places)
 }

@@ -41,6 +41,13 @@ pub spec fn Figure.padded(self, places: Int) -> Figure {
   Figure { value: @value, places: max(@places, places) }
 }
 
+// Whether it's the other number, cut toward zero to so many places.
+pub spec fn Figure.is_cut_from(self, other: Figure, places: Int) -> Bool {
+  @places <= places
+    and (0 <= @value <= other.value or other.value <= @value <= 0)
+    and (other.value - @value).abs() < last_place(places)
+}
+
 // Whether an entry takes goods back, and yet adds to the sales, the bills or the deliveries.
 pub spec fn return_adds_money(quantity: Figure, cost: Figure) -> Bool {
   quantity.value < 0 and cost.value > 0

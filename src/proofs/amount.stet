@@ -48,6 +48,19 @@ proof fn common_factor<F: Form>(number: Amount<F>, other_places: Places, scale: 
   power_of_sum(10, scale, other_places)
 }
 
+proof fn quotient_is_cut(units: Int, places: Places, kept: Int, fewer: Places) {
+  spec power = 10.power(places - fewer)
+
+  require fewer < places, kept >= 0, 0 <= units - kept * power < power
+
+  claim exact.number(kept, fewer).is_cut_from(exact.number(units, places), fewer)
+  claim exact.number(-kept, fewer).is_cut_from(exact.number(-units, places), fewer)
+
+  exact.rescaled(1, fewer, places)
+  prove exact.number(units, places).value - exact.number(kept, fewer).value
+    == (units - kept * power) * exact.last_place(places)
+}
+
 proof fn without_leading_zeros(whole: [u8], zeros: Int, fraction: [u8]) {
   require 0 <= zeros <= whole.size, every at in 0..zeros { whole[at] == '0' }
   claim value_of(whole + fraction) == value_of(whole[zeros..] + fraction)
