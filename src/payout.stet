@@ -1,5 +1,9 @@
 // Works out what each member is paid at year's end.
-import ./amount { Amount }
+part terms/payout, proofs/payout
+
+import ./amount { Amount, Places }
+import ./exact { Figure, fits_in_order }
+import ./fairness { is_fair, is_near }
 import ./figures { Allocations, refused }
 import ./form { Form }
 import ./ledger { Ledger, Member, Problem }
@@ -7,6 +11,7 @@ import ./shares { Parts }
 
 // There's a cell for each member, in the ledger's order.
 pub type Column<F: Form> { pub readonly cells: List<Amount<F>>, pub readonly total: Amount<F> }
+  claim @total.number().value == worth(@cells)
 
 pub data Payout<F: Form> {
   net: Amount<F>,
@@ -23,6 +28,35 @@ pub data Payout<F: Form> {
 }
 
 pub fn of<F: Form>(books: Ledger<F>) -> Payout<F> {
+  // It neither makes nor loses money.
+  claim if succeeds {
+    books.net().value + books.splits.sum(split => split.amount.number().value)
+      == result.fraction.number().value
+        + result.reserve.number().value
+        + worth(result.advances.cells)
+        + worth(result.pay.cells)
+        - worth(result.owes.cells)
+  }
+
+  // Every check can be written.
+  claim if succeeds {
+    are_whole(result.pay.cells, books.scale) and are_whole(result.owes.cells, books.scale)
+  }
+
+  // Someone who delivered nothing neither gains by the net nor bears a loss.
+  claim if succeeds {
+    gives_nothing_for_nothing(result.parts.cells, result.basis.cells)
+  }
+
+  claim if succeeds { not books.members.is_empty() and is_payable(books) }
+  claim if succeeds { result.has_totals_of(books) }
+  claim if succeeds { result.has_basis_of(books) }
+  claim if succeeds {
+    are_parts_of(result.parts.cells, result.shared, result.basis.cells)
+  }
+
+  claim if succeeds { result.settles_with(books.members) }
+
   allocations = figures.of(books).allocations
     else fail Problem { line_number: none, message: "there are no members to pay" }
   check_payable(books)
@@ -45,8 +79,12 @@ pub fn of<F: Form>(books: Ledger<F>) -> Payout<F> {
   }
 
   parts = column(parts_of(shared, basis), "the parts")
-  splits = column(splits_of(books.members, allocations), "the splits")
+  splits = column(splits_of(books, allocations), "the splits")
   advances = column(books.members.map(member => advanced_to(member)), "the advances")
+  prove every at, member in books.members { advances.cells[at].places <= books.scale } by {
+    sum_is_whole(advance_values(member), books.scale)
+  }
+
   (pay, owes) = settle(books.members, parts, splits, advances)
   Payout {
     net,
@@ -66,6 +104,8 @@ pub fn of<F: Form>(books: Ledger<F>) -> Payout<F> {
 // Refuses the first advance or split that would leave someone's check with a part of a cent. Zeros
 // at the end of a number were dropped when it was read.
 fn check_payable<F: Form>(books: Ledger<F>) {
+  claim succeeds == is_payable(books)
+
   var lines = List<Int>()
   for split in books.splits {
     if split.amount.places > books.scale { lines.push(split.line_number) }
@@ -83,8 +123,16 @@ fn check_payable<F: Form>(books: Ledger<F>) {
 }
 
 fn delivered_by<F: Form>(member: Member<F>) -> Amount<F> {
+  spec values = delivery_values(member)
+  claim succeeds == (fits_in_order(values) and exact.sum(values).value >= 0)
+  claim if succeeds { result.number() == exact.sum(values) }
+
   var total = amount.zero<F>()
-  for entry in member.deliveries {
+  for at, entry in member.deliveries {
+    invariant total.number() == exact.sum(values[..at]) and fits_in_order(values[..at])
+
+    proof next_value(values, at)
+    prove values[at] == entry.exact_cost()
     value = figures.cost_of(entry)
     total = total.plus(value) catch refusal {
       fail refused(entry.line_number, "the total that {member.name} delivered", refusal)
@@ -99,8 +147,16 @@ fn delivered_by<F: Form>(member: Member<F>) -> Amount<F> {
 }
 
 fn advanced_to<F: Form>(member: Member<F>) -> Amount<F> {
+  spec values = advance_values(member)
+  claim succeeds == fits_in_order(values)
+  claim if succeeds { result.number() == exact.sum(values) }
+
   var total = amount.zero<F>()
-  for advance in member.advances {
+  for at, advance in member.advances {
+    invariant total.number() == exact.sum(values[..at]) and fits_in_order(values[..at])
+
+    proof next_value(values, at)
+    prove values[at] == advance.amount.number()
     total = total.plus(advance.amount) catch refusal {
       fail refused(advance.line_number, "the total advanced to {member.name}", refusal)
     }
@@ -111,25 +167,79 @@ fn advanced_to<F: Form>(member: Member<F>) -> Amount<F> {
 
 // Shares are never 0, so a basis that adds up to 0 is one of deliveries.
 fn parts_of<F: Form>(shared: Amount<F>, basis: Column<F>) -> List<Amount<F>> {
+  claim fails == (worth(basis.cells) == 0)
+  claim if succeeds {
+    result.size == basis.cells.size and worth(result) == shared.number().value
+  }
+
+  claim if succeeds { are_parts_of(result, shared, basis.cells) }
+  claim if succeeds { gives_nothing_for_nothing(result, basis.cells) }
+
   if basis.total.is_zero() {
     fail Problem { line_number: none, message: "every member's deliveries add up to 0" }
   }
 
   weights = shares.of(basis.cells) catch _ { panic("their total fits") }
   parts = weights.split(shared, shared.places) catch _ { panic("an amount fits at its own places") }
-  List.filled_by(basis.cells.size, at => parts.get(at))
+  amounts = amounts_of(parts)
+  proof nothing_for_nothing(amounts, shared, basis.cells)
+  amounts
+}
+
+fn amounts_of<F: Form>(parts: Parts<F>) -> List<Amount<F>> {
+  claim result.size == parts.units.size
+  claim every at, part in result {
+    part.units.value() == parts.units[at].value()
+      and part.places == parts.places
+      and (part.is_zero() or part.is_negative == parts.is_negative)
+  }
+
+  claim worth(result) == exact.number(parts.sum_at(parts.places), parts.places).value
+
+  List.filled_by(parts.units.size, at => parts.get(at))
 }
 
 // Adds up each member's parts of the splits. Only one split's parts are held at a time.
-fn splits_of<F: Form>(members: [Member<F>], allocations: Allocations<F>) -> List<Amount<F>> {
-  var sums = List.filled(members.size, amount.zero<F>())
-  for at in 1..allocations.wholes.size { add_parts(edit sums, allocations.parts(at), members) }
+fn splits_of<F: Form>(books: Ledger<F>, allocations: Allocations<F>) -> List<Amount<F>> {
+  proved require allocations.are_of(books), is_payable(books)
+  claim if succeeds {
+    result.size == books.members.size and are_whole(result, books.scale)
+  }
+
+  claim if succeeds {
+    worth(result) == books.splits.sum(split => split.amount.number().value)
+  }
+
+  var sums = List.filled(books.members.size, amount.zero<F>())
+  for at in 0..books.splits.size {
+    invariant sums.size == books.members.size and are_whole(sums, books.scale)
+    invariant worth(sums) == books.splits[..at].sum(split => split.amount.number().value)
+
+    proof has_scale(allocations.wholes[at + 1], books.splits[at].amount, books.scale)
+    add_parts(edit sums, amounts_of(allocations.parts(at + 1)), books.members)
+  }
+
   sums
 }
 
-fn add_parts<F: Form>(edit sums: [Amount<F>], parts: Parts<F>, members: [Member<F>]) {
+fn add_parts<F: Form>(edit sums: [Amount<F>], parts: [Amount<F>], members: [Member<F>]) {
+  proved require sums.size == members.size, parts.size == members.size
+  spec before = old sums
+  claim if succeeds {
+    every at, sum in sums { sum.number() == before[at].number().plus(parts[at].number()) }
+  }
+
+  claim if succeeds { worth(sums) == worth(before) + worth(parts) }
+
   for at, member in members {
-    sums[at] = sums[at].plus(parts.get(at)) catch refusal {
+    invariant every i in 0..at {
+      sums[i].number() == before[i].number().plus(parts[i].number())
+    }
+
+    invariant every i in at..sums.size { sums[i] == before[i] }
+    invariant worth(sums) == worth(before) + worth(parts[..at])
+
+    sums[at] = sums[at].plus(parts[at]) catch refusal {
       fail refused(none, "the total of {member.name}'s splits", refusal)
     }
   }
@@ -142,22 +252,64 @@ fn settle<F: Form>(
   splits: Column<F>,
   advances: Column<F>,
 ) -> (Column<F>, Column<F>) {
+  spec count = members.size
+  proved require parts.cells.size == count, splits.cells.size == count
+  proved require advances.cells.size == count
+  claim if succeeds {
+    result.0.cells.size == count and result.1.cells.size == count
+  }
+
+  claim if succeeds {
+    every at in 0..count {
+      is_settled(due_at(parts, splits, advances, at), result.0.cells[at], result.1.cells[at])
+    }
+  }
+
+  claim if succeeds {
+    worth(result.0.cells) - worth(result.1.cells)
+      == worth(parts.cells) + worth(splits.cells) - worth(advances.cells)
+  }
+
   var pay = List<Amount<F>>(), owes = List<Amount<F>>()
   for at, member in members {
+    invariant pay.size == at and owes.size == at
+    invariant every i in 0..at {
+      is_settled(due_at(parts, splits, advances, i), pay[i], owes[i])
+    }
+
+    invariant worth(pay) - worth(owes)
+      == worth(parts.cells[..at]) + worth(splits.cells[..at]) - worth(advances.cells[..at])
+
+    proof next_worth(parts.cells, at)
+    proof next_worth(splits.cells, at)
+    proof next_worth(advances.cells, at)
     due = parts.cells[at].plus(splits.cells[at]).minus(advances.cells[at]) catch refusal {
       fail refused(none, "{member.name}'s pay", refusal)
     }
 
-    pay.push(if due.is_negative { amount.zero() } else { due })
-    owes.push(if due.is_negative { due.negated() } else { amount.zero() })
+    (paid, owed) = if due.is_negative {
+      (amount.zero<F>(), due.negated())
+    } else {
+      (due, amount.zero<F>())
+    }
+
+    prove is_settled(due_at(parts, splits, advances, at), paid, owed)
+    prove worth(pay + [paid]) == worth(pay) + paid.number().value
+    prove worth(owes + [owed]) == worth(owes) + owed.number().value
+    pay.push(paid)
+    owes.push(owed)
   }
 
   (column(pay, "the pay"), column(owes, "what's owed"))
 }
 
 fn column<F: Form>(take cells: List<Amount<F>>, what: Str) -> Column<F> {
+  claim if succeeds { result.cells == old cells }
+
   var total = amount.zero<F>()
-  for cell in cells {
+  for at, cell in cells {
+    invariant total.number().value == worth(cells[..at])
+
     total = total.plus(cell) catch refusal { fail refused(none, "the total of {what}", refusal) }
   }
 

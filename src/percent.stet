@@ -27,27 +27,29 @@ pub fn of<F: Form>(number: Amount<F>) -> Percent<F>? {
   Percent { amount: number }
 }
 
-spec fn Percent.times(self, whole: Amount<F>) -> Figure {
-  exact.number(whole.signed_units() * @amount.signed_units(), whole.places + @amount.places)
+spec fn Percent.times(self, whole: Figure) -> Figure {
+  units = whole.value / exact.last_place(whole.places)
+  exact.number(units * @amount.signed_units(), whole.places + @amount.places)
 }
 
 // Whether `kept` is this percentage of `whole`, rounded half to even, or is 0 for a loss.
-pub spec fn Percent.keeps(self, kept: Amount<F>, whole: Amount<F>) -> Bool {
-  if whole.is_negative { return kept.number() == exact.number(0, 0) }
+pub spec fn Percent.keeps(self, kept: Amount<F>, whole: Figure) -> Bool {
+  if whole.value < 0 { return kept.number() == exact.number(0, 0) }
 
   kept.is_ratio(@times(whole), exact.number(100, 0), whole.places)
 }
 
 // What's kept of `whole`, rounded half to even at its places. Nothing is kept of a loss.
 pub fn Percent.kept_of(self, whole: Amount<F>) -> Amount<F> {
-  claim succeeds == (whole.is_negative or @times(whole).fits())
-  claim if succeeds { @keeps(result, whole) }
+  claim succeeds == (whole.is_negative or @times(whole.number()).fits())
+  claim if succeeds { @keeps(result, whole.number()) }
 
   // Nobody pays for a reserve out of their own pocket, and none is paid out.
   claim if succeeds { 0 <= result.number().value <= max(whole.number().value, 0) }
 
   if whole.is_negative { return amount.zero() }
 
+  proof product_of(self, whole)
   hundred = amount.new(false, F.power_of_ten(2), 0)
   kept = whole.times(@amount).divided_by(hundred, whole.places)
   proof is_no_more(kept.units.value(), whole.units.value(), whole.places, @amount)
@@ -73,4 +75,14 @@ proof fn is_no_more<F: Form>(kept: Int, units: Int, places: amount.Places, rate:
   exact.rescaled(1, rate.places, places + rate.places)
   prove product * 10.power(places) == units * rate.number().value
   prove product.abs() * 10.power(places) <= units * hundred
+}
+
+proof fn product_of<F: Form>(rate: Percent<F>, whole: Amount<F>) {
+  spec units = whole.signed_units() * rate.amount.signed_units()
+  spec places = whole.places + rate.amount.places
+  claim rate.times(whole.number()) == exact.number(units, places)
+  claim exact.number(units, places).fits() == (amount.fits(units) and places < form.max_digits)
+
+  prove whole.number().value / exact.last_place(whole.places) == whole.signed_units()
+  exact.fits_by_units(units, places)
 }

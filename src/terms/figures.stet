@@ -11,12 +11,12 @@ spec fn AccountFigures.are_of(self, account: Account<F>, scale: Int) -> Bool {
 }
 
 // Whether the amount is this figure, with the scale's places and any more that aren't zeros.
-spec fn is_whole<F: Form>(whole: Amount<F>, figure: Figure, scale: Int) -> Bool {
+pub spec fn is_whole<F: Form>(whole: Amount<F>, figure: Figure, scale: Int) -> Bool {
   whole.number().value == figure.value
     and (whole.places == scale or (whole.places > scale and whole.units.value() % 10 != 0))
 }
 
-spec fn Allocations.are_of(self, books: Ledger<F>) -> Bool {
+pub spec fn Allocations.are_of(self, books: Ledger<F>) -> Bool {
   @weights() == books.weights()
     and @wholes.size == 1 + books.splits.size
     and is_whole(@wholes[0], books.net(), books.scale)
