@@ -122,6 +122,9 @@ fn compare(files: Files, kind: Kind) {
 }
 
 fn run(options: Options) {
+  // What's timed is what was asked for.
+  claim before race.time(_, _, timed) { (timed is :payout) == options.payout }
+
   kind: Kind = if options.payout { :payout } else { :report }
   if options.compare { return compare(options.files, kind) }
 

@@ -76,6 +76,8 @@ fn books_to_time<F: Form>(ledger_text: Str, kind: Kind) -> Ledger<F> {
 
 // Takes about a second, or longer for a ledger so large that one pass takes 40 ms.
 pub fn time(file_name: Str, ledger_text: Str, kind: Kind) -> List<Timing> {
+  claim before time_case(_, _, timed, _, _) { timed == kind }
+
   in_limbs = timing.inputs([books_to_time<Limbs>(ledger_text, kind)])
   in_wide = timing.inputs([books_to_time<Wide>(ledger_text, kind)])
   as_text = timing.inputs([ledger_text])
@@ -103,8 +105,8 @@ fn time_case<F: Form>(
 ) {
   claim figures.of.calls.size == figures.of<F>.calls.size
   claim before timing.Bench.time(_, name, _, _) { name == case_name<F>(work) }
-  claim before arithmetic(_, _) { work is :arithmetic }
-  claim before report.printed(_, _) { work is :whole_job }
+  claim before arithmetic(_, done) { work is :arithmetic and done == kind }
+  claim before report.printed(_, done) { work is :whole_job and done == kind }
 
   name = case_name<F>(work)
   match work {
