@@ -132,7 +132,6 @@ fn delivered_by<F: Form>(member: Member<F>) -> Amount<F> {
     invariant total.number() == exact.sum(values[..at]) and fits_in_order(values[..at])
 
     proof next_value(values, at)
-    prove values[at] == entry.exact_cost()
     value = figures.cost_of(entry)
     total = total.plus(value) catch refusal {
       fail refused(entry.line_number, "the total that {member.name} delivered", refusal)
@@ -156,7 +155,6 @@ fn advanced_to<F: Form>(member: Member<F>) -> Amount<F> {
     invariant total.number() == exact.sum(values[..at]) and fits_in_order(values[..at])
 
     proof next_value(values, at)
-    prove values[at] == advance.amount.number()
     total = total.plus(advance.amount) catch refusal {
       fail refused(advance.line_number, "the total advanced to {member.name}", refusal)
     }
@@ -232,11 +230,6 @@ fn add_parts<F: Form>(edit sums: [Amount<F>], parts: [Amount<F>], members: [Memb
   claim if succeeds { worth(sums) == worth(before) + worth(parts) }
 
   for at, member in members {
-    invariant every i in 0..at {
-      sums[i].number() == before[i].number().plus(parts[i].number())
-    }
-
-    invariant every i in at..sums.size { sums[i] == before[i] }
     invariant worth(sums) == worth(before) + worth(parts[..at])
 
     sums[at] = sums[at].plus(parts[at]) catch refusal {

@@ -74,7 +74,6 @@ proof fn is_no_more<F: Form>(kept: Int, units: Int, places: amount.Places, rate:
 
   exact.rescaled(1, rate.places, places + rate.places)
   prove product * 10.power(places) == units * rate.number().value
-  prove product.abs() * 10.power(places) <= units * hundred
 }
 
 proof fn product_of<F: Form>(rate: Percent<F>, whole: Amount<F>) {

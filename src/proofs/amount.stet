@@ -57,8 +57,6 @@ proof fn quotient_is_cut(units: Int, places: Places, kept: Int, fewer: Places) {
   claim exact.number(-kept, fewer).is_cut_from(exact.number(-units, places), fewer)
 
   exact.rescaled(1, fewer, places)
-  prove exact.number(units, places).value - exact.number(kept, fewer).value
-    == (units - kept * power) * exact.last_place(places)
 }
 
 proof fn without_leading_zeros(whole: [u8], zeros: Int, fraction: [u8]) {

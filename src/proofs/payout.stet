@@ -8,10 +8,6 @@ proof fn next_value(values: [Figure], at: Int) {
   claim fits_in_order(values[..at + 1])
     == (fits_in_order(values[..at]) and values[at].fits() and exact.sum(values[..at + 1]).fits())
   claim if fits_in_order(values) { fits_in_order(values[..at + 1]) }
-
-  prove values[..at + 1] == values[..at] + [values[at]]
-
-  exact.one_more_fits(values[..at], values[at])
 }
 
 // An amount with no more places than the scale is split at just those.
@@ -38,10 +34,4 @@ proof fn sum_is_whole(values: [Figure], scale: Places) {
 proof fn nothing_for_nothing<F: Form>(parts: [Amount<F>], shared: Amount<F>, basis: [Amount<F>]) {
   require are_parts_of(parts, shared, basis)
   claim gives_nothing_for_nothing(parts, basis)
-
-  spec weights = shares.weights_of(basis)
-  prove every at, held in basis { not held.is_zero() or weights[at] == 0 }
-  prove every at, held in basis {
-    not held.is_zero() or parts[at].units.value() * weights.sum() < weights.sum()
-  }
 }
