@@ -1,6 +1,7 @@
 # farm-ledger
-Reads a farm cooperative's ledger, and prints its exact totals, unit prices and each member's part.
-It can do the decimal arithmetic in two forms, base-10^9 limbs and 128-bit integers, and time them.
+Reads a farm cooperative's ledger, and prints its exact totals, unit prices and each member's part,
+or what each is paid at year's end. It can do the decimal arithmetic in two forms, base-10^9 limbs
+and 128-bit integers, and time them.
 
     stet build -o tmp/farm-ledger
     tmp/farm-ledger examples/harvest.ledger
@@ -60,6 +61,12 @@ command line or a file that can't be read, and 3 if the output was lost.
 | `sale ITEM QUANTITY UNIT for AMOUNT` | The same, for the amount on the invoice. |
 | `bill …` | Money that went out, in any of those three ways. |
 | `split NAME AMOUNT` | An amount to share among the members. It doesn't change the net. |
+| `delivery MEMBER …` | The value of what a member brought in, in any of a sale's three ways. |
+| `advance MEMBER AMOUNT` | Money already paid to a member. One below 0 was paid back. |
+| `reserve PERCENT` | What the cooperative keeps, from 0 to 100. At most one, and 0 if left out. |
+
+The last three are for the payout, and change nothing in the report. MEMBER has to match a `member`
+line anywhere in the ledger, ignoring case and characters that don't show.
 
 A name, an item or a unit is one word. A number looks like `1200.5` or `-4.3275`, and has at most 36
 digits, before and after the point together.
@@ -69,24 +76,60 @@ line, or come right after a space, a tab or anything else that separates words. 
 `sale calves 1200# at 1.85`, with `#` for pounds, is refused. But `sale calves 1200 # at 1.85` can't
 be told from a sale of 1200.00 with a comment, and is read as one. Write `1200 lb at 1.85`.
 
-A return is written `-100 bu for -400` or `-100 bu at 4`. A sale or a bill whose quantity is below 0
-and whose amount is above 0, such as `-100 bu for 400` or `-100 bu at -4`, is refused. Any other mix
-of signs is taken as it's written, such as `-1.5 bu for 0` for shrink, and `-0` is 0.
+A return is written `-100 bu for -400` or `-100 bu at 4`. A sale, a bill or a delivery whose
+quantity is below 0 and whose amount is above 0, such as `-100 bu for 400` or `-100 bu at -4`, is
+refused. Any other mix of signs is taken as it's written, such as `-1.5 bu for 0` for shrink, and
+`-0` is 0.
 
 A line ends with LF or CR LF. A comment with another kind of line break in it, such as CR alone, is
 refused, since it could hide an entry. The last line needs no ending, so a file that was cut short
 can't always be told from a whole one: `sale corn 1200 bu at 4` may end up as `sale corn 1200`.
 
-Only a unit price is rounded, half to even. Totals keep every place, even beyond the scale. A split
-rounds each part toward zero, and gives the spare cents to the parts that lost most. If the amount
-has more places than the scale, so do its parts.
+In a report, only a unit price is rounded, half to even. Totals keep every place, even beyond the
+scale. A split rounds each part toward zero, and gives the spare cents to the parts that lost most.
+If the amount has more places than the scale, so do its parts.
+
+## Paying the members
+    tmp/farm-ledger --payout examples/year.ledger
+
+prints this in place of the report:
+
+    Payout         Amount
+    Net       10275.83375
+    Fraction      0.00375
+    Reserve    1284.48
+    Shared     8991.35
+
+    Member    Delivered     Part   Splits  Advances      Pay    Owes
+    Ana      3690.00     3015.42   507.69   2500.25  1022.86    0.00
+    Ben      6080.00     4968.50   423.07   2750.00  2641.57    0.00
+    Chidi    1232.80125  1007.43   169.24   1500.00     0.00  323.33
+    Total   11002.80125  8991.35  1100.00   6750.25  3664.43  323.33
+
+| Figure | Meaning |
+|-|-|
+| Fraction | What's left when the net is cut toward zero at the scale. The cooperative keeps it. |
+| Reserve | PERCENT of the cut net, rounded half to even at the scale. It's 0 for a loss. |
+| Shared | The cut net less the reserve. |
+| Delivered | A member's deliveries. If the ledger has no `delivery` line, it's their Shares. |
+| Part | Their part of Shared, in proportion to that column, dealt out as a split is. |
+| Splits | Their parts of the `split` lines, each as in the report. |
+| Advances | Their advances. |
+| Pay, Owes | Part plus Splits less Advances is Pay. If it's below 0, it's under Owes instead. |
+
+A payout is refused if:
+- the report would be, or there's no member;
+- an advance or a split isn't a whole number of the scale's last place (`5.250` is fine at scale 2);
+- a member's deliveries add up to less than 0, or there are deliveries and everyone's add up to 0;
+- a figure, a running total or the reserve's product needs more than 36 digits.
 
 ## Which form is faster
     tmp/farm-ledger --compare examples/harvest.ledger
 
 This works each ledger out in both forms, checks that they agree, prints the reports, and then times
 them for about a second a ledger, or a few for a very slow one. Give it your real ledgers, small and
-large. It keeps them all in memory until they're timed.
+large. It keeps them all in memory until they're timed. With `--payout` too, it does all that for
+the payouts.
 
     Both forms gave the same digits.
 
@@ -121,6 +164,11 @@ most eight characters after any sign, and it has fewer than 64 bytes before any 
 are read one by one, which takes about twenty times as long. A ledger that's refused, or comes
 near the limit of 36 digits, is all read that way. The report is the same either way.
 
+Deliveries and advances are always read one by one, and are kept until their ledger is worked out.
+`python3 bench/make_load.py FOLDER 20 100000` writes 20 years that also have 100,000 deliveries
+each. On a machine that does the first load in 0.09 s, the payout for one of them takes about 20 ms
+and 30 MB.
+
 The build is guided by src/main.counts. After changing the busiest code, take it again with
 `stet build --profile -- tmp/main FILE...`, on ledgers of several kinds, with and without `--compare`.
 
@@ -145,6 +193,20 @@ These hold in both forms. A result's digits include all of its places, even thos
   than 36 digits: one of them, an entry's cost, a running total, the shares' total, or an amount to
   be split once it has the scale's places.
 
+**A payout,** given the lines that were read from the ledger, and whose they are.
+- It neither makes nor loses money: the net plus the splits' amounts is exactly Fraction plus
+  Reserve plus all Advances and Pay, less all Owes.
+- Every Pay and Owes is a whole number of the scale's last place. Neither is below 0, and nobody has
+  both.
+- Net, Fraction, Reserve, Shared, Delivered or Shares, Part, Advances, Pay, Owes and the Totals are
+  as described above. The reserve is never below 0, or above a gain. Someone who delivered 0 has a
+  Part of 0.
+- The Splits column adds up to the splits' amounts. That each member's is the sum of their own parts
+  in the report is only tested.
+- There's no payout if there's no member, an advance or a split has a part of a last place, or the
+  deliveries are below 0 for anyone or are 0 for everyone. That a payout is refused only for the
+  reasons listed above is only tested.
+
 **Numbers.**
 - A number is read exactly, and is refused only if it's malformed or needs more than 36 digits.
 - Both ways of printing a number write exactly its value, with no needless 0 in front and no `-0`.
@@ -164,13 +226,15 @@ but the code that joins them is only tested.
 **Comments and returns.** These hold for a line that's read by itself, and for one that matches an
 earlier entry.
 - A line isn't accepted if its first `#` touches the word before it.
-- No entry has a quantity below 0 and an amount above 0. Once an entry's numbers have been read,
-  it's refused for no other mix of signs.
+- No sale, bill or delivery has a quantity below 0 and an amount above 0. Once its numbers have been
+  read, it's refused for no other mix of signs.
 
 **`--compare`.**
 - It prints before it times. If a file is refused or can't be read, it prints no report and times
   nothing.
 - The figures that are timed under a form's name are worked out in that form.
+- The timed work is asked for a payout exactly when there's `--payout`. That it then works one out
+  is only tested.
 - Of the two times in a row, the form that's called faster has the lower. Looking each time up by
   its form's name, and printing it and the winner in the right places, are only tested.
 
@@ -182,18 +246,21 @@ The proofs cover calls that don't panic. These would panic, and not give a wrong
   correct is checked on every call.
 - That no part of a split is too large to hold, and that a batch's sums fit, as they do for any
   ledger of under 10^19 entries.
-- That the two forms give the same report, on every `--compare`.
+- That a payout's Fraction, Shared and parts aren't too large to hold.
+- That the two forms give the same report or payout, on every `--compare`.
 
 ## What's only tested
-- Splitting a line into words, which other lines are refused, and which item's row an entry belongs
-  to.
+- Splitting a line into words, which other lines are refused, which item's row an entry belongs to,
+  and which member a delivery or an advance does.
 - That every comment is searched for line breaks, and that no member is listed twice.
 - That the quick reader hands every line to one stage or the other just once, gives each batch to
   the right item, and cuts and joins a file's chunks and parts in the right places. So that a whole
   file gives the same report either way is tested, and not proved.
-- Which figure goes in which cell of the report, the layout, the messages and the exit codes.
+- Which figure goes in which cell of a report or a payout, the layout, the messages and the exit
+  codes.
 - The timings' table and verdicts, on made-up times, so it doesn't matter which form is faster.
 
-The tests compare both forms with a model in big integers, and whole reports with a model that reads
-the ledger for itself. They compare the quick ways of reading and printing with plain ones on
-made-up and damaged ledgers, and the built program with Python on a ledger of a million entries.
+The tests compare both forms with a model in big integers, and whole reports and payouts with a
+model that reads the ledger for itself. They compare the quick ways of reading and printing with
+plain ones on made-up and damaged ledgers, and the built program with Python on a ledger of a
+million entries and on a year of 100,000 deliveries.
