@@ -46,7 +46,7 @@ None.
 - The quantities of deliveries are never added up, and a report doesn't work out their values. So
   only `--payout` refuses a delivery whose quantity times its price is too large.
 - In the reserve's product, the cut net has all the scale's places. A loss has no such product.
-- One `delivery` line, even of 0, makes the whole payout go by deliveries. Splits still go by shares.
+- One `delivery` line, even of 0, makes every Part go by deliveries. Splits still go by shares.
 - `--compare` times the files that it's given, and no made-up ones.
 - `--compare` calls a form faster only if it wins by over 5%, in more rounds than chance explains,
   and has the lower median, which is the time that's printed. If the forms ever disagreed, it would
