@@ -1,7 +1,10 @@
 # Notes
 
 ## Open questions
-None.
+- What should happen if Shared is above 0, and the minimum leaves every member out? Four equal
+  members who share 30.00 under `minimum 10` are an example. Nobody remains to take Shared, so Parts
+  of 0 would lose it, against rule 11, and Parts of 7.50 would break rule 13. For now the payout is
+  refused, by the `minimum` line. If the cooperative keeps that money, `reserve 100` says so.
 
 ## Rules that must always hold
 1. I get the same digits whichever form does the work.
@@ -9,7 +12,8 @@ None.
 3. Division rounds half to even at my ledger's scale: 0.125 becomes 0.12, and 0.135 becomes 0.14.
 4. A result that's too large is refused by both forms, and never wraps. One that fits isn't refused.
 5. The parts of a split add up exactly to the amount.
-6. Nobody's part is a whole last place away from their exact share.
+6. Nobody's part is a whole last place away from their exact share. Under a minimum, that's their
+   share of Shared among the members who remain, and 0 for someone who's left out.
 7. A line that can't be read stops the report. It's never skipped or rounded to fit.
 8. A `#` that touches the word before it never hides the rest of an entry.
 9. A quantity below 0 never adds money to the sales, the bills or a member's deliveries.
@@ -17,6 +21,9 @@ None.
 11. A payout neither makes nor loses money: Net plus the splits' amounts is exactly Fraction plus
     Reserve plus all Advances and Pay, less all Owes.
 12. Every Pay and Owes is a whole number of the scale's last place, so I can write the check.
+13. No Part in a payout is above 0 and below the minimum.
+14. Two members with the same figure in the Delivered or Shares column are both left out by the
+    minimum, or both remain.
 
 ## Other rules
 - A sum has the places of whichever side has more, and a product has those of both. They all count
@@ -47,6 +54,10 @@ None.
   only `--payout` refuses a delivery whose quantity times its price is too large.
 - In the reserve's product, the cut net has all the scale's places. A loss has no such product.
 - One `delivery` line, even of 0, makes every Part go by deliveries. Splits still go by shares.
+- A minimum is compared exactly, and never makes a figure too large. One that would need more than
+  36 digits at the scale is simply above everyone's proportion.
+- A minimum with a part of a last place gets a payout refused even if Shared is 0 or a loss. If an
+  advance or a split has one too, the earliest of those lines is named.
 - `--compare` times the files that it's given, and no made-up ones.
 - `--compare` calls a form faster only if it wins by over 5%, in more rounds than chance explains,
   and has the lower median, which is the time that's printed. If the forms ever disagreed, it would
