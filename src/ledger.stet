@@ -6,6 +6,7 @@ import ./batch { Batch }
 import ./breaks
 import ./exact { Figure, are_alike, return_adds_money }
 import ./form { Form, max_exponent }
+import ./minimum { Minimum }
 import ./outline
 import ./percent { Percent }
 import ./shares
@@ -69,6 +70,7 @@ pub data Split<F: Form> { line_number: Int, name: Text, amount: Amount<F> }
 pub data Ledger<F: Form> {
   scale: Places,
   reserve: Percent<F>,
+  minimum: Minimum<F>?,
   accounts: List<Account<F>>,
   members: List<Member<F>>,
   splits: List<Split<F>>,
@@ -95,6 +97,7 @@ pub type Reader<F: Form> {
   line_number: Int = 0,
   scale: Places? = none,
   reserve: Percent<F>? = none,
+  minimum: Minimum<F>? = none,
   accounts: List<Account<F>> = [],
   account_numbers: Map<Text, Int> = Map(),
   account_key: Text = "",  // scratch space
@@ -138,6 +141,7 @@ pub fn Reader.finish(take self) -> Ledger<F> {
   Ledger {
     scale: @scale else default_scale,
     reserve: @reserve else percent.zero(),
+    minimum: @minimum,
     accounts: @accounts,
     members: @members,
     splits: @splits,
@@ -176,6 +180,7 @@ pub fn Reader.take_back(edit self, account_number: Int) { @accounts[account_numb
 pub fn Reader.append(edit self, take later: Reader<F>) {
   if later.scale is some(places) { @read_scale("{places}") }
   if later.reserve is some(reserve) { @set_reserve(reserve) }
+  if later.minimum is some(least) { @set_minimum(least) }
   for member in take later.members { @add_member(member) }
   for _, payee in take later.payees {
     edit known = @payee(payee.name)
@@ -236,7 +241,11 @@ pub fn Reader.read_line(edit self, line: Str) -> Int? {
     ["advance", ..] => fail @problem("expected `advance MEMBER AMOUNT`")
     ["reserve", word] => @read_reserve(word)
     ["reserve", ..] => fail @problem("expected `reserve PERCENT`")
-    else => fail @problem("expected scale, member, sale, bill, split, delivery, advance or reserve")
+    ["minimum", word] => @read_minimum(word)
+    ["minimum", ..] => fail @problem("expected `minimum AMOUNT`")
+    else => fail @problem(
+      "expected scale, member, sale, bill, split, delivery, advance, reserve or minimum"
+    )
   }
 
   none
@@ -267,6 +276,18 @@ fn Reader.set_reserve(edit self, reserve: Percent<F>) {
   if @reserve is not none { fail @problem("the reserve is already set") }
 
   @reserve = reserve
+}
+
+fn Reader.read_minimum(edit self, word: Str) {
+  least =
+    minimum.of(@line_number, @number(word)) else fail @problem("the minimum must be 0 or more")
+  @set_minimum(least)
+}
+
+fn Reader.set_minimum(edit self, least: Minimum<F>) {
+  if @minimum is not none { fail @problem("the minimum is already set") }
+
+  @minimum = least
 }
 
 fn Reader.read_member(edit self, name: Str, word: Str) {

@@ -55,6 +55,21 @@ test "a reserve that breaks the rules is named" {
   expect problem_in("reserve 0\nreserve 0") == "2: the reserve is already set"
 }
 
+test "there's no minimum unless it's set, and it may be anything from 0 up" {
+  expect parse<Wide>("").minimum is none
+
+  word = each("0", "-0", "10", "10.005", "9".repeat(36))
+  expect parse<Wide>("\nminimum {word}").minimum is some(found)
+    and (found.line_number, found.amount) == (2, amount.parse<Wide>(word))
+}
+
+test "a minimum that breaks the rules is named" {
+  expect problem_in("\nminimum {each("-10", "-0.001")}") == "2: the minimum must be 0 or more"
+  expect problem_in("minimum $10") == "1: $10 isn't a number such as 1200.5 or -4.3275"
+  expect problem_in(each("minimum", "minimum Ana 10")) == "1: expected `minimum AMOUNT`"
+  expect problem_in("minimum 0\nminimum 0") == "2: the minimum is already set"
+}
+
 test "deliveries and advances go to their member in order, however the name is written" {
   ledger = parse<Wide>("""
     delivery ana 500
@@ -97,7 +112,7 @@ test "a file from Windows is read" {
 
 test "a line that can't be read is named" {
   expect problem_in("\n\nsold corn 5")
-    == "3: expected scale, member, sale, bill, split, delivery, advance or reserve"
+    == "3: expected scale, member, sale, bill, split, delivery, advance, reserve or minimum"
   expect problem_in("sale corn 1,200") == "1: 1,200 isn't a number such as 1200.5 or -4.3275"
   expect problem_in("bill feed {"1".repeat(37)}") == "1: {"1".repeat(37)} needs more than 36 digits"
   expect problem_in("sale corn 1 200").starts_with("1: expected `sale ITEM` and then")

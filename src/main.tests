@@ -116,7 +116,7 @@ test "the first problem in several long ledgers is the one that's named" with sc
       == stopped(1, "typo:4002: 843,57 isn't a number such as 1200.5 or -4.3275")
     expect run_command("marked {each("missing", "short")}") == stopped(
       1,
-      "marked:4002: expected scale, member, sale, bill, split, delivery, advance or reserve",
+      "marked:4002: expected scale, member, sale, bill, split, delivery, advance, reserve or minimum",
     )
     expect run_command("good latin1 typo") == run_command("latin1")
     expect run_command("good latin1 typo").exit_code == 2
@@ -360,6 +360,24 @@ test "a payout that's refused stops every payout, but no report" with scenarios 
 
       """
     check_not_paid("returns", returns, " Ben's deliveries add up to less than 0")
+  })
+}
+
+test "a second minimum, or one below 0, is refused with any options" with scenarios {
+  set_time_limit(120s)
+  with_tool(() => {
+    twice = "minimum 10\nmember Ana 1\nsale corn 900\nminimum 10\n"
+    check_refused("twice", twice, "4: the minimum is already set")
+    below = "member Ana 1\nminimum -10\nsale corn 900\n"
+    check_refused("below", below, "2: the minimum must be 0 or more")
+    check_refused(
+      "long",
+      "minimum 1\n{long_ledger("minimum 1")}",
+      "4003: the minimum is already set",
+    )
+    for name in ["twice", "below", "long"] {
+      expect run_command("--payout {name}") == run_command(name)
+    }
   })
 }
 

@@ -37,6 +37,7 @@ fn row_of(words: [Str]) -> Row {
 type Books {
   scale: Int? = none,
   reserve: Number? = none,
+  minimum: Number? = none,
   rows: List<Row> = [],
   members: List<(Text, Number)> = [],
   splits: List<(Text, Number)> = [],
@@ -72,6 +73,9 @@ fn Books.add_line(edit self, words: [Str]) {
       }
 
       @reserve = percent
+    }
+    ["minimum", word] if @minimum is none and number(word).units.sign() >= 0 => {
+      @minimum = number(word)
     }
     ["member", name, shares] if number(shares).units.sign() > 0 => {
       if @members.any(member => member.0.equals_no_case_ascii(name)) { fail Refused {} }

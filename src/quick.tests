@@ -141,6 +141,7 @@ fn outcome_in_parts(text: Str, parts: Int) -> Text {
     books = parse_in_parts<Wide>(text, parts, keeps_entries: parts == 2)
     "{accounts_of(books)} {books.scale} {books.members.map(it => listed(it))}"
       + " {books.splits.map(it => (it.name, it.amount.text(0)))} {books.reserve.amount.text(0)}"
+      + " {books.minimum?.amount.text(0) else "none"}"
   } catch _ {
     "refused"
   }
@@ -160,6 +161,12 @@ test "a scale, a reserve or a member can't be given again in a later part" {
   text = "{first}\n{"sale corn 1\n".repeat(9)}"
   expect outcome_in_parts(text, 2) != "refused"
   expect outcome_in_parts(text + again, 2) == "refused"
+}
+
+test "a minimum is kept whichever part it's in, and can't be given again in a later one" {
+  (sales, line) = ("sale corn 1\n".repeat(9), "minimum 10\n")
+  expect outcome_in_parts(each(line + sales, sales + line), 2).ends_with(" 10")
+  expect outcome_in_parts(line + sales + line, 2) == "refused"
 }
 
 test "a line isn't taken for a blank one, however far it's indented" {

@@ -51,6 +51,12 @@ test "deliveries, advances and a reserve change nothing in the report, however l
   expect printed<Wide>(each(text + more, lengthened(more + text))) == printed<Wide>(text)
 }
 
+test "a minimum changes nothing in the report, however large or fine" {
+  text = "member Ana 1\nmember Ben 99\nsale corn 100\nsplit bonus 5\n"
+  more = "minimum {each("10", "0.001", "9".repeat(36))}\n"
+  expect printed<Wide>(each(text + more, lengthened(more + text))) == printed<Wide>(text)
+}
+
 test "a long ledger names the line that has no member" {
   text = lengthened("member Ana 1\n{"sale corn 5\ndelivery Ana 5\n".repeat(9)}advance Anna 5")
   expect printed<Wide>(text) fails ledger.Problem { line_number: 21, .. }
@@ -155,7 +161,18 @@ test "entries share a row only if they're spelled the same" {
 // "at" and "for" also serve as names, and as words that aren't numbers.
 test "a line of any few words is read or refused as the model says" {
   set_time_limit(120s)
-  first = each("scale", "member", "split", "sale", "bill", "Sale", "reserve", "delivery", "advance")
+  first = each(
+    "scale",
+    "member",
+    "split",
+    "sale",
+    "bill",
+    "Sale",
+    "reserve",
+    "delivery",
+    "advance",
+    "minimum",
+  )
   var lines: List<Text> = [first]
   for _ in 0..=7 {
     for line in lines {
