@@ -7,6 +7,7 @@ import ./fairness { is_fair, is_near }
 import ./figures { Allocations, refused }
 import ./form { Form }
 import ./ledger { Ledger, Member, Problem }
+import ./minimum { Minimum }
 import ./shares { Parts }
 
 // There's a cell for each member, in the ledger's order.
@@ -78,7 +79,7 @@ pub fn of<F: Form>(books: Ledger<F>) -> Payout<F> {
     column(books.members.map(member => member.shares), "the shares")
   }
 
-  parts = column(parts_of(shared, basis), "the parts")
+  parts = column(parts_of(shared, basis, books.minimum), "the parts")
   splits = column(splits_of(books, allocations), "the splits")
   advances = column(books.members.map(member => advanced_to(member)), "the advances")
   prove every at, member in books.members { advances.cells[at].places <= books.scale } by {
@@ -101,8 +102,8 @@ pub fn of<F: Form>(books: Ledger<F>) -> Payout<F> {
   }
 }
 
-// Refuses the first advance or split that would leave someone's check with a part of a cent. Zeros
-// at the end of a number were dropped when it was read.
+// Refuses the first advance, split or minimum that has a part of a cent, which no check can have.
+// Zeros at the end of a number were dropped when it was read.
 fn check_payable<F: Form>(books: Ledger<F>) {
   claim succeeds == is_payable(books)
 
@@ -115,6 +116,10 @@ fn check_payable<F: Form>(books: Ledger<F>) {
     for advance in member.advances {
       if advance.amount.places > books.scale { lines.push(advance.line_number) }
     }
+  }
+
+  if books.minimum is some(least) and least.amount.places > books.scale {
+    lines.push(least.line_number)
   }
 
   line_number = lines.min() else return
@@ -164,7 +169,7 @@ fn advanced_to<F: Form>(member: Member<F>) -> Amount<F> {
 }
 
 // Shares are never 0, so a basis that adds up to 0 is one of deliveries.
-fn parts_of<F: Form>(shared: Amount<F>, basis: Column<F>) -> List<Amount<F>> {
+fn parts_of<F: Form>(shared: Amount<F>, basis: Column<F>, least: Minimum<F>?) -> List<Amount<F>> {
   claim fails == (worth(basis.cells) == 0)
   claim if succeeds {
     result.size == basis.cells.size and worth(result) == shared.number().value
@@ -177,11 +182,37 @@ fn parts_of<F: Form>(shared: Amount<F>, basis: Column<F>) -> List<Amount<F>> {
     fail Problem { line_number: none, message: "every member's deliveries add up to 0" }
   }
 
-  weights = shares.of(basis.cells) catch _ { panic("their total fits") }
-  parts = weights.split(shared, shared.places) catch _ { panic("an amount fits at its own places") }
-  amounts = amounts_of(parts)
+  amounts = match least {
+    some(rule) => split_among(shared, remaining(shared, basis, rule))
+    none => split_among(shared, basis.cells)
+  }
+
   proof nothing_for_nothing(amounts, shared, basis.cells)
   amounts
+}
+
+// The basis, with 0 for each member who's left out. If that's everyone, `shared` would be lost.
+fn remaining<F: Form>(shared: Amount<F>, basis: Column<F>, least: Minimum<F>) -> List<Amount<F>> {
+  cells = basis.cells.map(held => {
+    if least.leaves_out(held, basis.total, shared) {
+      amount.new(false, F.zero(), held.places)
+    } else {
+      held
+    }
+  })
+
+  if cells.all(held => held.is_zero()) {
+    message = "the minimum leaves every member out, so nobody would take what's shared"
+    fail Problem { line_number: least.line_number, message }
+  }
+
+  cells
+}
+
+fn split_among<F: Form>(shared: Amount<F>, basis: [Amount<F>]) -> List<Amount<F>> {
+  weights = shares.of(basis) catch _ { panic("their total fits, and isn't 0") }
+  parts = weights.split(shared, shared.places) catch _ { panic("an amount fits at its own places") }
+  amounts_of(parts)
 }
 
 fn amounts_of<F: Form>(parts: Parts<F>) -> List<Amount<F>> {

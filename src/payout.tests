@@ -64,6 +64,44 @@ test "deliveries that come to nothing don't fall back on shares" {
     == "0: every member's deliveries add up to 0"
 }
 
+test "someone who's left out keeps their splits and advances" {
+  expect listed("{pair}sale corn 20\nminimum 10\nsplit bonus 8\nadvance Ana 3")
+    == "20 0 0 20 | 1 0 2 3 0 1 | 3 20 6 0 26 0"
+}
+
+test "the minimum goes by what's shared, and not by the net" {
+  text = "{pair}sale corn 40.009\nminimum 10\n"
+  expect listed(text) == "40.009 0.009 0 40 | 1 10 0 0 10 0 | 3 30 0 0 30 0"
+  expect listed("{text}reserve 1") == "40.009 0.009 0.4 39.6 | 1 0 0 0 0 0 | 3 39.6 0 0 39.6 0"
+}
+
+test "a spare cent keeps nobody in, and goes to nobody who's left out" {
+  expect listed(
+    "member Ana 1\nmember Ben 1\nmember Chidi 2\nmember Dee 2\nsale corn 59.99\nminimum 10"
+  ) == "59.99 0 0 59.99 | 1 0 0 0 0 0 | 1 0 0 0 0 0 | 2 30 0 0 30 0 | 2 29.99 0 0 29.99 0"
+}
+
+test "a minimum that leaves everyone out is refused by its line" {
+  ledger_text =
+    each("{pair}minimum 10\nsale corn 13.33", "{pair}minimum {"9".repeat(36)}\nsale corn 5")
+  expect listed(ledger_text + each("", "\ndelivery Ana 5\ndelivery Ben 5"))
+    == "3: the minimum leaves every member out, so nobody would take what's shared"
+  expect listed("{pair}minimum 10\nsale corn 13.34")
+    == "13.34 0 0 13.34 | 1 0 0 0 0 0 | 3 13.34 0 0 13.34 0"
+}
+
+test "a minimum doesn't hide that the deliveries come to nothing" {
+  expect listed("{pair}minimum 10\nsale corn 5\ndelivery Ana 0")
+    == "0: every member's deliveries add up to 0"
+}
+
+test "a minimum with a part of a cent is named in its turn, even for a loss" {
+  lines =
+    each("minimum 0.125\nadvance Ana 0.125", "split bonus 0.125\nminimum 0.125", "minimum 0.125")
+  expect listed("{pair}{lines}\n{each("sale", "bill")} corn 5")
+    == "3: the amount has more places than the scale of 2, so it can't be paid out"
+}
+
 test "each figure that's too large is named" {
   huge = "9".repeat(36)
   half = "5{"0".repeat(35)}"

@@ -18,6 +18,7 @@ spec fn advance_values<F: Form>(member: Member<F>) -> [Figure] {
 
 spec fn is_payable<F: Form>(books: Ledger<F>) -> Bool {
   (every split in books.splits { split.amount.places <= books.scale })
+    and (if books.minimum is some(least) { least.amount.places <= books.scale })
     and every member in books.members {
       every advance in member.advances { advance.amount.places <= books.scale }
     }
