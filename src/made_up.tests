@@ -164,6 +164,34 @@ pub fn year(edit rng: Rng) -> Text {
   lines.join("\n")
 }
 
+// A gain among a few members, whose proportions are often equal, at the minimum or just beside it.
+pub fn year_with_minimum(edit rng: Rng) -> Text {
+  scale = rng.below(4)
+  least = 1 + rng.below(12)
+  has_deliveries = rng.below(2) == 0
+  var lines: List<Text> = [
+    "scale {scale}",
+    "minimum {least}{one_of(edit rng, ["", "", ".0", ".1"])}",
+  ]
+  var total = 0
+  for at in 0..=rng.below(8) {
+    held = 1 + rng.below(4)
+    total += held
+    written = "{held}{one_of(edit rng, ["", "", "", "", ".00", ".0001"])}"
+    lines.push("member m{at} {if has_deliveries { "1" } else { written }}")
+    if has_deliveries {
+      lines.push("delivery m{at} {one_of(edit rng, [written, "0.5 bu at {2 * held}"])}")
+    }
+  }
+
+  // Whoever holds `bar` comes to about the minimum.
+  bar = 1 + rng.below(4)
+  lines.push("sale corn {(least * total).ceil_div(bar)}")
+  lines.push("bill feed {one_of(edit rng, ["0", "0", "0.001", "0.01", "1"])}")
+  rng.shuffle(edit lines)
+  lines.join("\n")
+}
+
 // A whole number of the scale's last place, with a zero after that.
 fn payable(edit rng: Rng, max_digits: Int, scale: Int) -> Text {
   "{signed(edit rng, max_digits).cut('.').0}.{digits(edit rng, scale)}0"

@@ -160,12 +160,25 @@ fn not_below_zero(figure: Number) -> Number {
   if figure.units.sign() < 0 { zero() } else { figure }
 }
 
+// The column, with 0 for each member whose proportion of a gain is less than the minimum.
+fn without_small(column: [Number], shared: Number, least: Number) -> List<Number> {
+  needed = least.times(model.sum(column))
+  column.map(held => {
+    if shared.units.sign() > 0 and shared.times(held).minus(needed).units.sign() < 0 {
+      zero()
+    } else {
+      held
+    }
+  })
+}
+
 fn Books.payout_lines(self) -> List<Text> {
   scale = @scale else 2
   report_lines = @lines()
   if @members.is_empty() { fail Refused {} }
 
-  for (_, paid) in @advances + @splits {
+  least = @minimum else zero()
+  for paid in (@advances + @splits).map(line => line.1) + [least] {
     if not paid.minus(cut_at(paid, scale)).units.is_zero() { fail Refused {} }
   }
 
@@ -183,7 +196,10 @@ fn Books.payout_lines(self) -> List<Text> {
   basis = if @deliveries.is_empty() { shares } else { @totals_of(@deliveries) }
   if basis.any(it => it.units.sign() < 0) or basis.all(it => it.units.is_zero()) { fail Refused {} }
 
-  parts = model.split(cut.minus(reserve), basis, scale)
+  remaining = without_small(basis, cut.minus(reserve), least)
+  if remaining.all(it => it.units.is_zero()) { fail Refused {} }
+
+  parts = model.split(cut.minus(reserve), remaining, scale)
   dealt = @splits.map(split => model.split(split.1, shares, scale))
   splits = List.filled_by(shares.size, at => running_total(dealt.map(it => it[at])))
   advances = @totals_of(@advances)

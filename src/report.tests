@@ -220,6 +220,24 @@ test "a made-up ledger has the model's payout, or both refuse it" (seed: u64) {
   check_payout_with_model(made_up.ledger(edit rng, max_copies: 6, has_odd_names: false))
 }
 
+test "a made-up ledger with a minimum has the model's payout, or both refuse it" (seed: u64) {
+  var rng = random.new(seed)
+  for _ in 0..3 { check_payout_with_model(made_up.year_with_minimum(edit rng)) }
+  check_payout_with_model("minimum {made_up.number(edit rng, 2)}\n{made_up.year(edit rng)}")
+  check_payout_with_model("{made_up.year(edit rng)}\nminimum {rng.below(10.pow(rng.below(9)))}")
+}
+
+test "a made-up minimum often leaves some members out, and not all" {
+  var rng = random.new(1)
+  years = List.filled_by(100, _ => made_up.year_with_minimum(edit rng))
+  changed = years.filter(text => {
+    words_printed<Wide>(text, :payout) is some(found)
+      and found != words_printed<Wide>(text.replace("minimum", "#"), :payout)
+  })
+
+  expect changed.size > 30
+}
+
 test "most made-up years can be paid out" {
   var rng = random.new(1)
   years = List.filled_by(100, _ => made_up.year(edit rng))
@@ -243,6 +261,7 @@ test "a payout near the limit is accepted or refused as the model says" (seed: u
     }
 
     check_payout_with_model(text)
+    check_payout_with_model("{text}minimum {numbers[rng.below(numbers.size)]}")
   }
 }
 
@@ -268,4 +287,34 @@ test "a printed payout neither makes nor loses money, and its checks can be writ
   }
 
   expect left.units.is_zero()
+}
+
+// This too reads the printed figures back. Whoever has as much as someone who remains, remains too.
+test "no printed Part is under the minimum, and equal members fare alike" (seed: u64) {
+  var rng = random.new(seed)
+  text = made_up.year_with_minimum(edit rng)
+  line = text.lines().first_where(it => it.starts_with("minimum ")) else panic("it's set")
+  least = model.read(line.trim_prefix("minimum "))
+  rows = member_rows(text) else return
+  before = member_rows(text.replace(line, "")) else panic("only the minimum differs")
+  for at, row in rows {
+    expect row[..2] == before[at][..2]
+    part = model.read(row[2])
+    if part.units.is_zero() { continue }
+
+    expect not part.minus(least).units.negative
+    for other in rows {
+      if not model.read(other[1]).minus(model.read(row[1])).units.negative {
+        expect not model.read(other[2]).units.is_zero()
+      }
+    }
+  }
+}
+
+// The words of each member's row in the payout, unless it's refused.
+fn member_rows(text: Str) -> List<List<Text>>? {
+  printed_words = try words_printed<Wide>(text, :payout)
+  lines = printed_words.lines()
+  rows: List<List<Text>> = lines[6..lines.size - 1].map(line => line.words().map(word => "{word}"))
+  rows
 }
