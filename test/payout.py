@@ -1,6 +1,6 @@
 #!/usr/bin/env python3
 """Runs a year of 800 members and 100,000 deliveries through the built program, $PROGRAM, and checks
-every figure of its payout against Python's own arithmetic."""
+every figure of its payout against Python's own arithmetic, with and without a minimum."""
 import os
 import random
 import subprocess
@@ -62,26 +62,45 @@ def run(*arguments):
     return subprocess.check_output([os.environ["PROGRAM"], "--payout", *arguments]).decode()
 
 
-payout = run("year")
-rows = [
-    [words[0], *map(Fraction, words[1:])]
-    for words in map(str.split, payout.splitlines())
-    if words and words[0] not in ("Payout", "Member")
-]
-
 cut = Fraction(int(net * 100), 100)
 reserve = round(cut / 8, 2)  # This rounds half to even.
 shared = cut - reserve
-assert rows[:4] == [["Net", net], ["Fraction", net - cut], ["Reserve", reserve], ["Shared", shared]]
 
-parts = split(shared, delivered)
-due = [part + extra - paid for part, extra, paid in zip(parts, splits, advances)]
-pay, owes = [max(each, 0) for each in due], [max(-each, 0) for each in due]
-columns = [delivered, parts, splits, advances, pay, owes]
-assert rows[4:-1] == [list(row) for row in zip(names, *columns)]
-assert rows[-1] == ["Total", *map(sum, columns)]
+
+def checked_payout(file, weights):
+    payout = run(file)
+    rows = [
+        [words[0], *map(Fraction, words[1:])]
+        for words in map(str.split, payout.splitlines())
+        if words and words[0] not in ("Payout", "Member")
+    ]
+
+    top = [["Net", net], ["Fraction", net - cut], ["Reserve", reserve], ["Shared", shared]]
+    assert rows[:4] == top
+
+    parts = split(shared, weights)
+    due = [part + extra - paid for part, extra, paid in zip(parts, splits, advances)]
+    pay, owes = [max(each, 0) for each in due], [max(-each, 0) for each in due]
+    columns = [delivered, parts, splits, advances, pay, owes]
+    assert rows[4:-1] == [list(row) for row in zip(names, *columns)]
+    assert rows[-1] == ["Total", *map(sum, columns)]
+    return payout
+
+
+payout = checked_payout("year", delivered)
 
 # Several files are read in chunks, on several cores.
 assert run(*["year"] * 5) == "\n".join([f"== year ==\n\n{payout}"] * 5)
 
 assert run("--compare", "year").startswith(payout + "\nBoth forms gave the same digits.\n")
+
+# This minimum is about the average Part, and is in the last part of the file.
+minimum, all_delivered = int(shared / MEMBERS), sum(delivered)
+with open("bylaws", "w", encoding="utf-8") as ledger:
+    ledger.write("\n".join(lines + [f"minimum {minimum}"]))
+
+remaining = [0 if shared * each / all_delivered < minimum else each for each in delivered]
+assert 100 < remaining.count(0) < MEMBERS - 100
+fewer = checked_payout("bylaws", remaining)
+assert run("bylaws", "year") == f"== bylaws ==\n\n{fewer}\n== year ==\n\n{payout}"
+assert run("--compare", "bylaws").startswith(fewer + "\nBoth forms gave the same digits.\n")
