@@ -29,6 +29,8 @@ pub data Payout<F: Form> {
 }
 
 pub fn of<F: Form>(books: Ledger<F>) -> Payout<F> {
+  spec least = value_of(books.minimum)
+
   // It neither makes nor loses money.
   claim if succeeds {
     books.net().value + books.splits.sum(split => split.amount.number().value)
@@ -49,14 +51,35 @@ pub fn of<F: Form>(books: Ledger<F>) -> Payout<F> {
     gives_nothing_for_nothing(result.parts.cells, result.basis.cells)
   }
 
+  // No part is above 0 and below the minimum.
+  claim if succeeds {
+    every part in result.parts.cells { not 0 < part.number().value < least }
+  }
+
+  // Nobody is left out while someone who has the same figure, or a smaller one, remains.
+  claim if succeeds and least > 0 and result.shared.number().value > 0 {
+    favors_nobody(result.parts.cells, result.basis.cells)
+  }
+
   claim if succeeds { not books.members.is_empty() and is_payable(books) }
   claim if succeeds { result.has_totals_of(books) }
   claim if succeeds { result.has_basis_of(books) }
   claim if succeeds {
-    are_parts_of(result.parts.cells, result.shared, result.basis.cells)
+    are_parts_of(
+      result.parts.cells,
+      result.shared,
+      remaining_weights(result.basis.cells, result.shared, least),
+    )
+  }
+
+  claim if succeeds {
+    keeps_minimum(result.parts.cells, result.basis.cells, result.shared, least)
   }
 
   claim if succeeds { result.settles_with(books.members) }
+
+  // `--compare` relies on this to show which form did the work.
+  claim figures.of.calls.size == figures.of<F>.calls.size
 
   allocations = figures.of(books).allocations
     else fail Problem { line_number: none, message: "there are no members to pay" }
@@ -73,19 +96,10 @@ pub fn of<F: Form>(books: Ledger<F>) -> Payout<F> {
   shared = cut.minus(reserve) catch _ { panic("a reserve is no larger than the net") }
 
   is_by_deliveries = books.members.any(member => not member.deliveries.is_empty())
-  basis = if is_by_deliveries {
-    column(books.members.map(member => delivered_by(member)), "the deliveries")
-  } else {
-    column(books.members.map(member => member.shares), "the shares")
-  }
-
+  basis = basis_of(books.members, is_by_deliveries)
   parts = column(parts_of(shared, basis, books.minimum), "the parts")
   splits = column(splits_of(books, allocations), "the splits")
-  advances = column(books.members.map(member => advanced_to(member)), "the advances")
-  prove every at, member in books.members { advances.cells[at].places <= books.scale } by {
-    sum_is_whole(advance_values(member), books.scale)
-  }
-
+  advances = column(advances_of(books), "the advances")
   (pay, owes) = settle(books.members, parts, splits, advances)
   Payout {
     net,
@@ -127,6 +141,25 @@ fn check_payable<F: Form>(books: Ledger<F>) {
   fail Problem { line_number, message }
 }
 
+fn basis_of<F: Form>(members: [Member<F>], is_by_deliveries: Bool) -> Column<F> {
+  claim if succeeds {
+    result.cells.size == members.size and every at, member in members {
+      if is_by_deliveries {
+        result.cells[at].number() == exact.sum(delivery_values(member))
+          and not result.cells[at].is_negative
+      } else {
+        result.cells[at] == member.shares
+      }
+    }
+  }
+
+  if is_by_deliveries {
+    column(members.map(member => delivered_by(member)), "the deliveries")
+  } else {
+    column(members.map(member => member.shares), "the shares")
+  }
+}
+
 fn delivered_by<F: Form>(member: Member<F>) -> Amount<F> {
   spec values = delivery_values(member)
   claim succeeds == (fits_in_order(values) and exact.sum(values).value >= 0)
@@ -150,6 +183,24 @@ fn delivered_by<F: Form>(member: Member<F>) -> Amount<F> {
   total
 }
 
+fn advances_of<F: Form>(books: Ledger<F>) -> List<Amount<F>> {
+  proved require is_payable(books)
+  claim if succeeds {
+    result.size == books.members.size and every at, member in books.members {
+      result[at].number() == exact.sum(advance_values(member))
+    }
+  }
+
+  claim if succeeds { are_whole(result, books.scale) }
+
+  totals = books.members.map(member => advanced_to(member))
+  prove every at, member in books.members { totals[at].places <= books.scale } by {
+    sum_is_whole(advance_values(member), books.scale)
+  }
+
+  totals
+}
+
 fn advanced_to<F: Form>(member: Member<F>) -> Amount<F> {
   spec values = advance_values(member)
   claim succeeds == fits_in_order(values)
@@ -170,12 +221,26 @@ fn advanced_to<F: Form>(member: Member<F>) -> Amount<F> {
 
 // Shares are never 0, so a basis that adds up to 0 is one of deliveries.
 fn parts_of<F: Form>(shared: Amount<F>, basis: Column<F>, least: Minimum<F>?) -> List<Amount<F>> {
-  claim fails == (worth(basis.cells) == 0)
+  spec bar = value_of(least)
+  proved require every held in basis.cells { not held.is_negative }
+  proved require if least is some(rule) { rule.amount.places <= shared.places }
+  claim fails
+    == (worth(basis.cells) == 0
+      or every held in basis.cells { is_left_out(held, basis.cells, shared, bar) })
   claim if succeeds {
     result.size == basis.cells.size and worth(result) == shared.number().value
   }
 
-  claim if succeeds { are_parts_of(result, shared, basis.cells) }
+  claim if succeeds {
+    are_parts_of(result, shared, remaining_weights(basis.cells, shared, bar))
+  }
+
+  claim if succeeds { keeps_minimum(result, basis.cells, shared, bar) }
+  claim if succeeds {
+    every part in result { not 0 < part.number().value < bar }
+  }
+
+  claim if succeeds and bar > 0 and shared.number().value > 0 { favors_nobody(result, basis.cells) }
   claim if succeeds { gives_nothing_for_nothing(result, basis.cells) }
 
   if basis.total.is_zero() {
@@ -184,15 +249,30 @@ fn parts_of<F: Form>(shared: Amount<F>, basis: Column<F>, least: Minimum<F>?) ->
 
   amounts = match least {
     some(rule) => split_among(shared, remaining(shared, basis, rule))
-    none => split_among(shared, basis.cells)
+    none => {
+      proof everyone_remains(basis.cells, shared)
+      split_among(shared, basis.cells)
+    }
   }
 
-  proof nothing_for_nothing(amounts, shared, basis.cells)
+  proof nothing_for_nothing(amounts, shared, basis.cells, bar)
+  if least is some(rule) {
+    proof parts_keep_minimum(amounts, shared, basis.cells, rule.amount)
+  }
+
+  proof minimum_is_fair(amounts, basis.cells, shared, bar)
   amounts
 }
 
 // The basis, with 0 for each member who's left out. If that's everyone, `shared` would be lost.
 fn remaining<F: Form>(shared: Amount<F>, basis: Column<F>, least: Minimum<F>) -> List<Amount<F>> {
+  spec bar = least.amount.number().value
+  proved require worth(basis.cells) > 0, every held in basis.cells { not held.is_negative }
+  claim fails == every held in basis.cells { is_left_out(held, basis.cells, shared, bar) }
+  claim if succeeds {
+    shares.weights_of(result) == remaining_weights(basis.cells, shared, bar)
+  }
+
   cells = basis.cells.map(held => {
     if least.leaves_out(held, basis.total, shared) {
       amount.new(false, F.zero(), held.places)
@@ -201,6 +281,13 @@ fn remaining<F: Form>(shared: Amount<F>, basis: Column<F>, least: Minimum<F>) ->
     }
   })
 
+  prove cells.size == basis.cells.size and every at, held in basis.cells {
+    cells[at].places == held.places
+      and cells[at].signed_units()
+        == if is_left_out(held, basis.cells, shared, bar) { 0 } else { held.signed_units() }
+  }
+
+  proof weights_that_remain(cells, basis.cells, shared, bar)
   if cells.all(held => held.is_zero()) {
     message = "the minimum leaves every member out, so nobody would take what's shared"
     fail Problem { line_number: least.line_number, message }
@@ -210,6 +297,9 @@ fn remaining<F: Form>(shared: Amount<F>, basis: Column<F>, least: Minimum<F>) ->
 }
 
 fn split_among<F: Form>(shared: Amount<F>, basis: [Amount<F>]) -> List<Amount<F>> {
+  claim result.size == basis.size and worth(result) == shared.number().value
+  claim are_parts_of(result, shared, shares.weights_of(basis))
+
   weights = shares.of(basis) catch _ { panic("their total fits, and isn't 0") }
   parts = weights.split(shared, shared.places) catch _ { panic("an amount fits at its own places") }
   amounts_of(parts)
@@ -328,7 +418,7 @@ fn settle<F: Form>(
 }
 
 fn column<F: Form>(take cells: List<Amount<F>>, what: Str) -> Column<F> {
-  claim if succeeds { result.cells == old cells }
+  claim if succeeds { identical(result.cells, old cells) }
 
   var total = amount.zero<F>()
   for at, cell in cells {

@@ -31,7 +31,137 @@ proof fn sum_is_whole(values: [Figure], scale: Places) {
   if values.size > 0 { sum_is_whole(values[..values.size - 1], scale) }
 }
 
-proof fn nothing_for_nothing<F: Form>(parts: [Amount<F>], shared: Amount<F>, basis: [Amount<F>]) {
-  require are_parts_of(parts, shared, basis)
+proof fn nothing_for_nothing<F: Form>(
+  parts: [Amount<F>],
+  shared: Amount<F>,
+  basis: [Amount<F>],
+  least: Int,
+) {
+  require are_parts_of(parts, shared, remaining_weights(basis, shared, least))
   claim gives_nothing_for_nothing(parts, basis)
+}
+
+proof fn same_places<F: Form>(first: [Amount<F>], second: [Amount<F>]) {
+  require first.size == second.size,
+    every at in 0..first.size { first[at].places == second[at].places }
+  decreases first.size
+  claim amount.most_places(first) == amount.most_places(second)
+
+  if first.size > 0 {
+    same_places(first[..first.size - 1], second[..second.size - 1])
+  }
+}
+
+// With no minimum, the parts go by the whole basis.
+proof fn everyone_remains<F: Form>(basis: [Amount<F>], shared: Amount<F>) {
+  require every held in basis { not held.is_negative }
+  claim every held in basis { not is_left_out(held, basis, shared, 0) }
+  claim remaining_weights(basis, shared, 0) == shares.weights_of(basis)
+}
+
+// What follows from putting 0 in the place of each member who's left out.
+proof fn weights_that_remain<F: Form>(
+  cells: [Amount<F>],
+  basis: [Amount<F>],
+  shared: Amount<F>,
+  least: Int,
+) {
+  require worth(basis) > 0, least >= 0, every held in basis { not held.is_negative }
+  require cells.size == basis.size and every at, held in basis {
+    cells[at].places == held.places
+      and cells[at].signed_units()
+        == if is_left_out(held, basis, shared, least) { 0 } else { held.signed_units() }
+  }
+
+  claim shares.weights_of(cells) == remaining_weights(basis, shared, least)
+  claim (every held in cells { held.is_zero() })
+    == every held in basis { is_left_out(held, basis, shared, least) }
+
+  same_places(cells, basis)
+  spec most = basis.find_where(held => held.number().value > 0) else 0
+  prove basis[most].number().value > 0
+  prove every held in basis {
+    if held.is_zero() and is_left_out(basis[most], basis, shared, least) {
+      is_left_out(held, basis, shared, least)
+    }
+  }
+}
+
+// Leaving members out only adds to the others' proportions. Those were at least the minimum, which
+// is a whole number of last places, so rounding can't take them under it.
+proof fn parts_keep_minimum<F: Form>(
+  parts: [Amount<F>],
+  shared: Amount<F>,
+  basis: [Amount<F>],
+  least: Amount<F>,
+) {
+  spec bar = least.number().value
+  spec weights = remaining_weights(basis, shared, bar)
+  spec places = amount.most_places(basis)
+  spec unit = exact.last_place(places)
+
+  require every held in basis { not held.is_negative }
+  require not least.is_negative, least.places <= shared.places
+  require are_parts_of(parts, shared, weights)
+
+  claim keeps_minimum(parts, basis, shared, bar)
+
+  prove every held in basis { held.units_at(places) * unit == held.number().value } by {
+    exact.rescaled(held.signed_units(), held.places, places)
+  }
+
+  prove every at, held in basis { 0 <= weights[at] * unit <= held.number().value }
+  prove every n in 0..=basis.size { weights[..n].sum() * unit <= worth(basis[..n]) }
+  exact.rescaled(least.signed_units(), least.places, shared.places)
+  prove every at, held in basis {
+    if shared.number().value > 0 and not is_left_out(held, basis, shared, bar) {
+      parts[at].number().value >= bar
+    }
+  } by {
+    rounds_to_no_less(
+      parts[at].units.value(),
+      weights[at],
+      weights.sum(),
+      shared.units.value(),
+      least.units_at(shared.places),
+      worth(basis),
+      unit,
+      exact.last_place(shared.places),
+    )
+  }
+}
+
+// The same for one part, in whole numbers. `unit` is the weights' last place, and `cent` the
+// parts'.
+proof fn rounds_to_no_less(
+  part: Int,
+  weight: Int,
+  total: Int,
+  shared: Int,
+  least: Int,
+  whole: Int,
+  unit: Int,
+  cent: Int,
+) {
+  claim if unit > 0
+      and cent > 0
+      and least >= 0
+      and total * unit <= whole
+      and -total < part * total - shared * weight < total
+      and (shared * cent) * (weight * unit) >= (least * cent) * whole {
+    part * cent >= least * cent
+  }
+}
+
+proof fn minimum_is_fair<F: Form>(
+  parts: [Amount<F>],
+  basis: [Amount<F>],
+  shared: Amount<F>,
+  least: Int,
+) {
+  require keeps_minimum(parts, basis, shared, least)
+  require every part in parts { part.is_zero() or part.is_negative == shared.is_negative }
+  require worth(parts) == shared.number().value
+  claim every part in parts { not 0 < part.number().value < least }
+  claim if least > 0 and shared.number().value > 0 { favors_nobody(parts, basis) }
 }

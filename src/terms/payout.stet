@@ -24,11 +24,49 @@ spec fn is_payable<F: Form>(books: Ledger<F>) -> Bool {
     }
 }
 
-// Whether the parts are `shared`, split in proportion to the basis as any amount is split by
+// The minimum's value, which is 0 if there's no such line.
+spec fn value_of<F: Form>(least: Minimum<F>?) -> Int { least?.amount.number().value else 0 }
+
+spec fn is_left_out<F: Form>(
+  held: Amount<F>,
+  basis: [Amount<F>],
+  shared: Amount<F>,
+  least: Int,
+) -> Bool {
+  minimum.is_under(held.number().value, worth(basis), shared.number().value, least)
+}
+
+// The basis as whole numbers in the same proportion, but with 0 for each member who's left out.
+spec fn remaining_weights<F: Form>(basis: [Amount<F>], shared: Amount<F>, least: Int) -> [Int] {
+  opaque
+
+  places = amount.most_places(basis)
+  basis.map(held => if is_left_out(held, basis, shared, least) { 0 } else { held.units_at(places) })
+}
+
+// Whether those who are left out have a part of 0, and everyone else has at least the minimum of a
+// gain.
+spec fn keeps_minimum<F: Form>(
+  parts: [Amount<F>],
+  basis: [Amount<F>],
+  shared: Amount<F>,
+  least: Int,
+) -> Bool {
+  opaque
+
+  parts.size == basis.size and every at, held in basis {
+    if is_left_out(held, basis, shared, least) {
+      parts[at].is_zero()
+    } else {
+      shared.number().value <= 0 or parts[at].number().value >= least
+    }
+  }
+}
+
+// Whether the parts are `shared`, split in proportion to the weights as any amount is split by
 // shares.
-spec fn are_parts_of<F: Form>(parts: [Amount<F>], shared: Amount<F>, basis: [Amount<F>]) -> Bool {
+spec fn are_parts_of<F: Form>(parts: [Amount<F>], shared: Amount<F>, weights: [Int]) -> Bool {
   units = parts.map(part => part.units.value())
-  weights = shares.weights_of(basis)
   is_near(units, shared.units.value(), weights, weights.sum())
     and is_fair(units, shared.units.value(), weights, weights.sum())
     and every part in parts {
@@ -38,6 +76,19 @@ spec fn are_parts_of<F: Form>(parts: [Amount<F>], shared: Amount<F>, basis: [Amo
 
 spec fn gives_nothing_for_nothing<F: Form>(parts: [Amount<F>], basis: [Amount<F>]) -> Bool {
   parts.size == basis.size and every at, held in basis { not held.is_zero() or parts[at].is_zero() }
+}
+
+// Whether everyone has a part who has as much in the basis as someone who does.
+spec fn favors_nobody<F: Form>(parts: [Amount<F>], basis: [Amount<F>]) -> Bool {
+  opaque
+
+  parts.size == basis.size and every i in 0..basis.size {
+    every j in 0..basis.size {
+      if basis[i].number().value <= basis[j].number().value and not parts[i].is_zero() {
+        not parts[j].is_zero()
+      }
+    }
+  }
 }
 
 // Whether what's due is paid if it's above 0, and is owed if it's below, with no more places.
