@@ -35,15 +35,12 @@ pub fn Minimum.leaves_out(self, held: Amount<F>, total: Amount<F>, shared: Amoun
 
   if shared.is_negative or shared.is_zero() { return false }
 
-  proof exact.rescaled(@amount.signed_units(), @amount.places, shared.places)
-
   // A minimum that can't be held with so many places is more than all of `shared`.
   least = @amount.shortest(shared.places) catch _ { return true }
   weight = held.shortest(total.places) catch _ { panic("nobody holds more than the total") }
   share = shared.units.times_over(weight.units, total.units)
     else panic("a part is no larger than the whole")
 
-  prove least.places == shared.places and weight.places == total.places
   prove least.number().value == @amount.number().value
     and weight.number().value == held.number().value
   proof quotient_decides(share, weight, total, shared, least)

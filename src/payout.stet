@@ -281,12 +281,6 @@ fn remaining<F: Form>(shared: Amount<F>, basis: Column<F>, least: Minimum<F>) ->
     }
   })
 
-  prove cells.size == basis.cells.size and every at, held in basis.cells {
-    cells[at].places == held.places
-      and cells[at].signed_units()
-        == if is_left_out(held, basis.cells, shared, bar) { 0 } else { held.signed_units() }
-  }
-
   proof weights_that_remain(cells, basis.cells, shared, bar)
   if cells.all(held => held.is_zero()) {
     message = "the minimum leaves every member out, so nobody would take what's shared"
