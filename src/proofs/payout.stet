@@ -99,6 +99,7 @@ proof fn parts_keep_minimum<F: Form>(
   spec weights = remaining_weights(basis, shared, bar)
   spec places = amount.most_places(basis)
   spec unit = exact.last_place(places)
+  spec least_units = least.units_at(shared.places)
 
   require every held in basis { not held.is_negative }
   require not least.is_negative, least.places <= shared.places
@@ -115,26 +116,30 @@ proof fn parts_keep_minimum<F: Form>(
   exact.rescaled(least.signed_units(), least.places, shared.places)
   prove every at, held in basis {
     if shared.number().value > 0 and not is_left_out(held, basis, shared, bar) {
-      parts[at].number().value >= bar
+      shared.units.value() * weights[at] >= least_units * weights.sum()
     }
   } by {
-    rounds_to_no_less(
-      parts[at].units.value(),
+    share_only_grows(
       weights[at],
       weights.sum(),
       shared.units.value(),
-      least.units_at(shared.places),
+      least_units,
       worth(basis),
       unit,
       exact.last_place(shared.places),
     )
   }
+
+  prove every at, held in basis {
+    if shared.number().value > 0 and not is_left_out(held, basis, shared, bar) {
+      parts[at].units.value() >= least_units
+    }
+  }
 }
 
-// The same for one part, in whole numbers. `unit` is the weights' last place, and `cent` the
-// parts'.
-proof fn rounds_to_no_less(
-  part: Int,
+// The same for one share, in whole numbers. `unit` and `cent` are the last places of the weights
+// and of the parts.
+proof fn share_only_grows(
   weight: Int,
   total: Int,
   shared: Int,
@@ -147,9 +152,9 @@ proof fn rounds_to_no_less(
       and cent > 0
       and least >= 0
       and total * unit <= whole
-      and -total < part * total - shared * weight < total
-      and (shared * cent) * (weight * unit) >= (least * cent) * whole {
-    part * cent >= least * cent
+      and not minimum.is_under(weight * unit, whole, shared * cent, least * cent)
+      and shared > 0 {
+    shared * weight >= least * total
   }
 }
 
