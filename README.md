@@ -64,8 +64,9 @@ command line or a file that can't be read, and 3 if the output was lost.
 | `delivery MEMBER …` | The value of what a member brought in, in any of a sale's three ways. |
 | `advance MEMBER AMOUNT` | Money already paid to a member. One below 0 was paid back. |
 | `reserve PERCENT` | What the cooperative keeps, from 0 to 100. At most one, and 0 if left out. |
+| `minimum AMOUNT` | The smallest Part that's allotted, 0 or more. At most one, and 0 if left out. |
 
-The last three are for the payout, and change nothing in the report. MEMBER has to match a `member`
+The last four are for the payout, and change nothing in the report. MEMBER has to match a `member`
 line anywhere in the ledger, ignoring case and characters that don't show.
 
 A name, an item or a unit is one word. A number looks like `1200.5` or `-4.3275`, and has at most 36
@@ -117,10 +118,18 @@ prints this in place of the report:
 | Advances | Their advances. |
 | Pay, Owes | Part plus Splits less Advances is Pay. If it's below 0, it's under Owes instead. |
 
+With a `minimum`, a member whose proportion of Shared comes to less than it, before any rounding, is
+left out and has a Part of 0. So 9.996 is under a minimum of 10, and exactly 10 isn't. That's
+decided once, for everyone at the same time, and those who remain then take all of Shared in
+proportion to their Delivered or Shares. Someone who's left out keeps their row, their Splits and
+their Advances, so a check can still be small. If Shared is 0 or a loss, nobody is left out.
+
 A payout is refused if:
 - the report would be, or there's no member;
-- an advance or a split isn't a whole number of the scale's last place (`5.250` is fine at scale 2);
+- an advance, a split or the minimum isn't a whole number of the scale's last place (`5.250` is fine
+  at scale 2);
 - a member's deliveries add up to less than 0, or there are deliveries and everyone's add up to 0;
+- the minimum leaves every member out, so that nobody would take Shared;
 - a figure, a running total or the reserve's product needs more than 36 digits.
 
 ## Which form is faster
@@ -201,11 +210,14 @@ These hold in both forms. A result's digits include all of its places, even thos
 - Net, Fraction, Reserve, Shared, Delivered or Shares, Part, Advances, Pay, Owes and the Totals are
   as described above. The reserve is never below 0, or above a gain. Someone who delivered 0 has a
   Part of 0.
+- The minimum leaves out just those whose exact proportion of a gain is under it. They have a Part
+  of 0, and the others' Parts are Shared, split among them alone. No Part is above 0 and below the
+  minimum. Nobody is left out while a member with the same figure, or a smaller one, remains.
 - The Splits column adds up to the splits' amounts. That each member's is the sum of their own parts
   in the report is only tested.
-- There's no payout if there's no member, an advance or a split has a part of a last place, or the
-  deliveries are below 0 for anyone or are 0 for everyone. That a payout is refused only for the
-  reasons listed above is only tested.
+- There's no payout if there's no member, an advance, a split or the minimum has a part of a last
+  place, the deliveries are below 0 for anyone or are 0 for everyone, or everyone is left out. That
+  a payout is refused only for the reasons listed above is only tested.
 
 **Numbers.**
 - A number is read exactly, and is refused only if it's malformed or needs more than 36 digits.
@@ -238,7 +250,8 @@ earlier entry.
 - Of the two times in a row, the form that's called faster has the lower. Looking each time up by
   its form's name, and printing it and the winner in the right places, are only tested.
 
-Claims are stated in the terms of src/exact.stet, src/fairness.stet, src/numeral.stet and src/terms/.
+Claims are stated in the terms of src/exact.stet, src/fairness.stet, src/numeral.stet,
+src/minimum.stet and src/terms/.
 
 ## What's checked as it runs
 The proofs cover calls that don't panic. These would panic, and not give a wrong figure:
@@ -246,7 +259,8 @@ The proofs cover calls that don't panic. These would panic, and not give a wrong
   correct is checked on every call.
 - That no part of a split is too large to hold, and that a batch's sums fit, as they do for any
   ledger of under 10^19 entries.
-- That a payout's Fraction, Shared and parts aren't too large to hold.
+- That a payout's Fraction, Shared and parts aren't too large to hold, and nor is a proportion that's
+  compared with the minimum.
 - That the two forms give the same report or payout, on every `--compare`.
 
 ## What's only tested
@@ -263,4 +277,4 @@ The proofs cover calls that don't panic. These would panic, and not give a wrong
 The tests compare both forms with a model in big integers, and whole reports and payouts with a
 model that reads the ledger for itself. They compare the quick ways of reading and printing with
 plain ones on made-up and damaged ledgers, and the built program with Python on a ledger of a
-million entries and on a year of 100,000 deliveries.
+million entries and on a year of 100,000 deliveries, with and without a minimum.
