@@ -259,8 +259,8 @@ The proofs cover calls that don't panic. These would panic, and not give a wrong
   correct is checked on every call.
 - That no part of a split is too large to hold, and that a batch's sums fit, as they do for any
   ledger of under 10^19 entries.
-- That a payout's Fraction, Shared and parts aren't too large to hold, and nor is a proportion that's
-  compared with the minimum.
+- That a payout's Fraction, Shared and parts aren't too large to hold, and nor is a proportion
+  that's compared with the minimum.
 - That the two forms give the same report or payout, on every `--compare`.
 
 ## What's only tested
