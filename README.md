@@ -184,6 +184,10 @@ The build is guided by src/main.counts. After changing the busiest code, take it
 ## What's proved
 These hold in both forms. A result's digits include all of its places, even those that are zeros.
 
+The proofs of a ledger's figures and its payout start from what was read, and end before it's laid
+out. That each line is taken for what it says, and each figure is printed in its own cell, is only
+tested. So "no Part is under the minimum" is proved, but picking up the `minimum` line is tested.
+
 **Arithmetic.** Each operation has only one right answer, so the forms give the same digits.
 - A sum, a difference or a product is exact. It's refused exactly when it needs more than 36 digits.
 - A quotient is rounded half to even at the scale. It's refused exactly when it needs more than 36
@@ -191,10 +195,10 @@ These hold in both forms. A result's digits include all of its places, even thos
 
 **Splits.**
 - The parts add up exactly to the amount, and each is less than one last place from the exact share.
-- The spare cents go to the parts that lost most, and a tie goes to the earlier member. Only one
-  split does that, so it's the same in both forms, for shares of any size.
+- The spare cents go to the parts that lost most, and a tie goes to the earlier member. That leaves
+  only one right answer, so the parts are the same in both forms, for shares of any size.
 
-**A ledger's figures,** given the entries, members and splits that were read from it.
+**A ledger's figures.**
 - An item's quantity and total are the exact sums of its entries, and its unit price is their
   quotient. Sales and bills each add up their own items, and the net is their difference.
 - The net and each split's amount are what's split, by the members' shares.
@@ -202,17 +206,19 @@ These hold in both forms. A result's digits include all of its places, even thos
   than 36 digits: one of them, an entry's cost, a running total, the shares' total, or an amount to
   be split once it has the scale's places.
 
-**A payout,** given the lines that were read from the ledger, and whose they are.
+**A payout.**
 - It neither makes nor loses money: the net plus the splits' amounts is exactly Fraction plus
   Reserve plus all Advances and Pay, less all Owes.
 - Every Pay and Owes is a whole number of the scale's last place. Neither is below 0, and nobody has
   both.
 - Net, Fraction, Reserve, Shared, Delivered or Shares, Part, Advances, Pay, Owes and the Totals are
-  as described above. The reserve is never below 0, or above a gain. Someone who delivered 0 has a
-  Part of 0.
-- The minimum leaves out just those whose exact proportion of a gain is under it. They have a Part
-  of 0, and the others' Parts are Shared, split among them alone. No Part is above 0 and below the
-  minimum. Nobody is left out while a member with the same figure, or a smaller one, remains.
+  as described above. The reserve is never below 0, and never more than a net that's above 0.
+  Someone who delivered 0 has a Part of 0.
+- If Shared is above 0, the minimum leaves out just those whose exact proportion of it is under the
+  minimum. Otherwise it leaves nobody out. Those left out have a Part of 0, and the others split all
+  of Shared.
+- No Part is above 0 and below the minimum. Nobody is left out while a member with the same
+  Delivered or Shares, or less, remains.
 - The Splits column adds up to the splits' amounts. That each member's is the sum of their own parts
   in the report is only tested.
 - There's no payout if there's no member, an advance, a split or the minimum has a part of a last
@@ -233,7 +239,7 @@ but the code that joins them is only tested.
 - As long as every entry reaches its own item just once, batches change no total, and let nothing
   through that would be too large in the file's order.
 
-**Line breaks.** The search for a line break other than LF or CR LF misses none.
+**Line breaks.** Searching a comment for a line break other than LF or CR LF misses none.
 
 **Comments and returns.** These hold for a line that's read by itself, and for one that matches an
 earlier entry.
@@ -242,13 +248,13 @@ earlier entry.
   read, it's refused for no other mix of signs.
 
 **`--compare`.**
-- It prints before it times. If a file is refused or can't be read, it prints no report and times
-  nothing.
+- It prints before it times. If it stops at a file that's refused or can't be read, it has printed
+  no report and timed nothing. That every such file stops it is only tested.
 - The figures that are timed under a form's name are worked out in that form.
-- The timed work is asked for a payout exactly when there's `--payout`. That it then works one out
-  is only tested.
-- Of the two times in a row, the form that's called faster has the lower. Looking each time up by
-  its form's name, and printing it and the winner in the right places, are only tested.
+- `--payout`, or its absence, is passed on to the work that's timed. That this work then makes a
+  payout, and not a report, is only tested.
+- A form is called faster only if its time is the lower of the two. Looking each time up by its
+  form's name, and printing it and the winner in the right places, are only tested.
 
 Claims are stated in the terms of src/exact.stet, src/fairness.stet, src/numeral.stet,
 src/minimum.stet and src/terms/.
@@ -264,8 +270,10 @@ The proofs cover calls that don't panic. These would panic, and not give a wrong
 - That the two forms give the same report or payout, on every `--compare`.
 
 ## What's only tested
-- Splitting a line into words, which other lines are refused, which item's row an entry belongs to,
-  and which member a delivery or an advance does.
+- Splitting a line into words, and taking it for what it says: a sale or a bill, `at` or `for`, the
+  scale, the reserve or the minimum.
+- Which lines are refused, beyond the rules above, which item's row an entry belongs to, and which
+  member a delivery or an advance does.
 - That every comment is searched for line breaks, and that no member is listed twice.
 - That the quick reader hands every line to one stage or the other just once, gives each batch to
   the right item, and cuts and joins a file's chunks and parts in the right places. So that a whole
