@@ -1,10 +1,7 @@
 # Notes
 
 ## Open questions
-- What should happen if Shared is above 0, and the minimum leaves every member out? Four equal
-  members who share 30.00 under `minimum 10` are an example. Nobody remains to take Shared, so Parts
-  of 0 would lose it, against rule 11, and Parts of 7.50 would break rule 13. For now the payout is
-  refused, by the `minimum` line. If the cooperative keeps that money, `reserve 100` says so.
+None.
 
 ## Rules that must always hold
 1. I get the same digits whichever form does the work.

@@ -129,7 +129,8 @@ A payout is refused if:
 - an advance, a split or the minimum isn't a whole number of the scale's last place (`5.250` is fine
   at scale 2);
 - a member's deliveries add up to less than 0, or there are deliveries and everyone's add up to 0;
-- the minimum leaves every member out, so that nobody would take Shared;
+- the minimum leaves every member out, so that nobody would take Shared (the `minimum` line is
+  named);
 - a figure, a running total or the reserve's product needs more than 36 digits.
 
 ## Which form is faster

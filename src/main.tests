@@ -587,6 +587,8 @@ test "a minimum that can't be paid by stops every payout, but no report" with sc
       "member Ana 1\nmember Ben 1\nminimum 10\nsale corn 19.99\n",
       "3: {nobody}",
     )
+    four = "member Ana 1\nmember Ben 1\nminimum 10\nmember Chidi 1\nmember Dee 1\nsale corn 30\n"
+    check_not_paid("nobody", four, "3: {nobody}")
     check_not_paid("long", long_ledger("minimum 99999999"), "4002: {nobody}")
   })
 }
