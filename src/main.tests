@@ -123,11 +123,12 @@ test "the first problem in several long ledgers is the one that's named" with sc
   })
 }
 
-// The ledger is refused alone and among others, with and without --compare.
+// The ledger is refused alone and among others, with any options.
 fn check_refused(name: Str, text: Str, message: Str) {
   write_file("{name}", text)
   for command in [name, "harvest {name}", "--compare {name}", "--compare harvest {name}"] {
     expect run_command(command) == stopped(1, "{name}:{message}")
+    expect run_command("--payout {command}") == stopped(1, "{name}:{message}")
   }
 }
 
@@ -227,6 +228,77 @@ test "every other mix of signs is taken as it's written" with scenarios {
       """
     write_file("signs", signs)
     expect run_command("signs") == CommandResult { stdout: wanted }
+  })
+}
+
+const not_a_unit = "a unit can't be a number"
+
+test "a number isn't taken for a unit" with scenarios {
+  set_time_limit(120s)
+  with_tool(() => {
+    spaced = "sale corn 900 bu at 4\nsale corn 1 200 at 4\n"
+    check_refused("spaced", spaced, "2: {not_a_unit}, such as 200")
+    check_refused("lot", "bill lot 7 1200 at 4\n", "1: {not_a_unit}, such as 1200")
+
+    comma = """
+      member Ana 1
+      member Ben 1
+      sale corn 9600
+      delivery Ben 1200 bu at 4
+      delivery Ana 7 1,200 for 4800
+
+      """
+    check_refused("comma", comma, "5: {not_a_unit}, such as 1,200")
+
+    // This has digits just where the entries around it have their unit.
+    long = long_ledger("sale corn 843.57 12 at 4.3275")
+    check_refused("long", long, "4002: {not_a_unit}, such as 12")
+  })
+}
+
+test "a unit may have digits in it, and an item may be a number" with scenarios {
+  with_tool(() => {
+    units = """
+      member Ana 1
+      member Ben 2
+      sale 7 1200 bu at 4
+      sale eggs 12 - at 3
+      bill feed 40 50lb at 12.5
+      bill gravel 3 m3 for 100
+      bill fertilizer 8 10-10-10 at 20
+      bill net 76
+      split network 30
+
+      """
+    wanted = """
+      Sales  Quantity  Unit    Total  Per unit
+      7          1200  bu    4800.00      4.00
+      eggs         12  -       36.00      3.00
+
+      Bills       Quantity  Unit       Total  Per unit
+      feed              40  50lb      500.00     12.50
+      gravel             3  m3        100.00     33.33
+      fertilizer         8  10-10-10  160.00     20.00
+      net                              76.00
+
+      Totals   Amount
+      Sales   4836.00
+      Bills    836.00
+      Net     4000.00
+
+      Split of net  Shares     Part
+      Ana                1  1333.33
+      Ben                2  2666.67
+      Total                 4000.00
+
+      Split of network  Shares   Part
+      Ana                    1  10.00
+      Ben                    2  20.00
+      Total                     30.00
+
+      """
+    write_file("units", units)
+    expect run_command("units") == CommandResult { stdout: wanted }
   })
 }
 
