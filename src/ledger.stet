@@ -7,6 +7,7 @@ import ./breaks
 import ./exact { Figure, are_alike, return_adds_money }
 import ./form { Form, max_exponent }
 import ./minimum { Minimum }
+import ./numeral
 import ./outline
 import ./percent { Percent }
 import ./shares
@@ -331,6 +332,7 @@ fn Reader.read_entry(edit self, side: Side, words: [Str]) -> Int {
 // `kind` and `name` are for the message that shows how such a line is written.
 fn Reader.read_value(self, words: [Str], kind: Str, name: Str) -> (Str?, Entry<F>) {
   from words
+  claim if succeeds and words.size > 2 { not numeral.is_number(words[2]) }
 
   match words {
     [_, total] => (none, @entry(amount.zero(), :in_all(@number(total))))

@@ -29,6 +29,10 @@ fn row_of(words: [Str]) -> Row {
     else => fail Refused {}
   }
 
+  if is_digits((unit.strip_prefix("-") else unit).replace(".", "").replace(",", "")) {
+    fail Refused {}
+  }
+
   if quantity.units.sign() < 0 and total.units.sign() > 0 { fail Refused {} }
 
   Row { side: words[0], item: words[1], unit, quantity, total }

@@ -150,6 +150,32 @@ test "no digit of a return that has a 0 can be changed so that it adds money" (s
   }
 }
 
+// The line comes after one with a real unit of the same length, so that a like shape is known.
+test "any short word is taken for a unit or refused as the model says" {
+  set_time_limit(120s)
+  (side, word) = (each("sale", "bill", "delivery"), each("at", "for"))
+  var units: List<Text> = [""]
+  for size in 1..=3 {
+    units = units.flat_map(unit => "09.,-+/:x".chars.map(next => "{unit}{next}"))
+    known = "member corn 1\n{side} corn 5 {"m".repeat(size)} {word} 4\n"
+    for unit in units { check_with_model("{known}{side} corn 7 {unit} {word} 4") }
+  }
+}
+
+// This doesn't use the model's rule.
+test "a stray space in a quantity never gets an entry accepted" (seed: u64) {
+  var rng = random.new(seed)
+  quantity = "{rng.below(10.pow(rng.below(13))).with_commas()}.{rng.below(1000)}"
+  for written in [quantity, quantity.replace(",", "")] {
+    for at in 1..written.size {
+      for side in ["sale", "bill", "delivery"] {
+        text = "member corn 1\n{side} corn {written[..at]} {written[at..]} at 4"
+        expect words_printed<Wide>(text) is none
+      }
+    }
+  }
+}
+
 test "entries share a row only if they're spelled the same" {
   names = ["a b", "a B", "A b", "ab c", "a bc", "b a", "a1 b", "a2 b", "a b1", "a b2"]
   var text = "sale ab 1\nsale a 2\nbill a 3 b at 4\n"
