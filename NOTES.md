@@ -21,6 +21,7 @@ None.
 13. No Part in a payout is above 0 and below the minimum.
 14. Two members with the same figure in the Delivered or Shares column are both left out by the
     minimum, or both remain.
+15. A number is never taken for a unit.
 
 ## Other rules
 - A sum has the places of whichever side has more, and a product has those of both. They all count
@@ -33,6 +34,8 @@ None.
 - An item has a row for each unit, and another for its entries with no quantity. Items and units
   must be spelled the same, case included, to share a row. Rows are in order of first appearance.
 - Items that only look alike, such as with an accent that was typed in two ways, get a row each.
+- Only 0 to 9 are digits, so another script's numerals can be a unit. A line whose unit is a number
+  is refused for that, even if its quantity or its price is wrong too.
 - A row whose quantities add up to 0 has no unit price.
 - A loss is split as a gain is.
 - If two parts lost the same by rounding, the member who is listed first gets the spare cent.

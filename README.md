@@ -72,6 +72,11 @@ line anywhere in the ledger, ignoring case and characters that don't show.
 A name, an item or a unit is one word. A number looks like `1200.5` or `-4.3275`, and has at most 36
 digits, before and after the point together.
 
+An item may be a number, but a unit can't, so `sale corn 1 200 at 4` is refused. That goes for any
+unit that, after one leading `-`, has a digit and nothing but digits, `.` and `,`, such as `1,200`
+or `.5`. `50lb`, `m3`, `10-10-10` and `-` are units, so `sale lot 7 1200bu at 4` is still 7 of the
+unit `1200bu`.
+
 A `#` starts a comment, and any more in that comment are ordinary text. It has to be first on its
 line, or come right after a space, a tab or anything else that separates words. So
 `sale calves 1200# at 1.85`, with `#` for pounds, is refused. But `sale calves 1200 # at 1.85` can't

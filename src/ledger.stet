@@ -336,6 +336,8 @@ fn Reader.read_value(self, words: [Str], kind: Str, name: Str) -> (Str?, Entry<F
 
   match words {
     [_, total] => (none, @entry(amount.zero(), :in_all(@number(total))))
+    [_, _, unit, "at" | "for", _] if looks_like_number(unit) =>
+      fail @problem("a unit can't be a number, such as {unit}")
     [_, quantity, unit, "for", total] => (unit, @entry(@number(quantity), :in_all(@number(total))))
     [_, quantity, unit, "at", price] => (unit, @entry(@number(quantity), :per_unit(@number(price))))
     else => fail @problem(
@@ -343,6 +345,16 @@ fn Reader.read_value(self, words: [Str], kind: Str, name: Str) -> (Str?, Entry<F
         + "`QUANTITY UNIT for AMOUNT`"
     )
   }
+}
+
+const decimal_digits = ascii_set("0123456789")
+const digits_and_marks = ascii_set("0123456789.,")
+
+// This takes in more than a ledger's numbers do, such as 1,200 and .5.
+fn looks_like_number(word: Str) -> Bool {
+  unsigned = word.trim_prefix("-")
+  unsigned.skip(0, digits_and_marks) == unsigned.size
+    and unsigned.find_in(decimal_digits) is not none
 }
 
 fn Reader.entry(self, quantity: Amount<F>, cost: Cost<F>) -> Entry<F> {
