@@ -405,6 +405,51 @@ test "a delivery by someone who isn't a member is refused, with any options" wit
   })
 }
 
+test "a member who's listed under two spellings isn't paid twice" with scenarios {
+  set_time_limit(120s)
+  with_tool(() => {
+    twice = "member O'Neil 1\nmember O’Neil 1\nmember Ben 1\nsale corn 90\n"
+    check_refused("twice", twice, "2: O’Neil is already a member")
+
+    spaces = "member Ben 1\nmember Ana\u{a0}Ruiz 1\nmember Ana\u{202f}Ruiz 1\nsale corn 90\n"
+    check_refused("spaces", spaces, "3: Ana\u{202f}Ruiz is already a member")
+    check_refused("long", long_ledger("member Ana\u{7f} 1"), "4002: Ana\\x7f is already a member")
+  })
+}
+
+test "deliveries and advances find their member under any of those spellings" with scenarios {
+  with_tool(() => {
+    matched = """
+      member O’Neil 1
+      member Ana\u{a0}Ruiz 1
+      member ONeil 1
+      sale corn 1000
+      delivery o'neil 100
+      delivery O‘Neil 50 bu at 4
+      delivery Ana\u{202f}Ruiz 100
+      delivery ONeil\u{7f} 100
+      advance O'Neil\u{1} 250
+
+      """
+    wanted = """
+      Payout     Amount
+      Net       1000.00
+      Fraction     0.00
+      Reserve      0.00
+      Shared    1000.00
+
+      Member    Delivered     Part  Splits  Advances     Pay  Owes
+      O’Neil       300.00   600.00    0.00    250.00  350.00  0.00
+      Ana\u{a0}Ruiz     100.00   200.00    0.00      0.00  200.00  0.00
+      ONeil        100.00   200.00    0.00      0.00  200.00  0.00
+      Total        500.00  1000.00    0.00    250.00  750.00  0.00
+
+      """
+    write_file("matched", matched)
+    expect run_command("--payout matched") == CommandResult { stdout: wanted }
+  })
+}
+
 // The ledger has a report, but its payout is refused alone and among others.
 fn check_not_paid(name: Str, text: Str, message: Str) {
   write_file("{name}", text)
