@@ -1,5 +1,6 @@
 // A ledger's report and payout, worked out from README.md and NOTES.md with none of the program's
 // code. They have the right words, but not the layout.
+import unicode
 import ./model { Number }
 
 type Refused {}
@@ -57,7 +58,31 @@ fn Books.add_row(edit self, new: Row) {
   row.total = held(row.total.plus(new.total))
 }
 
-// Names are taken to be ASCII.
+pub const apostrophes = "'‘’"
+
+pub const spaces = " \u{a0}\u{1680}\u{2000}\u{2001}\u{2002}\u{2003}\u{2004}\u{2005}\u{2006}"
+  + "\u{2007}\u{2008}\u{2009}\u{200a}\u{202f}\u{205f}\u{3000}"
+
+pub fn is_control(character: Char) -> Bool { Int(character) is 0..=0x1f | 0x7f..=0x9f }
+
+// Two names are one member's if they come to the same here.
+pub fn matched_as(name: Str) -> Text {
+  var plain = ""
+  for character in name.chars {
+    if apostrophes.contains("{character}") {
+      plain.add("'")
+    } else if spaces.contains("{character}") {
+      plain.add(" ")
+    } else if not is_control(character) and not unicode.is_default_ignorable(character) {
+      plain.push_char(character)
+    }
+  }
+
+  unicode.name_key(plain)
+}
+
+fn are_one(name: Str, other: Str) -> Bool { matched_as(name) == matched_as(other) }
+
 fn Books.add_line(edit self, words: [Str]) {
   match words {
     [] => {}
@@ -82,7 +107,7 @@ fn Books.add_line(edit self, words: [Str]) {
       @minimum = number(word)
     }
     ["member", name, shares] if number(shares).units.sign() > 0 => {
-      if @members.any(member => member.0.equals_no_case_ascii(name)) { fail Refused {} }
+      if @members.any(member => are_one(member.0, name)) { fail Refused {} }
       @members.push((name, number(shares)))
     }
     else => fail Refused {}
@@ -149,7 +174,7 @@ fn running_total(numbers: [Number]) -> Number {
 // What each member's lines of one kind add up to.
 fn Books.totals_of(self, lines: [(Text, Number)]) -> List<Number> {
   @members.map(member => {
-    running_total(lines.filter(line => line.0.equals_no_case_ascii(member.0)).map(line => line.1))
+    running_total(lines.filter(line => are_one(line.0, member.0)).map(line => line.1))
   })
 }
 
@@ -260,7 +285,7 @@ fn books_of(text: Str) -> Books {
   var books = Books {}
   for line in text.split('\n') { books.add_line(words_of(line)) }
   for (name, _) in books.deliveries + books.advances {
-    if not books.members.any(member => member.0.equals_no_case_ascii(name)) { fail Refused {} }
+    if not books.members.any(member => are_one(member.0, name)) { fail Refused {} }
   }
 
   books
