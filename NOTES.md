@@ -22,6 +22,7 @@ None.
 14. Two members with the same figure in the Delivered or Shares column are both left out by the
     minimum, or both remain.
 15. A number is never taken for a unit.
+16. Two spellings that match, as README.md says names do, are never two members.
 
 ## Other rules
 - A sum has the places of whichever side has more, and a product has those of both. They all count
@@ -39,9 +40,9 @@ None.
 - A row whose quantities add up to 0 has no unit price.
 - A loss is split as a gain is.
 - If two parts lost the same by rounding, the member who is listed first gets the spare cent.
-- Shares must be more than 0. A member can't be listed twice, even in different case, or with
-  characters that don't show, such as a zero-width space. The Turkish `Işık` and `IŞIK` are two
-  members.
+- Shares must be more than 0.
+- When names are matched, a no-break space at either end is ignored, and so is how an accent was
+  typed. Inside a name, two spaces don't match one.
 - Words are separated by spaces, tabs, CR or a form feed, but not by a no-break space.
 - Lines may come in any order. There's at most one `scale`, and a `split` needs a member.
 - If any file is refused or can't be read, no report or payout is printed. Only the first problem is

@@ -67,7 +67,11 @@ command line or a file that can't be read, and 3 if the output was lost.
 | `minimum AMOUNT` | The smallest Part that's allotted, 0 or more. At most one, and 0 if left out. |
 
 The last four are for the payout, and change nothing in the report. MEMBER has to match a `member`
-line anywhere in the ledger, ignoring case and characters that don't show.
+line anywhere in the ledger, and two `member` lines can't match each other.
+
+When names are matched, case, control characters and characters that don't show are ignored, `‘` and
+`’` count as `'`, and all of Unicode's spaces count as the same one. Other look-alikes, such as
+`Işık` and `IŞIK`, are two members. A name is printed from its `member` line.
 
 A name, an item or a unit is one word. A number looks like `1200.5` or `-4.3275`, and has at most 36
 digits, before and after the point together.

@@ -313,12 +313,22 @@ fn Reader.payee(edit self, name: Str) -> edit Payee<F> {
 
 const visible_ascii = ascii_set_where(byte => byte is '!'..='~')
 
-// A name that was pasted in may have marks that don't show, and is still the same member's.
+// A name that was pasted in may have marks that don't show, or another kind of apostrophe or space,
+// and is still the same member's.
 fn key_of(name: Str) -> Text {
   if name.skip(0, visible_ascii) == name.size { return name.lower_ascii() }
 
-  visible = name.char_list().filter(character => not unicode.is_default_ignorable(character))
-  unicode.name_key(Text.from_chars(visible))
+  var plain = ""
+  for character in name.chars {
+    match unicode.category(character) {
+      :control => {}
+      :space_separator => plain.push(' ')
+      _ if character is '‘' | '’' => plain.push('\'')
+      else => if not unicode.is_default_ignorable(character) { plain.push_char(character) }
+    }
+  }
+
+  unicode.name_key(plain)
 }
 
 fn Reader.read_entry(edit self, side: Side, words: [Str]) -> Int {
