@@ -302,6 +302,15 @@ test "a unit may have digits in it, and an item may be a number" with scenarios 
   })
 }
 
+test "a split can't pass for the net's" with scenarios {
+  set_time_limit(120s)
+  with_tool(() => {
+    is_split = "the net is always split already, so give this split another name"
+    check_refused("net", "member Ana 1\nsale corn 100\nsplit Net 30\n", "3: {is_split}")
+    check_refused("long", long_ledger("split net 30"), "4002: {is_split}")
+  })
+}
+
 test "the example's payout is printed in place of its report" with scenarios {
   with_tool(() => {
     expect run_command("--payout year") == CommandResult { stdout: year_payout }
