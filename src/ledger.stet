@@ -66,7 +66,15 @@ pub data Member<F: Form> {
   advances: List<Advance<F>> = [],
 }
 
-pub data Split<F: Form> { line_number: Int, name: Text, amount: Amount<F> }
+// The net's table is headed as a split's is, with this for its name.
+pub const net_name = "net"
+
+pub type Split<F: Form> {
+  pub readonly line_number: Int,
+  pub readonly name: Text,
+  pub readonly amount: Amount<F>,
+}
+  claim not @name.equals_no_case_ascii(net_name)
 
 pub data Ledger<F: Form> {
   scale: Places,

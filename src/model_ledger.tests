@@ -87,7 +87,7 @@ fn Books.add_line(edit self, words: [Str]) {
   match words {
     [] => {}
     ["sale" | "bill", ..] => @add_row(row_of(words))
-    ["split", name, whole] => @splits.push((name, number(whole)))
+    ["split", name, whole] if name.lower_ascii() != "net" => @splits.push((name, number(whole)))
     ["delivery", name, ..] => @deliveries.push((name, row_of(words).total))
     ["advance", name, paid] => @advances.push((name, number(paid)))
     ["scale", places] if @scale is none and is_digits(places) => {

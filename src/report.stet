@@ -100,7 +100,7 @@ pub fn Report.add_piece(self, edit out: List<u8>, piece: Int) {
 }
 
 fn Report.split_name(self, piece: Int) -> Str {
-  if piece == 1 { "net" } else { @split_names[piece - 2][..] }
+  if piece == 1 { ledger.net_name } else { @split_names[piece - 2][..] }
 }
 
 fn Report.allocated(self) -> read Allocations<F> {

@@ -176,6 +176,17 @@ test "a stray space in a quantity never gets an entry accepted" (seed: u64) {
   }
 }
 
+// The headings are counted in what's printed, and not by the model's rule.
+test "only one table is the net's, whatever a split is named" {
+  set_time_limit(120s)
+  name = "{each("n", "N", "an")}{each("e", "E", "é")}{each("t", "T", "", "ts")}"
+  text = "member Ana 1\nsale corn 100\nsplit {name} 30"
+  check_with_model(text)
+  if words_printed<Wide>(text) is some(found) {
+    expect found.lower_ascii().count("split of net shares") == 1
+  }
+}
+
 test "entries share a row only if they're spelled the same" {
   names = ["a b", "a B", "A b", "ab c", "a bc", "b a", "a1 b", "a2 b", "a b1", "a b2"]
   var text = "sale ab 1\nsale a 2\nbill a 3 b at 4\n"
