@@ -1,7 +1,9 @@
 # Notes
 
 ## Open questions
-None.
+- Should a split's name be matched with `net` as members' names are matched? For now only capitals
+  are ignored, so `net` with a zero-width or no-break space after it is accepted, and its table's
+  heading looks like the net's. Two splits with the same name are accepted too.
 
 ## Rules that must always hold
 1. I get the same digits whichever form does the work.

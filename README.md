@@ -81,6 +81,8 @@ unit that, after one leading `-`, has a digit and nothing but digits, `.` and `,
 or `.5`. `50lb`, `m3`, `10-10-10` and `-` are units, so `sale lot 7 1200bu at 4` is still 7 of the
 unit `1200bu`.
 
+The net is always split, so a `split` can't be named `net`, in any mix of capitals.
+
 A `#` starts a comment, and any more in that comment are ordinary text. It has to be first on its
 line, or come right after a space, a tab or anything else that separates words. So
 `sale calves 1200# at 1.85`, with `#` for pounds, is refused. But `sale calves 1200 # at 1.85` can't

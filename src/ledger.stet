@@ -235,9 +235,7 @@ pub fn Reader.read_line(edit self, line: Str) -> Int? {
     ["scale", ..] => fail @problem("expected `scale PLACES`")
     ["member", name, shares] => @read_member(name, shares)
     ["member", ..] => fail @problem("expected `member NAME SHARES`")
-    ["split", name, whole] => {
-      @splits.push(Split { line_number: @line_number, name, amount: @number(whole) })
-    }
+    ["split", name, whole] => @read_split(name, whole)
     ["split", ..] => fail @problem("expected `split NAME AMOUNT`")
     ["delivery", ..] => {
       (_, entry) = @read_value(words[1..count], "delivery", "MEMBER")
@@ -312,6 +310,14 @@ fn Reader.add_member(edit self, take member: Member<F>) {
   }
 
   @members.push(member)
+}
+
+fn Reader.read_split(edit self, name: Str, word: Str) {
+  if name.equals_no_case_ascii(net_name) {
+    fail @problem("the net is always split already, so give this split another name")
+  }
+
+  @splits.push(Split { line_number: @line_number, name, amount: @number(word) })
 }
 
 fn Reader.payee(edit self, name: Str) -> edit Payee<F> {
