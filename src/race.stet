@@ -82,14 +82,25 @@ pub fn time(file_name: Str, ledger_text: Str, kind: Kind) -> List<Timing> {
   in_wide = timing.inputs([books_to_time<Wide>(ledger_text, kind)])
   as_text = timing.inputs([ledger_text])
 
-  measured = timing.run(timing.Options { time_per_case: 250ms, rounds: 50 }, (edit bench) => {
-    for work in Work.all {
-      time_case(edit bench, work, kind, in_limbs, as_text)
-      time_case(edit bench, work, kind, in_wide, as_text)
-    }
-  })
+  measured = measure(
+    (edit bench, work) => time_case(edit bench, work, kind, in_limbs, as_text),
+    (edit bench, work) => time_case(edit bench, work, kind, in_wide, as_text),
+  )
 
   timings_in(measured, file_name, ledger_text.lines().size)
+}
+
+// Each function times one round of some work, in its own form.
+fn measure<E>(
+  time_one: fn(edit timing.Bench, Work) fails E,
+  time_other: fn(edit timing.Bench, Work) fails E,
+) -> timing.Report {
+  timing.run(timing.Options { time_per_case: 250ms, rounds: 50 }, (edit bench) => {
+    for work in Work.all {
+      time_one(edit bench, work)
+      time_other(edit bench, work)
+    }
+  })
 }
 
 fn case_name<F: Form>(work: Work) -> Text { "{F.name()} {work.name}" }

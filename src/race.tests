@@ -82,6 +82,95 @@ test "a form isn't called faster beside a longer time" {
   expect summary_of(wide_ns, limbs_ns).contains("18.00 us  10.00 us  too close to call\n")
 }
 
+// How many percent longer a form's turn takes on a made-up machine, for reasons that aren't its
+// own.
+type Extra = Int where 0 <= it <= 25
+
+data Quirks {
+  after_other_work: Extra = 0,
+  after_other_form: Extra = 0,
+  on_odd_turns: Extra = 0,
+  on_even_turns: Extra = 0,
+}
+
+port Machine {
+  // Returns how many percent of its usual time a call takes in this turn.
+  start_turn(work: Work, form: Str) -> Int
+  spend(nanoseconds: Int)
+}
+
+shared type FakeMachine {
+  quirks: Quirks,
+  now_ns: Int = 0,
+  turns: Int = 0,
+  last_work: Work? = none,
+  last_form: Text = "",
+}
+
+FakeMachine is Machine {
+  fn start_turn(edit self, work: Work, form: Str) -> Int {
+    @turns += 1
+    var percent = 100 + if @turns % 2 == 1 { @quirks.on_odd_turns } else { @quirks.on_even_turns }
+    if @last_work != some(work) { percent += @quirks.after_other_work }
+    if @last_form != form { percent += @quirks.after_other_form }
+    @last_work = work
+    @last_form = form
+    percent
+  }
+
+  fn spend(edit self, nanoseconds: Int) { @now_ns += nanoseconds }
+}
+
+FakeMachine is FineClock {
+  fn nanos(edit self) -> Int {
+    @now_ns += 1
+    @now_ns
+  }
+}
+
+fn take_turn<F: Form>(edit bench: timing.Bench, work: Work, micros: Int) {
+  nanoseconds = micros * 10 * Machine.start_turn(work, F.name())
+  bench.time(case_name<F>(work), timing.inputs([nanoseconds]), cost => {
+    Machine.spend(cost)
+    cost
+  })
+}
+
+fn timings_in_order<A: Form, B: Form>(quirks: Quirks, a_us: Int, b_us: Int) -> List<Timing> {
+  with Machine, FineClock = FakeMachine { quirks } {
+    measured = measure(
+      (edit bench, work) => take_turn<A>(edit bench, work, a_us),
+      (edit bench, work) => take_turn<B>(edit bench, work, b_us),
+    )
+
+    timings_in(measured, "may", 40)
+  }
+}
+
+// Those of both kinds of work, with each form as the one that's given first.
+fn timings_on(quirks: Quirks, limbs_us: Int, wide_us: Int) -> List<Timing> {
+  timings_in_order<Limbs, Wide>(quirks, limbs_us, wide_us)
+    + timings_in_order<Wide, Limbs>(quirks, wide_us, limbs_us)
+}
+
+test "forms that are as fast get the same time and no win, whichever is first" (quirks: Quirks) {
+  for row in timings_on(quirks, 1000, 1000) {
+    expect winner(row.wide_is) == "too close to call"
+    expect microseconds(row.limbs_ns) == microseconds(row.wide_ns)
+  }
+}
+
+test "a form that's twice as fast wins, whichever is first" (quirks: Quirks) {
+  expect timings_on(quirks, 2000, 1000).all(row => row.wide_is is :faster(_))
+  expect timings_on(quirks, 1000, 2000).all(row => row.wide_is is :slower(_))
+}
+
+test "a narrow win keeps its size, whatever it costs to change work" (after_other_work: Extra) {
+  quirks = Quirks { after_other_work }
+  for row in timings_on(quirks, 1080, 1000) { expect winner(row.wide_is) == "128-bit, 1.08x" }
+  for row in timings_on(quirks, 1000, 1080) { expect winner(row.wide_is) == "limbs, 1.08x" }
+}
+
 test "the arithmetic that's timed is that of what's printed" {
   text = "member Ana 1\nsale corn 8\nreserve 25"
   expect arithmetic(books_to_time<Limbs>(text, :report), :report) is :report(_, [_])
