@@ -25,6 +25,7 @@
     minimum, or both remain.
 15. A number is never taken for a unit.
 16. Two spellings that match, as README.md says names do, are never two members.
+17. Neither form gains from the order in which they're timed.
 
 ## Other rules
 - A sum has the places of whichever side has more, and a product has those of both. They all count

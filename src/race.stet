@@ -91,16 +91,27 @@ pub fn time(file_name: Str, ledger_text: Str, kind: Kind) -> List<Timing> {
 }
 
 // Each function times one round of some work, in its own form.
+//
+// Whatever follows another kind of work is slower for a while, so each kind has a run to itself.
+// Within that, the forms take turns to go first.
 fn measure<E>(
   time_one: fn(edit timing.Bench, Work) fails E,
   time_other: fn(edit timing.Bench, Work) fails E,
 ) -> timing.Report {
-  timing.run(timing.Options { time_per_case: 250ms, rounds: 50 }, (edit bench) => {
-    for work in Work.all {
-      time_one(edit bench, work)
+  var cases = List<timing.Case>()
+  for work in Work.all {
+    var is_one_first = true
+    found = timing.run(timing.Options { time_per_case: 250ms, rounds: 50 }, (edit bench) => {
+      if is_one_first { time_one(edit bench, work) }
       time_other(edit bench, work)
-    }
-  })
+      if not is_one_first { time_one(edit bench, work) }
+      is_one_first = not is_one_first
+    })
+
+    cases.extend(found.cases)
+  }
+
+  timing.Report { cases }
 }
 
 fn case_name<F: Form>(work: Work) -> Text { "{F.name()} {work.name}" }
