@@ -27,5 +27,5 @@ def check_even(ledger, options, works):
         assert counts["too close to call"] >= RUNS - 3
 
 
-check_even(COMMENTS, [], ["whole job"])
+check_even(COMMENTS, [], ["arithmetic", "whole job"])
 check_even(COMMENTS + "member Ana 1\n", ["--payout"], ["whole job"])

@@ -82,6 +82,12 @@ test "a form isn't called faster beside a longer time" {
   expect summary_of(wide_ns, limbs_ns).contains("18.00 us  10.00 us  too close to call\n")
 }
 
+// A ledger with no numbers still has a net of 0 less 0 to work out.
+test "a form isn't called faster beside the same time" {
+  printed = summary_of(List.filled(50, 39.0), List.filled(50, 36.0))
+  expect printed.contains("0.04 us  0.04 us  too close to call\n")
+}
+
 // How many percent longer a form's turn takes on a made-up machine, for reasons that aren't its
 // own.
 type Extra = Int where 0 <= it <= 25
