@@ -29,6 +29,10 @@ pub type Timing {
   claim if @wide_is is :faster(_) { @wide_ns < @limbs_ns }
   claim if @wide_is is :slower(_) { @limbs_ns < @wide_ns }
 
+  // Its lead is at least the 0.01 us that the table shows.
+  claim if @wide_is is :faster(_) { @limbs_ns - @wide_ns >= 10.0 }
+  claim if @wide_is is :slower(_) { @wide_ns - @limbs_ns >= 10.0 }
+
 type Outcome = printed(List<u8>) | refused(Problem)
 
 fn outcome<F: Form>(ledger_text: Str, kind: Kind) -> Outcome {

@@ -88,6 +88,15 @@ test "a form isn't called faster beside the same time" {
   expect printed.contains("0.04 us  0.04 us  too close to call\n")
 }
 
+test "of two very short times, the lower wins if its lead is large enough to print" {
+  limbs_ns = each(20..60)
+  for wide_ns in 20..60 {
+    printed = summary_of(List.filled(50, F64(limbs_ns)), List.filled(50, F64(wide_ns)))
+    expect printed.contains("128-bit, ") == (limbs_ns - wide_ns >= 10)
+    expect printed.contains("limbs, ") == (wide_ns - limbs_ns >= 10)
+  }
+}
+
 // How many percent longer a form's turn takes on a made-up machine, for reasons that aren't its
 // own.
 type Extra = Int where 0 <= it <= 25
