@@ -64,5 +64,5 @@
   advance or a split has one too, the earliest of those lines is named.
 - `--compare` times the files that it's given, and no made-up ones.
 - `--compare` calls a form faster only if it wins by over 5%, in more rounds than chance explains,
-  and has the lower median, which is the time that's printed. If the forms ever disagreed, it would
-  panic.
+  and its median, which is the time that's printed, is lower by at least 0.01 us. If the forms ever
+  disagreed, it would panic.

@@ -149,14 +149,17 @@ fn timings_in(measured: timing.Report, file_name: Str, lines: Size) -> List<Timi
 
     // Rounds are compared in pairs, so if the machine's speed changes, the medians may disagree.
     wide_is: Comparison = match wide_case.compare(limbs_case) {
-      :faster(ratio) => if wide_ns < limbs_ns { :faster(ratio) } else { :inconclusive(ratio) }
-      :slower(ratio) => if limbs_ns < wide_ns { :slower(ratio) } else { :inconclusive(ratio) }
+      :faster(ratio) => if leads(wide_ns, limbs_ns) { :faster(ratio) } else { :inconclusive(ratio) }
+      :slower(ratio) => if leads(limbs_ns, wide_ns) { :slower(ratio) } else { :inconclusive(ratio) }
       undecided => undecided
     }
 
     Timing { file_name, lines, work, limbs_ns, wide_ns, wide_is }
   })
 }
+
+// A lead of less than the last place that's printed may not show in the table.
+fn leads(time_ns: F64, other_ns: F64) -> Bool { other_ns - time_ns >= 10.0 }
 
 // A table of the times, and a verdict for each kind of work.
 pub fn summary(timings: [Timing]) -> Text {
