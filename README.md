@@ -154,9 +154,9 @@ the payouts.
 
     Both forms gave the same digits.
 
-    Ledger                   Lines  Work           Limbs   128-bit  Faster
-    examples/harvest.ledger     12  arithmetic   1.30 us   0.89 us  128-bit, 1.39x
-    examples/harvest.ledger     12  whole job   12.73 us  11.94 us  too close to call
+    Ledger                   Lines  Work          Limbs  128-bit  Faster
+    examples/harvest.ledger     12  arithmetic  0.72 us  0.46 us  128-bit, 1.54x
+    examples/harvest.ledger     12  whole job   7.07 us  6.81 us  too close to call
 
     For the arithmetic, 128-bit integers are faster on 1 of 1 ledger.
     For the whole job, neither form is clearly faster.
@@ -164,20 +164,31 @@ the payouts.
 The arithmetic is every product, sum, quotient and split, on one core. The whole job also reads the
 numbers and lays out the report, on several cores if the ledger is long. Both forms deal out a
 split's last few units in the same machine words, as long as all the shares together have at most
-nine digits.
+nine digits. Each kind of work is timed by itself, in rounds, and the forms take turns to go first.
 
-On one machine, with made-up ledgers of 12 and 100,000 lines, 128-bit integers did the arithmetic
-about 1.5 times as fast, and the whole job up to 1.1 times as fast. So a plain run uses them.
+On one machine, these were the times with limbs divided by those with 128-bit integers, as the
+median of 30 runs. Beside each are the runs in which the form that's ahead was called faster.
+
+| Ledger | Arithmetic | Whole job |
+|-|-|-|
+| examples/harvest.ledger | 1.53 (30) | 1.04 (0) |
+| a made-up year of 100,000 entries | 1.43 (30) | 1.04 (4) |
+| that year with 100,000 deliveries, and `--payout` | 1.81 (30) | 1.10 (28) |
+| 100,000 lines of `sale corn 1200 bu at 4.3275` | 0.92 (28, for limbs) | 1.02 (0) |
+| 100,000 comments | 1.00 (0) | 1.00 (0) |
+
+So 128-bit integers do a realistic ledger's arithmetic faster, and a plain run uses them. But a
+report's whole job is usually too close to call.
 
 ## Speed
 `python3 bench/make_load.py FOLDER` writes 200 yearly ledgers of 3.7 MB, each with 100,000 entries,
 800 members and 12 splits. On a shared machine with four cores and AVX-512, one run over them takes
-about 0.22 s and 15 MB. For one of them, `--compare` reports about:
+about 0.19 s and 16 MB. For one of them, `--compare` reports about:
 
 | Work | Limbs | 128-bit |
 |-|-|-|
-| arithmetic | 190 us | 130 us |
-| whole job | 1.9 ms | 1.8 ms |
+| arithmetic | 145 us | 103 us |
+| whole job | 1.55 ms | 1.50 ms |
 
 Several files are read at once, on all cores, or as many as `STET_CORES` says. An entry is quickest
 to read if it differs from an earlier one only in its digits and its comment, its numbers have at
@@ -187,8 +198,7 @@ near the limit of 36 digits, is all read that way. The report is the same either
 
 Deliveries and advances are always read one by one, and are kept until their ledger is worked out.
 `python3 bench/make_load.py FOLDER 20 100000` writes 20 years that also have 100,000 deliveries
-each. On a machine that does the first load in 0.09 s, the payout for one of them takes about 20 ms
-and 30 MB.
+each. On the same machine, the payout for one of them takes about 37 ms and 31 MB.
 
 The build is guided by src/main.counts. After changing the busiest code, take it again with
 `stet build --profile -- tmp/main FILE...`, on ledgers of several kinds, with and without `--compare`.
@@ -259,14 +269,21 @@ earlier entry.
 - No sale, bill or delivery has a quantity below 0 and an amount above 0. Once its numbers have been
   read, it's refused for no other mix of signs.
 
+**Units and splits' names.**
+- A sale, a bill or a delivery that's read by itself never has a unit that's written as a ledger's
+  numbers are, such as `200` or `-4.5`. That `1,200` and `.5` are refused too, and that other units
+  are accepted, is only tested.
+- No split is named `net`, in any mix of capitals.
+
 **`--compare`.**
 - It prints before it times. If it stops at a file that's refused or can't be read, it has printed
   no report and timed nothing. That every such file stops it is only tested.
 - The figures that are timed under a form's name are worked out in that form.
 - `--payout`, or its absence, is passed on to the work that's timed. That this work then makes a
   payout, and not a report, is only tested.
-- A form is called faster only if its time is the lower of the two. Looking each time up by its
-  form's name, and printing it and the winner in the right places, are only tested.
+- A form is called faster only if its time is the lower of the two, by at least 0.01 us. Looking
+  each time up by its form's name, and printing it and the winner in the right places, are only
+  tested.
 
 Claims are stated in the terms of src/exact.stet, src/fairness.stet, src/numeral.stet,
 src/minimum.stet and src/terms/.
@@ -293,6 +310,8 @@ The proofs cover calls that don't panic. These would panic, and not give a wrong
 - Which figure goes in which cell of a report or a payout, the layout, the messages and the exit
   codes.
 - The timings' table and verdicts, on made-up times, so it doesn't matter which form is faster.
+- That neither form gains from the order in which they're timed, on made-up machines that favor some
+  turns. slow/even_race.py tries it on a real one, and is run by hand.
 
 The tests compare both forms with a model in big integers, and whole reports and payouts with a
 model that reads the ledger for itself. They compare the quick ways of reading and printing with
