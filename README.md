@@ -81,12 +81,16 @@ unit that, after one leading `-`, has a digit and nothing but digits, `.` and `,
 or `.5`. `50lb`, `m3`, `10-10-10` and `-` are units, so `sale lot 7 1200bu at 4` is still 7 of the
 unit `1200bu`.
 
-The net is always split, so a `split` can't be named `net`, in any mix of capitals.
+The net is always split, so a `split` can't be named `net`, in any mix of capitals. Only capitals
+are ignored in that comparison, so `net` with a zero-width or no-break space after it is accepted,
+and its table's heading looks like the net's. Two splits may have the same name.
 
 A `#` starts a comment, and any more in that comment are ordinary text. It has to be first on its
 line, or come right after a space, a tab or anything else that separates words. So
 `sale calves 1200# at 1.85`, with `#` for pounds, is refused. But `sale calves 1200 # at 1.85` can't
 be told from a sale of 1200.00 with a comment, and is read as one. Write `1200 lb at 1.85`.
+
+A quantity times a price is never rounded. For cents, write the invoiced amount after `for`.
 
 A return is written `-100 bu for -400` or `-100 bu at 4`. A sale, a bill or a delivery whose
 quantity is below 0 and whose amount is above 0, such as `-100 bu for 400` or `-100 bu at -4`, is
@@ -99,7 +103,7 @@ can't always be told from a whole one: `sale corn 1200 bu at 4` may end up as `s
 
 In a report, only a unit price is rounded, half to even. Totals keep every place, even beyond the
 scale. A split rounds each part toward zero, and gives the spare cents to the parts that lost most.
-If the amount has more places than the scale, so do its parts.
+If the amount has more places than the scale, so do its parts. A loss is split as a gain is.
 
 ## Paying the members
     tmp/farm-ledger --payout examples/year.ledger
@@ -123,9 +127,9 @@ prints this in place of the report:
 | Fraction | What's left when the net is cut toward zero at the scale. The cooperative keeps it. |
 | Reserve | PERCENT of the cut net, rounded half to even at the scale. It's 0 for a loss. |
 | Shared | The cut net less the reserve. |
-| Delivered | A member's deliveries. If the ledger has no `delivery` line, it's their Shares. |
+| Delivered | A member's deliveries. If the ledger has no `delivery` line, even of 0, it's their Shares. |
 | Part | Their part of Shared, in proportion to that column, dealt out as a split is. |
-| Splits | Their parts of the `split` lines, each as in the report. |
+| Splits | Their parts of the `split` lines, each by shares as in the report. |
 | Advances | Their advances. |
 | Pay, Owes | Part plus Splits less Advances is Pay. If it's below 0, it's under Owes instead. |
 
