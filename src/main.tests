@@ -817,3 +817,179 @@ test "both forms treat a damaged ledger alike" (position: u16, new_byte: u8?) {
   text = bytes.utf8_lossy()
   expect outcome<Limbs>(text) == outcome<Wide>(text)
 }
+
+test "each spelling and unit of an item has its own row and price" with scenarios {
+  with_tool(() => {
+    prices = """
+      sale eggs 8 each for 1
+      sale eggs 200 dozen for 27
+      sale eggs 5
+      sale Eggs 8 each for -3
+      bill feed 5 t at 4
+      bill feed -5 t for -18
+
+      """
+    wanted = """
+      Sales  Quantity  Unit   Total  Per unit
+      eggs          8  each    1.00      0.12
+      eggs        200  dozen  27.00      0.14
+      eggs                     5.00
+      Eggs          8  each   -3.00     -0.38
+
+      Bills  Quantity  Unit  Total  Per unit
+      feed          0  t      2.00
+
+      Totals  Amount
+      Sales    30.00
+      Bills     2.00
+      Net      28.00
+
+      """
+    write_file("prices", prices)
+    expect run_command("prices") == CommandResult { stdout: wanted }
+  })
+}
+
+test "a total of 36 digits is printed, and split" with scenarios {
+  with_tool(() => {
+    limit = """
+      scale 0
+      member Ana 1
+      member Ben 1
+      sale land 999999999999999999999999999999999998
+      sale land 1
+
+      """
+    wanted = """
+      Sales  Quantity  Unit                                 Total  Per unit
+      land                   999999999999999999999999999999999999
+
+      Totals                                Amount
+      Sales   999999999999999999999999999999999999
+      Bills                                      0
+      Net     999999999999999999999999999999999999
+
+      Split of net  Shares                                  Part
+      Ana                1  500000000000000000000000000000000000
+      Ben                1  499999999999999999999999999999999999
+      Total                 999999999999999999999999999999999999
+
+      """
+    write_file("limit", limit)
+    expect run_command("limit") == CommandResult { stdout: wanted }
+  })
+}
+
+test "a running total of 37 digits is refused, even if the next line takes it back" with scenarios {
+  with_tool(() => {
+    over = "scale 0\nsale land {"9".repeat(36)}\nsale land 1\nsale land -1\n"
+    check_refused("over", over, "3: the total for land needs more than 36 digits")
+  })
+}
+
+test "a member's advances have to fit at every line, however the name is written" with scenarios {
+  with_tool(() => {
+    advances = "advance Ana {"9".repeat(36)}\nadvance ana 1\nadvance Ana -1\n"
+    too_large = "the total advanced to Ana needs more than 36 digits"
+    check_not_paid("advanced", "scale 0\nmember Ana 1\n{advances}", "4: {too_large}")
+  })
+}
+
+test "with no members, an advance is named before a later split" with scenarios {
+  with_tool(() => {
+    check_refused("first", "sale corn 100\nadvance Ana 5\nsplit bonus 5\n", "2: Ana isn't a member")
+  })
+}
+
+test "splits may share a name, or have one that only looks like the net's" with scenarios {
+  with_tool(() => {
+    splits = """
+      member Zoë 1
+      member 山田 1
+      member Ben 1
+      bill feed 100
+      split bonus 0.02
+      split bonus 1.001
+      split net\u{200b} 30
+
+      """
+    wanted = """
+      Bills  Quantity  Unit   Total  Per unit
+      feed                   100.00
+
+      Totals   Amount
+      Sales      0.00
+      Bills    100.00
+      Net     -100.00
+
+      Split of net  Shares     Part
+      Zoë                1   -33.34
+      山田               1   -33.33
+      Ben                1   -33.33
+      Total                 -100.00
+
+      Split of bonus  Shares  Part
+      Zoë                  1  0.01
+      山田                 1  0.01
+      Ben                  1  0.00
+      Total                   0.02
+
+      Split of bonus  Shares   Part
+      Zoë                  1  0.334
+      山田                 1  0.334
+      Ben                  1  0.333
+      Total                   1.001
+
+      Split of net\u{200b}  Shares   Part
+      Zoë                1  10.00
+      山田               1  10.00
+      Ben                1  10.00
+      Total                 30.00
+
+      """
+    write_file("splits", splits)
+    expect run_command("splits") == CommandResult { stdout: wanted }
+  })
+}
+
+test "a member's deliveries, splits and advances may have amounts below 0" with scenarios {
+  with_tool(() => {
+    dips = """
+      member Ana 1
+      member Ben 2
+      reserve 12.5
+      sale corn 101
+      delivery Ben -2 t at 3
+      delivery Ana 10
+      delivery Ben 4 t for 36
+      split bonus 0.01
+      split bonus 0.01
+      split levy -3
+      advance Ana 30
+      advance Ana -2.5
+
+      """
+    wanted = """
+      Payout    Amount
+      Net       101.00
+      Fraction    0.00
+      Reserve    12.62
+      Shared     88.38
+
+      Member  Delivered   Part  Splits  Advances    Pay  Owes
+      Ana         10.00  22.10   -1.00     27.50   0.00  6.40
+      Ben         30.00  66.28   -1.98      0.00  64.30  0.00
+      Total       40.00  88.38   -2.98     27.50  64.30  6.40
+
+      """
+    write_file("dips", dips)
+    expect run_command("--payout dips") == CommandResult { stdout: wanted }
+  })
+}
+
+test "a file that can't be read stops the reports before it" with scenarios {
+  with_tool(() => {
+    write_file("good", "sale corn 5\n")
+    expect run_command("good missing") == stopped(2, "\"missing\": no such file or folder")
+  })
+}
