@@ -1,12 +1,12 @@
 // Reads a ledger file, whose format README.md describes. This is the plain way, a line at a time,
 // and quick.stet builds on it.
-import unicode
 import ./amount { Amount, Places }
 import ./batch { Batch }
 import ./breaks
 import ./exact { Figure, are_alike, return_adds_money }
 import ./form { Form, max_exponent }
 import ./minimum { Minimum }
+import ./names
 import ./numeral
 import ./outline
 import ./percent { Percent }
@@ -111,7 +111,7 @@ pub type Reader<F: Form> {
   account_numbers: Map<Text, Int> = Map(),
   account_key: Text = "",  // scratch space
   members: List<Member<F>> = [],
-  member_numbers: Map<Text, Int> = Map(),  // by `key_of` their names
+  member_numbers: Map<Text, Int> = Map(),  // by the keys of their names
   payees: Map<Text, Payee<F>> = Map(),     // by the same key, in order of first appearance
   splits: List<Split<F>> = [],
 }
@@ -305,7 +305,7 @@ fn Reader.read_member(edit self, name: Str, word: Str) {
 }
 
 fn Reader.add_member(edit self, take member: Member<F>) {
-  if @member_numbers.get_or_insert(key_of(member.name), @members.size) != @members.size {
+  if @member_numbers.get_or_insert(names.key_of(member.name), @members.size) != @members.size {
     fail @problem("{member.name} is already a member")
   }
 
@@ -322,27 +322,7 @@ fn Reader.read_split(edit self, name: Str, word: Str) {
 
 fn Reader.payee(edit self, name: Str) -> edit Payee<F> {
   line_number = @line_number
-  @payees.get_or_insert_by(key_of(name), () => Payee { name, line_number })
-}
-
-const visible_ascii = ascii_set_where(byte => byte is '!'..='~')
-
-// A name that was pasted in may have marks that don't show, or another kind of apostrophe or space,
-// and is still the same member's.
-fn key_of(name: Str) -> Text {
-  if name.skip(0, visible_ascii) == name.size { return name.lower_ascii() }
-
-  var plain = ""
-  for character in name.chars {
-    match unicode.category(character) {
-      :control => {}
-      :space_separator => plain.push(' ')
-      _ if character is '‘' | '’' => plain.push('\'')
-      else => if not unicode.is_default_ignorable(character) { plain.push_char(character) }
-    }
-  }
-
-  unicode.name_key(plain)
+  @payees.get_or_insert_by(names.key_of(name), () => Payee { name, line_number })
 }
 
 fn Reader.read_entry(edit self, side: Side, words: [Str]) -> Int {

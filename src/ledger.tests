@@ -1,5 +1,6 @@
 import random
-import ./model_ledger { apostrophes, matched_as, spaces }
+import unicode
+import ./model_ledger { apostrophes, spaces }
 import ./wide { Wide }
 
 fn problem_in(text: Str) -> Text {
@@ -191,14 +192,4 @@ test "a name that's spelled anew in all those ways at once is the same member's"
 test "other look-alikes are two members" {
   (name, other) = each(("Işık", "IŞIK"), ("O'Neil", "O`Neil"), ("O'Neil", "O\u{2bc}Neil"))
   expect problem_in("member {name} 1\nmember {other} 1") == "none"
-}
-
-test "a name's key is the model's" (name: Text) { expect key_of(name) == matched_as(name) }
-
-test "so is that of any character up to the last of the spaces, alone or inside a name" {
-  for code in 0..=0x3000 {
-    character = Char.of(u32(code)) else panic("it's a character")
-    expect key_of("{character}") == matched_as("{character}")
-    expect key_of("a{character}b") == matched_as("a{character}b")
-  }
 }
