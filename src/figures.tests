@@ -3,10 +3,11 @@ import ./batch { Notation }
 import ./form_checks { whole }
 import ./limbs { Limbs }
 import ./model { Number }
+import ./plain
 import ./wide { Wide }
 
 fn listed_in<F: Form>(text: Str) -> List<Text> {
-  found = of(ledger.parse<F>(text)) catch problem {
+  found = of(plain.parse<F>(text)) catch problem {
     return ["{problem.line_number else 0}: {problem.message}"]
   }
 
@@ -60,7 +61,7 @@ test "each figure that's too large is named" {
 
 // Adds a batch that has one sale of 0.5 to the first account.
 fn sales_with_batch(text: Str) -> Text {
-  var books = ledger.parse<Wide>(text)
+  var books = plain.parse<Wide>(text)
   var half = batch.new<Wide>(Notation {}, Notation { places: 1 }, false)
   half.add([0], [5])
   books.accounts[0].batches.push(half)

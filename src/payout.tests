@@ -1,8 +1,9 @@
 import ./limbs { Limbs }
+import ./plain
 import ./wide { Wide }
 
 fn listed_in<F: Form>(text: Str) -> List<Text> {
-  found = of(ledger.parse<F>(text)) catch problem {
+  found = of(plain.parse<F>(text)) catch problem {
     return ["{problem.line_number else 0}: {problem.message}"]
   }
 

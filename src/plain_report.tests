@@ -5,11 +5,12 @@ import ./amount { Amount }
 import ./figures { Figures }
 import ./form { Form }
 import ./ledger { Ledger, Side }
+import ./plain
 import ./shares { Parts }
 
 // Does the whole job in one form, from a ledger's text to its report.
 pub fn of<F: Form>(ledger_text: Str) -> Text {
-  books = ledger.parse<F>(ledger_text)
+  books = plain.parse<F>(ledger_text)
   found = figures.of(books)
 
   var tables = List<Text>()

@@ -8,6 +8,7 @@ import ./breaks
 import ./form { Form }
 import ./ledger { Ledger, Problem }
 import ./outline { Outlines, block_size, padded_size, slot_bits, window }
+import ./plain
 import ./shape { Shape }
 
 // Beyond these, entries of new shapes are read in the plain way.
@@ -21,7 +22,7 @@ const max_parts = 4
 const no_shape: u16 = 0xffff
 
 pub type Reader<F: Form> {
-  plain: ledger.Reader<F>,
+  plain: plain.Reader<F>,
   keeps_entries: Bool,
   outlines: Outlines = Outlines {},
   first_in_slot: List<u16>,
@@ -34,13 +35,13 @@ type Link { account: Int, next_in_slot: u16 = no_shape }
 // With `keeps_entries` it does no arithmetic, and otherwise it adds entries up as they come.
 pub fn reader<F: Form>(keeps_entries: Bool) -> Reader<F> {
   first_in_slot = List.filled(1 << slot_bits, no_shape)
-  Reader { plain: ledger.reader(), keeps_entries, first_in_slot }
+  Reader { plain: plain.reader(), keeps_entries, first_in_slot }
 }
 
 // A long text is cut into parts, which are read on several cores.
 pub fn parse<F: Form>(text: Str, keeps_entries: Bool) -> Ledger<F> {
   parts = (text.size / min_part_size).clamp(1, max_parts)
-  parse_in_parts(text.trim_prefix(ledger.byte_order_mark), parts, keeps_entries)
+  parse_in_parts(text.trim_prefix(plain.byte_order_mark), parts, keeps_entries)
 }
 
 fn parse_in_parts<F: Form>(text: [u8], parts: Int, keeps_entries: Bool) -> Ledger<F> {
@@ -164,8 +165,8 @@ simd fn Reader.read_other(edit self, block: [u8], at: Size) {
 }
 
 // Returns a plain reader that holds all that was read.
-pub fn Reader.finish(take self) -> ledger.Reader<F> {
-  var plain = take @plain
-  for id, known in take @shapes { plain.add_batch(@links[id].account, known.into_batch()) }
-  plain
+pub fn Reader.finish(take self) -> plain.Reader<F> {
+  var whole = take @plain
+  for id, known in take @shapes { whole.add_batch(@links[id].account, known.into_batch()) }
+  whole
 }

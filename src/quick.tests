@@ -17,7 +17,7 @@ fn accounts_of<F: Form>(books: Ledger<F>) -> Text {
 }
 
 fn check_as_plain(text: Str) {
-  wanted = accounts_of(ledger.parse<Wide>(text)) catch _ { "refused" }
+  wanted = accounts_of(plain.parse<Wide>(text)) catch _ { "refused" }
   expect (accounts_of(parse<Wide>(text, keeps_entries: false)) catch _ { "refused" }) == wanted
   expect (accounts_of(parse<Limbs>(text, keeps_entries: true)) catch _ { "refused" }) == wanted
 }

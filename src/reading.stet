@@ -4,6 +4,7 @@ import cores
 import io
 import ./form { Form }
 import ./ledger { Ledger }
+import ./plain
 import ./quick
 import ./report { Kind, Report }
 
@@ -65,7 +66,7 @@ fn read_in_chunks<F: Form>(file: io.File) -> Ledger<F> {
     // A line that's cut off is read again with the next chunk.
     end = if is_last { size } else { (buffer.find_last('\n') else -1) + 1 }
     text = buffer[..end]
-    reader.read(if at == 0 { text.strip_prefix(ledger.byte_order_mark) else text } else { text })
+    reader.read(if at == 0 { text.strip_prefix(plain.byte_order_mark) else text } else { text })
     if is_last { return reader.finish().finish() }
 
     if end == 0 { buffer.grow_by(buffer.size, 0) }

@@ -20,7 +20,7 @@ test "a line is read once and whole, wherever a chunk ends" {
 }
 
 test "a byte-order mark is passed over only at the start of the file" {
-  marked = "{ledger.byte_order_mark}sale corn 12\n"
+  marked = "{plain.byte_order_mark}sale corn 12\n"
   expect sales_in_chunks(marked + filler(0)) == "12"
   expect sales_in_chunks(filler(each(0, 1, 3, 20)) + marked) == "refused"
 }

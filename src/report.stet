@@ -7,6 +7,7 @@ import ./figures { Allocations, Figures }
 import ./form { Form }
 import ./ledger { Ledger, Problem, Side }
 import ./payout { Column, Payout }
+import ./plain
 import ./quick
 import ./roster { Roster }
 
@@ -34,7 +35,7 @@ pub fn work_out<F: Form, R: Owned>(
     } catch _ {}  // Only the plain way can tell if there's really a problem, and which is first.
   }
 
-  books = ledger.parse<F>(text)
+  books = plain.parse<F>(text)
   found = work(books)
   (books, found)
 }

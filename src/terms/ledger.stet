@@ -2,7 +2,7 @@
 part of ledger
 
 // A product has the places of both its numbers.
-spec fn Cost.of(self, quantity: Amount<F>) -> Figure {
+pub spec fn Cost.of(self, quantity: Amount<F>) -> Figure {
   match self {
     :in_all(total) => total.number()
     :per_unit(price) =>

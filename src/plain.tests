@@ -21,8 +21,7 @@ test "every kind of line is read" {
 
   expect ledger.scale == 4
   expect ledger.members == [Member { name: "Ana", shares: amount.parse<Wide>("2.5") }]
-  expect ledger.splits
-    == [Split { line_number: 6, name: "dividend", amount: amount.parse<Wide>("500") }]
+  expect ledger.splits == [Split.new(6, "dividend", amount.parse<Wide>("500"))]
   expect ledger.accounts[0].entries[0].quantity.text(0) == "1200.5"
   expect ledger.accounts[0].entries[0].cost == :per_unit(amount.parse<Wide>("4.3275"))
   expect ledger.accounts[1].entries[0].cost == :in_all(amount.parse<Wide>("412.8"))

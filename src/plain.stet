@@ -1,0 +1,139 @@
+// Reads a ledger the plain way, a line at a time, and quick.stet builds on it. This file gathers
+// what the lines say, and grammar.stet says how each is written.
+part grammar
+
+import ./amount { Amount, Places }
+import ./batch { Batch }
+import ./breaks
+import ./exact { return_adds_money }
+import ./form { Form, max_exponent }
+import ./ledger { Account, Advance, Cost, Entry, Ledger, Member, Problem, Side, Split }
+import ./minimum { Minimum }
+import ./names
+import ./numeral
+import ./outline
+import ./percent { Percent }
+
+const default_scale = 2
+pub const byte_order_mark = "\u{feff}"
+
+pub type Reader<F: Form> {
+  line_number: Int = 0,
+  scale: Places? = none,
+  reserve: Percent<F>? = none,
+  minimum: Minimum<F>? = none,
+  accounts: List<Account<F>> = [],
+  account_numbers: Map<Text, Int> = Map(),
+  account_key: Text = "",  // scratch space
+  members: List<Member<F>> = [],
+  member_numbers: Map<Text, Int> = Map(),  // by the keys of their names
+  payees: Map<Text, Payee<F>> = Map(),     // by the same key, in order of first appearance
+  splits: List<Split<F>> = [],
+}
+
+// Someone with deliveries or advances, whose `member` line may be yet to come. The name and the
+// line are those of the first.
+type Payee<F: Form> {
+  name: Text,
+  line_number: Int,
+  deliveries: List<Entry<F>> = [],
+  advances: List<Advance<F>> = [],
+}
+
+pub fn reader<F: Form>() -> Reader<F> { Reader {} }
+
+pub fn parse<F: Form>(text: Str) -> Ledger<F> {
+  var found = reader<F>()
+  for line in text.trim_prefix(byte_order_mark).split('\n') { _ = found.read_line(line) }
+  found.finish()
+}
+
+pub fn Reader.finish(take self) -> Ledger<F> {
+  if @members.is_empty()
+      and @splits.first() is some(split)
+      and @payees.all((_, payee) => split.line_number < payee.line_number) {
+    fail Problem { line_number: split.line_number, message: "there are no members to split among" }
+  }
+
+  for key, payee in take @payees {
+    number = @member_numbers.get(key)
+      else fail Problem { line_number: payee.line_number, message: "{payee.name} isn't a member" }
+    @members[number].deliveries = take payee.deliveries
+    @members[number].advances = take payee.advances
+  }
+
+  Ledger {
+    scale: @scale else default_scale,
+    reserve: @reserve else percent.zero(),
+    minimum: @minimum,
+    accounts: @accounts,
+    members: @members,
+    splits: @splits,
+  }
+}
+
+fn Reader.set_reserve(edit self, reserve: Percent<F>) {
+  if @reserve is not none { fail @problem("the reserve is already set") }
+
+  @reserve = reserve
+}
+
+fn Reader.set_minimum(edit self, least: Minimum<F>) {
+  if @minimum is not none { fail @problem("the minimum is already set") }
+
+  @minimum = least
+}
+
+fn Reader.add_member(edit self, take member: Member<F>) {
+  if @member_numbers.get_or_insert(names.key_of(member.name), @members.size) != @members.size {
+    fail @problem("{member.name} is already a member")
+  }
+
+  @members.push(member)
+}
+
+fn Reader.payee(edit self, name: Str) -> edit Payee<F> {
+  line_number = @line_number
+  @payees.get_or_insert_by(names.key_of(name), () => Payee { name, line_number })
+}
+
+// Opens the account if it's new.
+fn Reader.account_number(edit self, side: Side, item: Str, unit: Str?) -> Int {
+  // An item or a unit is never empty, and has no spaces.
+  @account_key.clear()
+  @account_key.add("{side.name} {item} {unit else ""}")
+  number: Int = @account_numbers.get_or_insert(@account_key, @accounts.size)
+  if number == @accounts.size { @accounts.push(Account { side, item, unit }) }
+  number
+}
+
+fn Reader.problem(self, take message: Text) -> Problem {
+  Problem { line_number: @line_number, message }
+}
+
+pub fn Reader.add_batch(edit self, account_number: Int, take batch: Batch<F>) {
+  @accounts[account_number].add_batch(batch)
+}
+
+// Forgets the account's latest entry, so that it can be put in a batch instead.
+pub fn Reader.take_back(edit self, account_number: Int) { @accounts[account_number].entries.pop() }
+
+// Adds what another reader found in the next part of the same ledger.
+pub fn Reader.append(edit self, take later: Reader<F>) {
+  if later.scale is some(places) { @read_scale("{places}") }
+  if later.reserve is some(reserve) { @set_reserve(reserve) }
+  if later.minimum is some(least) { @set_minimum(least) }
+  for member in take later.members { @add_member(member) }
+  for _, payee in take later.payees {
+    edit known = @payee(payee.name)
+    known.deliveries.append(take payee.deliveries)
+    known.advances.append(take payee.advances)
+  }
+
+  @splits.append(take later.splits)
+  for account in take later.accounts {
+    number = @account_number(account.side, account.item, account.unit)
+    @accounts[number].entries.append(take account.entries)
+    for batch in take account.batches { @add_batch(number, batch) }
+  }
+}
