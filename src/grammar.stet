@@ -35,11 +35,11 @@ pub fn Reader.read_line(edit self, line: Str) -> Int? {
     ["split", ..] => fail @problem("expected `split NAME AMOUNT`")
     ["delivery", ..] => {
       (_, entry) = @read_value(words[1..count], "delivery", "MEMBER")
-      @payee(words[1]).deliveries.push(entry)
+      @dealings_of(words[1]).deliveries.push(entry)
     }
     ["advance", name, word] => {
       advance = Advance { line_number: @line_number, amount: @number(word) }
-      @payee(name).advances.push(advance)
+      @dealings_of(name).advances.push(advance)
     }
     ["advance", ..] => fail @problem("expected `advance MEMBER AMOUNT`")
     ["reserve", word] => @read_reserve(word)

@@ -70,13 +70,15 @@ pub fn Account.add_batch(edit self, take batch: Batch<F>) {
 
 pub data Advance<F: Form> { line_number: Int, amount: Amount<F> }
 
-// The lists are in the file's order.
-pub data Member<F: Form> {
-  name: Text,
-  shares: Amount<F>,
-  deliveries: List<Entry<F>> = [],
-  advances: List<Advance<F>> = [],
+// What one member delivered and was advanced, each in the file's order.
+pub data Dealings<F: Form> { deliveries: List<Entry<F>> = [], advances: List<Advance<F>> = [] }
+
+pub fn Dealings.append(edit self, take later: Dealings<F>) {
+  @deliveries.append(take later.deliveries)
+  @advances.append(take later.advances)
 }
+
+pub data Member<F: Form> { name: Text, shares: Amount<F>, dealings: Dealings<F> = Dealings {} }
 
 // The net's table is headed as a split's is, with this for its name.
 pub const net_name = "net"

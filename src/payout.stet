@@ -95,7 +95,7 @@ pub fn of<F: Form>(books: Ledger<F>) -> Payout<F> {
 
   shared = cut.minus(reserve) catch _ { panic("a reserve is no larger than the net") }
 
-  is_by_deliveries = books.members.any(member => not member.deliveries.is_empty())
+  is_by_deliveries = books.members.any(member => not member.dealings.deliveries.is_empty())
   basis = basis_of(books.members, is_by_deliveries)
   parts = column(parts_of(shared, basis, books.minimum), "the parts")
   splits = column(splits_of(books, allocations), "the splits")
@@ -127,7 +127,7 @@ fn check_payable<F: Form>(books: Ledger<F>) {
   }
 
   for member in books.members {
-    for advance in member.advances {
+    for advance in member.dealings.advances {
       if advance.amount.places > books.scale { lines.push(advance.line_number) }
     }
   }
@@ -166,7 +166,7 @@ fn delivered_by<F: Form>(member: Member<F>) -> Amount<F> {
   claim if succeeds { result.number() == exact.sum(values) }
 
   var total = amount.zero<F>()
-  for at, entry in member.deliveries {
+  for at, entry in member.dealings.deliveries {
     invariant total.number() == exact.sum(values[..at]) and fits_in_order(values[..at])
 
     proof next_value(values, at)
@@ -207,7 +207,7 @@ fn advanced_to<F: Form>(member: Member<F>) -> Amount<F> {
   claim if succeeds { result.number() == exact.sum(values) }
 
   var total = amount.zero<F>()
-  for at, advance in member.advances {
+  for at, advance in member.dealings.advances {
     invariant total.number() == exact.sum(values[..at]) and fits_in_order(values[..at])
 
     proof next_value(values, at)

@@ -7,7 +7,7 @@ import ./batch { Batch }
 import ./breaks
 import ./exact { return_adds_money }
 import ./form { Form, max_exponent }
-import ./ledger { Account, Advance, Cost, Entry, Ledger, Member, Problem, Side, Split }
+import ./ledger { Account, Advance, Cost, Dealings, Entry, Ledger, Member, Problem, Side, Split }
 import ./minimum { Minimum }
 import ./names
 import ./numeral
@@ -33,12 +33,7 @@ pub type Reader<F: Form> {
 
 // Someone with deliveries or advances, whose `member` line may be yet to come. The name and the
 // line are those of the first.
-type Payee<F: Form> {
-  name: Text,
-  line_number: Int,
-  deliveries: List<Entry<F>> = [],
-  advances: List<Advance<F>> = [],
-}
+type Payee<F: Form> { name: Text, line_number: Int, dealings: Dealings<F> = Dealings {} }
 
 pub fn reader<F: Form>() -> Reader<F> { Reader {} }
 
@@ -58,8 +53,7 @@ pub fn Reader.finish(take self) -> Ledger<F> {
   for key, payee in take @payees {
     number = @member_numbers.get(key)
       else fail Problem { line_number: payee.line_number, message: "{payee.name} isn't a member" }
-    @members[number].deliveries = take payee.deliveries
-    @members[number].advances = take payee.advances
+    @members[number].dealings = take payee.dealings
   }
 
   Ledger {
@@ -92,9 +86,9 @@ fn Reader.add_member(edit self, take member: Member<F>) {
   @members.push(member)
 }
 
-fn Reader.payee(edit self, name: Str) -> edit Payee<F> {
+fn Reader.dealings_of(edit self, name: Str) -> edit Dealings<F> {
   line_number = @line_number
-  @payees.get_or_insert_by(names.key_of(name), () => Payee { name, line_number })
+  @payees.get_or_insert_by(names.key_of(name), () => Payee { name, line_number }).dealings
 }
 
 // Opens the account if it's new.
@@ -124,11 +118,7 @@ pub fn Reader.append(edit self, take later: Reader<F>) {
   if later.reserve is some(reserve) { @set_reserve(reserve) }
   if later.minimum is some(least) { @set_minimum(least) }
   for member in take later.members { @add_member(member) }
-  for _, payee in take later.payees {
-    edit known = @payee(payee.name)
-    known.deliveries.append(take payee.deliveries)
-    known.advances.append(take payee.advances)
-  }
+  for _, payee in take later.payees { @dealings_of(payee.name).append(take payee.dealings) }
 
   @splits.append(take later.splits)
   for account in take later.accounts {

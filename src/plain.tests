@@ -85,8 +85,9 @@ test "deliveries and advances go to their member in order, however the name is w
 
   expect ledger.accounts.is_empty()
   expect ledger.members.map(it => it.name) == ["Zoë", "Ana"]
-  expect ledger.members.map(it => it.deliveries.map(entry => entry.line_number)) == [[], [1, 4, 7]]
-  expect ledger.members.map(it => it.advances.map(advance => advance.amount.text(0)))
+  expect ledger.members.map(it => it.dealings.deliveries.map(entry => entry.line_number))
+    == [[], [1, 4, 7]]
+  expect ledger.members.map(it => it.dealings.advances.map(advance => advance.amount.text(0)))
     == [["20", "-5"], []]
 }
 
@@ -150,7 +151,8 @@ test "no character that doesn't show makes a new member, wherever it's put" {
 fn check_one_member(name: Str, other: Str) {
   expect problem_in("member {name} 1\nmember {other} 1") == "2: {other} is already a member"
   found = parse<Wide>("delivery {other} 1\nmember {name} 1\nadvance {other} 1").members
-  expect found.map(it => (it.name, it.deliveries.size, it.advances.size)) == [("{name}", 1, 1)]
+  expect found.map(it => (it.name, it.dealings.deliveries.size, it.dealings.advances.size))
+    == [("{name}", 1, 1)]
 }
 
 // A plain space would end the name.

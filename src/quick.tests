@@ -127,12 +127,12 @@ test "a comment may end in any blanks, and have characters that are nearly line 
 }
 
 fn listed(member: ledger.Member<Wide>) -> Text {
-  deliveries = member.deliveries.map(entry => match entry.cost {
+  deliveries = member.dealings.deliveries.map(entry => match entry.cost {
     :per_unit(price) => "{entry.quantity.text(0)} at {price.text(0)}"
     :in_all(total) => "{entry.quantity.text(0)} for {total.text(0)}"
   })
 
-  advances = member.advances.map(advance => advance.amount.text(0))
+  advances = member.dealings.advances.map(advance => advance.amount.text(0))
   "{member.name} {member.shares.text(0)} {deliveries} {advances}"
 }
 

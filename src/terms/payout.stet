@@ -9,18 +9,18 @@ spec fn are_whole<F: Form>(amounts: [Amount<F>], scale: Int) -> Bool {
 }
 
 spec fn delivery_values<F: Form>(member: Member<F>) -> [Figure] {
-  member.deliveries.map(entry => entry.exact_cost())
+  member.dealings.deliveries.map(entry => entry.exact_cost())
 }
 
 spec fn advance_values<F: Form>(member: Member<F>) -> [Figure] {
-  member.advances.map(advance => advance.amount.number())
+  member.dealings.advances.map(advance => advance.amount.number())
 }
 
 spec fn is_payable<F: Form>(books: Ledger<F>) -> Bool {
   (every split in books.splits { split.amount.places <= books.scale })
     and (if books.minimum is some(least) { least.amount.places <= books.scale })
     and every member in books.members {
-      every advance in member.advances { advance.amount.places <= books.scale }
+      every advance in member.dealings.advances { advance.amount.places <= books.scale }
     }
 }
 
@@ -122,7 +122,7 @@ spec fn Payout.has_totals_of(self, books: Ledger<F>) -> Bool {
 }
 
 spec fn Payout.has_basis_of(self, books: Ledger<F>) -> Bool {
-  @is_by_deliveries == (any member in books.members { member.deliveries.size > 0 })
+  @is_by_deliveries == (any member in books.members { member.dealings.deliveries.size > 0 })
     and @basis.cells.size == books.members.size
     and worth(@basis.cells) != 0
     and (every member in books.members { exact.sum(delivery_values(member)).value >= 0 })
