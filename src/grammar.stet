@@ -34,7 +34,7 @@ pub fn Reader.read_line(edit self, line: Str) -> Int? {
     ["split", name, whole] => @read_split(name, whole)
     ["split", ..] => fail @problem("expected `split NAME AMOUNT`")
     ["delivery", ..] => {
-      (_, entry) = @read_value(words[1..count], "delivery", "MEMBER")
+      (_, entry) = @read_value(words[1..count], keyword: "delivery", placeholder: "MEMBER")
       @dealings_of(words[1]).deliveries.push(entry)
     }
     ["advance", name, word] => {
@@ -63,11 +63,11 @@ pub fn Reader.check_comment(self, comment: Str) {
 }
 
 fn Reader.read_scale(edit self, word: Str) {
-  if @scale is not none { fail @problem("the scale is already set") }
-
+  // A second scale is refused for that, even if its number is wrong too.
+  @check_no_scale()
   places = word.parse_digits_max(10, max_exponent)
     else fail @problem("the scale must be a whole number from 0 to {max_exponent}")
-  @scale = places
+  @set_scale(places)
 }
 
 fn Reader.read_reserve(edit self, word: Str) {
@@ -76,9 +76,8 @@ fn Reader.read_reserve(edit self, word: Str) {
 }
 
 fn Reader.read_minimum(edit self, word: Str) {
-  least =
-    minimum.of(@line_number, @number(word)) else fail @problem("the minimum must be 0 or more")
-  @set_minimum(least)
+  rule = minimum.of(@line_number, @number(word)) else fail @problem("the minimum must be 0 or more")
+  @set_minimum(rule)
 }
 
 fn Reader.read_member(edit self, name: Str, word: Str) {
@@ -97,15 +96,16 @@ fn Reader.read_split(edit self, name: Str, word: Str) {
 }
 
 fn Reader.read_entry(edit self, side: Side, words: [Str]) -> Int {
-  (unit, entry) = @read_value(words, side.name, "ITEM")
+  (unit, entry) = @read_value(words, keyword: side.name, placeholder: "ITEM")
   number = @account_number(side, words[0], unit)
   @accounts[number].entries.push(entry)
   number
 }
 
 // `words` has a name, and then a value in any of the three ways. Returns its unit, if it has one.
-// `kind` and `name` are for the message that shows how such a line is written.
-fn Reader.read_value(self, words: [Str], kind: Str, name: Str) -> (Str?, Entry<F>) {
+// `keyword` and `placeholder` only go in the message that shows how such a line is written, as in
+// `sale ITEM`.
+fn Reader.read_value(self, words: [Str], keyword: Str, placeholder: Str) -> (Str?, Entry<F>) {
   from words
   claim if succeeds and words.size > 2 { not numeral.is_number(words[2]) }
 
@@ -116,7 +116,7 @@ fn Reader.read_value(self, words: [Str], kind: Str, name: Str) -> (Str?, Entry<F
     [_, quantity, unit, "for", total] => (unit, @entry(@number(quantity), :in_all(@number(total))))
     [_, quantity, unit, "at", price] => (unit, @entry(@number(quantity), :per_unit(@number(price))))
     else => fail @problem(
-      "expected `{kind} {name}` and then `AMOUNT`, `QUANTITY UNIT at PRICE` or "
+      "expected `{keyword} {placeholder}` and then `AMOUNT`, `QUANTITY UNIT at PRICE` or "
         + "`QUANTITY UNIT for AMOUNT`"
     )
   }

@@ -43,11 +43,11 @@ pub fn parse<F: Form>(text: Str) -> Ledger<F> {
   found.finish()
 }
 
+// Members may be listed last, so it's only now that a line can be refused for lacking one.
 pub fn Reader.finish(take self) -> Ledger<F> {
-  if @members.is_empty()
-      and @splits.first() is some(split)
-      and @payees.all((_, payee) => split.line_number < payee.line_number) {
-    fail Problem { line_number: split.line_number, message: "there are no members to split among" }
+  // With no members, every split, delivery and advance lacks one, and the earliest is named.
+  if @members.is_empty() and @split_before_any_payee() is some(line_number) {
+    fail Problem { line_number, message: "there are no members to split among" }
   }
 
   for key, payee in take @payees {
@@ -66,16 +66,33 @@ pub fn Reader.finish(take self) -> Ledger<F> {
   }
 }
 
+// Returns the first split's line, unless a delivery or an advance comes before it.
+fn Reader.split_before_any_payee(self) -> Int? {
+  split = try @splits.first()
+  if @payees.any((_, payee) => payee.line_number < split.line_number) { return none }
+
+  split.line_number
+}
+
+fn Reader.check_no_scale(self) {
+  if @scale is not none { fail @problem("the scale is already set") }
+}
+
+fn Reader.set_scale(edit self, places: Places) {
+  @check_no_scale()
+  @scale = places
+}
+
 fn Reader.set_reserve(edit self, reserve: Percent<F>) {
   if @reserve is not none { fail @problem("the reserve is already set") }
 
   @reserve = reserve
 }
 
-fn Reader.set_minimum(edit self, least: Minimum<F>) {
+fn Reader.set_minimum(edit self, rule: Minimum<F>) {
   if @minimum is not none { fail @problem("the minimum is already set") }
 
-  @minimum = least
+  @minimum = rule
 }
 
 fn Reader.add_member(edit self, take member: Member<F>) {
@@ -112,11 +129,12 @@ pub fn Reader.add_batch(edit self, account_number: Int, take batch: Batch<F>) {
 // Forgets the account's latest entry, so that it can be put in a batch instead.
 pub fn Reader.take_back(edit self, account_number: Int) { @accounts[account_number].entries.pop() }
 
-// Adds what another reader found in the next part of the same ledger.
+// Adds what another reader found in the next part of the same ledger. Each reader counts its own
+// lines, so the line numbers mean nothing after this.
 pub fn Reader.append(edit self, take later: Reader<F>) {
-  if later.scale is some(places) { @read_scale("{places}") }
+  if later.scale is some(places) { @set_scale(places) }
   if later.reserve is some(reserve) { @set_reserve(reserve) }
-  if later.minimum is some(least) { @set_minimum(least) }
+  if later.minimum is some(rule) { @set_minimum(rule) }
   for member in take later.members { @add_member(member) }
   for _, payee in take later.payees { @dealings_of(payee.name).append(take payee.dealings) }
 

@@ -122,7 +122,7 @@ test "a line that can't be read is named" {
   expect problem_in("bill fuel 5 L by 2").starts_with("1: expected `bill ITEM` and then")
   expect problem_in("scale") == "1: expected `scale PLACES`"
   expect problem_in("scale 36") == "1: the scale must be a whole number from 0 to 35"
-  expect problem_in("scale 2\nscale 2") == "2: the scale is already set"
+  expect problem_in("scale 2\nscale {each("2", "36", "x")}") == "2: the scale is already set"
   expect problem_in("member Ana Ruiz 1") == "1: expected `member NAME SHARES`"
   expect problem_in("member Ana {each("0", "-1")}") == "1: shares must be more than 0"
   expect problem_in("member Ana 1\nmember ANA 2") == "2: ANA is already a member"
