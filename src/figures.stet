@@ -19,26 +19,32 @@ pub data Figures<F: Form> {
   allocations: Allocations<F>?,  // none if there are no members
 }
 
-// The net and then each split's amount, with the places that their parts have. The parts are most
-// of a report, and can't be refused, so they're worked out only when they're wanted.
-pub type Allocations<F: Form> { pub readonly wholes: List<Amount<F>>, holdings: Shares<F> }
+// The amounts that are split, with the places that their parts have. The parts are most of a
+// report, and can't be refused, so they're worked out only when they're wanted.
+pub type Allocations<F: Form> {
+  pub readonly net: Amount<F>,
+  pub readonly splits: List<Amount<F>>,
+  holdings: Shares<F>,
+}
 
 pub spec fn Allocations.weights(self) -> [Int] { @holdings.numbers() }
 
-pub fn Allocations.parts(self, at: Int) -> Parts<F> {
-  require 0 <= at < @wholes.size
-  claim result.places == @wholes[at].places
-  claim result.sum_at(result.places) == @wholes[at].signed_units()
+pub fn Allocations.parts_of(self, whole: Amount<F>) -> Parts<F> {
+  claim result.places == whole.places
+  claim result.sum_at(result.places) == whole.signed_units()
   claim result.are_split_by(@weights())
 
-  whole = @wholes[at]
   @holdings.split(whole, whole.places) catch _ { panic("an amount fits at its own places") }
 }
 
-// Every member's part of every amount.
+// Every member's part of the net, and then of each split.
 pub fn Figures.all_parts(self) -> List<Parts<F>> {
   allocations = @allocations else return []
-  List.filled_by(allocations.wholes.size, at => allocations.parts(at))
+  var parts = List<Parts<F>>()
+  parts.reserve_exact(1 + allocations.splits.size)
+  parts.push(allocations.parts_of(allocations.net))
+  for whole in allocations.splits { parts.push(allocations.parts_of(whole)) }
+  parts
 }
 
 pub fn of<F: Form>(books: Ledger<F>) -> Figures<F> {
@@ -96,22 +102,22 @@ pub fn of<F: Form>(books: Ledger<F>) -> Figures<F> {
     fail refused(none, "the total of the shares", refusal)
   }
 
-  var wholes = List<Amount<F>>()
-  wholes.push(net.shortest(books.scale) catch refusal {
+  scaled_net = net.shortest(books.scale) catch refusal {
     fail refused(none, "the net at the ledger's scale", refusal)
-  })
+  }
 
+  var splits = List<Amount<F>>()
   for at, split in books.splits {
-    invariant wholes.size == at + 1 and is_whole(wholes[0], books.net(), books.scale)
-
+    invariant splits.size == at
     invariant every i in 0..at { books.splits[i].amount.number().padded(books.scale).fits() }
 
-    wholes.push(split.amount.shortest(books.scale) catch refusal {
+    splits.push(split.amount.shortest(books.scale) catch refusal {
       fail refused(split.line_number, "the amount at the ledger's scale", refusal)
     })
   }
 
-  Figures { accounts, sales, bills, net, allocations: Allocations { wholes, holdings } }
+  allocations = Allocations { net: scaled_net, splits, holdings }
+  Figures { accounts, sales, bills, net, allocations }
 }
 
 // Putting entries in batches never gets a ledger accepted that the file's order would refuse, and

@@ -86,7 +86,7 @@ pub fn of<F: Form>(books: Ledger<F>) -> Payout<F> {
   check_payable(books)
 
   // The net has at least the scale's places here, so the cut net has just those.
-  net = allocations.wholes[0]
+  net = allocations.net
   cut = net.truncated(books.scale)
   fraction = net.minus(cut) catch _ { panic("a fraction is no larger than its amount") }
   reserve = books.reserve.kept_of(cut) catch refusal {
@@ -328,8 +328,9 @@ fn splits_of<F: Form>(books: Ledger<F>, allocations: Allocations<F>) -> List<Amo
     invariant sums.size == books.members.size and are_whole(sums, books.scale)
     invariant worth(sums) == books.splits[..at].sum(split => split.amount.number().value)
 
-    proof has_scale(allocations.wholes[at + 1], books.splits[at].amount, books.scale)
-    add_parts(edit sums, amounts_of(allocations.parts(at + 1)), books.members)
+    whole = allocations.splits[at]
+    proof has_scale(whole, books.splits[at].amount, books.scale)
+    add_parts(edit sums, amounts_of(allocations.parts_of(whole)), books.members)
   }
 
   sums

@@ -2,7 +2,7 @@
 import parallel
 import printf
 import unicode { Align }
-import ./amount { Places }
+import ./amount { Amount, Places }
 import ./figures { Allocations, Figures }
 import ./form { Form }
 import ./ledger { Ledger, Problem, Side }
@@ -44,11 +44,13 @@ pub fn work_out<F: Form, R: Owned>(
 // printed in pieces: first the accounts and totals, and then a table for each amount that's split.
 // A payout is all in the first piece.
 pub type Report<F: Form> {
-  totals: Text,
+  pieces: List<Piece<F>>,
   members: Roster,
-  split_names: List<Text> = [],
   allocations: Allocations<F>? = none,
 }
+
+// A split's table has a row for each member, so it isn't laid out until it's printed.
+type Piece<F: Form> = laid_out(Text) | split(name: Text, whole: Amount<F>)
 
 pub fn of<F: Form>(ledger_text: Str, kind: Kind) -> Report<F> {
   work_out<F, Report<F>>(ledger_text, keeps_entries: false, books => from(books, kind)).1
@@ -70,42 +72,39 @@ fn of_figures<F: Form>(books: Ledger<F>, take found: Figures<F>) -> Report<F> {
   }
 
   tables.push(totals_table(books, found))
-  Report {
-    totals: tables.join("\n"),
-    members: roster.of(books.members),
-    split_names: books.splits.map(split => split.name),
-    allocations: found.allocations,
+  var pieces: List<Piece<F>> = [:laid_out(tables.join("\n"))]
+  if found.allocations is some(allocations) {
+    pieces.push(:split(ledger.net_name, allocations.net))
+    for at, split in books.splits { pieces.push(:split(split.name, allocations.splits[at])) }
   }
+
+  Report { pieces, members: roster.of(books.members), allocations: found.allocations }
 }
 
 fn of_payout<F: Form>(books: Ledger<F>, paid: Payout<F>) -> Report<F> {
-  totals = "{payout_table(books, paid)}\n{members_table(books, paid)}"
-  Report { totals, members: roster.of<F>([]) }
+  text = "{payout_table(books, paid)}\n{members_table(books, paid)}"
+  Report { pieces: [:laid_out(text)], members: roster.of<F>([]) }
 }
 
-pub fn Report.piece_count(self) -> Int { 1 + (@allocations?.wholes.size else 0) }
+pub fn Report.piece_count(self) -> Int { @pieces.size }
 
 // Roughly how many bytes a piece has.
-pub fn Report.piece_size(self, piece: Int) -> Int {
-  if piece == 0 { return @totals.size }
-
-  1 + @members.table_size(@split_name(piece), @allocated().wholes[piece - 1])
+pub fn Report.piece_size(self, number: Int) -> Int {
+  match @pieces[number] {
+    :laid_out(text) => text.size
+    :split(name, whole) => "\n".size + @members.table_size(name, whole)
+  }
 }
 
-pub fn Report.add_piece(self, edit out: List<u8>, piece: Int) {
-  if piece == 0 { return out.extend(@totals) }
-
-  out.push('\n')
-  whole = @allocated().wholes[piece - 1]
-  @members.add_table(edit out, @split_name(piece), whole, @allocated().parts(piece - 1))
-}
-
-fn Report.split_name(self, piece: Int) -> Str {
-  if piece == 1 { ledger.net_name } else { @split_names[piece - 2][..] }
-}
-
-fn Report.allocated(self) -> read Allocations<F> {
-  @allocations else panic("only a ledger with members has more than one piece")
+pub fn Report.add_piece(self, edit out: List<u8>, number: Int) {
+  match @pieces[number] {
+    :laid_out(text) => out.extend(text)
+    :split(name, whole) => {
+      allocations = @allocations else panic("only a ledger with members has a split's table")
+      out.push('\n')
+      @members.add_table(edit out, name, whole, allocations.parts_of(whole))
+    }
+  }
 }
 
 // Does the whole job in one form, from a ledger's text to the pieces of its report.

@@ -18,10 +18,10 @@ pub spec fn is_whole<F: Form>(whole: Amount<F>, figure: Figure, scale: Int) -> B
 
 pub spec fn Allocations.are_of(self, books: Ledger<F>) -> Bool {
   @weights() == books.weights()
-    and @wholes.size == 1 + books.splits.size
-    and is_whole(@wholes[0], books.net(), books.scale)
+    and @splits.size == books.splits.size
+    and is_whole(@net, books.net(), books.scale)
     and every at, split in books.splits {
-      is_whole(@wholes[at + 1], split.amount.number(), books.scale)
+      is_whole(@splits[at], split.amount.number(), books.scale)
     }
 }
 
