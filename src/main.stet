@@ -1,14 +1,15 @@
 // farm-ledger [--payout] [--compare] FILE...
 //
-// Prints a report on each ledger, or its payout. If any of them is refused, it prints none.
+// Prints each ledger's report, or its payout. If any of them is refused, it prints none.
 import cli
 import cores
 import io
+import printf
 import system
 import ./ledger { Problem }
+import ./output { Kind, Output }
 import ./race { Timing }
 import ./reading
-import ./report { Kind, Report }
 import ./wide { Wide }
 
 // About this much is written at a time. Shorter writes cost more for each byte.
@@ -42,25 +43,26 @@ fn write(bytes: [u8]) {
   io.write_stdout(bytes) catch e { fail Failure.write_failed("the output is incomplete: {e}") }
 }
 
-// What comes before a file's report, which is nothing if it's the only file.
+// What comes before a file's output, which is nothing if it's the only file.
 fn preface(files: Files, at: Int) -> Text {
   if files.size == 1 { return "" }
 
-  "{if at == 0 { "" } else { "\n" }}{report.heading(files[at].text())}\n"
+  name = printf.replace_control_chars(files[at].text())
+  "{if at == 0 { "" } else { "\n" }}== {name} ==\n\n"
 }
 
-fn report_on(file: cli.File, kind: Kind) -> Report<Wide> {
+fn output_of_file(file: cli.File, kind: Kind) -> Output<Wide> {
   text = read_text(file)
-  report.of<Wide>(text, kind) catch problem { fail refusal(file.text(), problem) }
+  reading.output_of_text<Wide>(text, kind) catch problem { fail refusal(file.text(), problem) }
 }
 
 type Piece { file: Int, number: Int }
 type Run { pieces: List<Piece> = [], size: Int = 0 }
 
-// Groups the reports' pieces into runs that are each worth a write.
-fn runs_of(files: Files, reports: [Report<Wide>]) -> List<Run> {
+// Groups the outputs' pieces into runs that are each worth a write.
+fn runs_of(files: Files, outputs: [Output<Wide>]) -> List<Run> {
   var runs: List<Run> = [Run {}]
-  for file, found in reports {
+  for file, found in outputs {
     for number in 0..found.piece_count() {
       if runs[runs.size - 1].size >= run_size { runs.push(Run {}) }
 
@@ -74,10 +76,10 @@ fn runs_of(files: Files, reports: [Report<Wide>]) -> List<Run> {
   runs
 }
 
-// The reports are laid out on all cores, a little ahead of what has been written.
-fn print_reports(files: Files, reports: [Report<Wide>]) {
+// The outputs are laid out on all cores, a little ahead of what has been written.
+fn print_outputs(files: Files, outputs: [Output<Wide>]) {
   _ = cores.fold(
-    runs_of(files, reports),
+    runs_of(files, outputs),
     :in_order,
     0,
     group => {
@@ -85,7 +87,7 @@ fn print_reports(files: Files, reports: [Report<Wide>]) {
       out.reserve_exact(group.size)
       for piece in group.pieces {
         if piece.number == 0 { out.extend(preface(files, piece.file)) }
-        reports[piece.file].add_piece(edit out, piece.number)
+        outputs[piece.file].add_piece(edit out, piece.number)
       }
 
       out
@@ -95,7 +97,7 @@ fn print_reports(files: Files, reports: [Report<Wide>]) {
 }
 
 fn compare(files: Files, kind: Kind) {
-  // Timing is slow, so neither a report nor a problem with a file waits for it.
+  // Timing is slow, so neither the output nor a problem with a file waits for it.
   claim before race.time(_, _, _) { write returned _ }
   claim if fails :refused(_) or fails :read_failed(_) {
     race.time never called and write never called
@@ -106,7 +108,7 @@ fn compare(files: Files, kind: Kind) {
   for at, file in files {
     text = read_text(file)
     out.extend(preface(files, at))
-    out.extend(race.agreed_report(text, kind) catch problem { fail refusal(file.text(), problem) })
+    out.extend(race.agreed_output(text, kind) catch problem { fail refusal(file.text(), problem) })
     texts.push(text)
   }
 
@@ -128,8 +130,8 @@ fn run(options: Options) {
   kind: Kind = if options.payout { :payout } else { :report }
   if options.compare { return compare(options.files, kind) }
 
-  reports = reading.reports_on(options.files, kind, file => report_on(file, kind))
-  print_reports(options.files, reports)
+  outputs = reading.outputs_of_files(options.files, kind, file => output_of_file(file, kind))
+  print_outputs(options.files, outputs)
 }
 
 // Prints the message on standard error, with any control characters escaped, and returns the code.

@@ -807,7 +807,9 @@ test "--compare refuses what a plain run does" with scenarios {
 }
 
 fn outcome<F: Form>(text: Str) -> Text {
-  report.printed<F>(text).flatten().utf8_lossy() catch problem { problem.message }
+  reading.output_of_text<F>(text, :report).all_pieces().flatten().utf8_lossy() catch problem {
+    problem.message
+  }
 }
 
 test "both forms treat a damaged ledger alike" (position: u16, new_byte: u8?) {

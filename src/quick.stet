@@ -50,7 +50,7 @@ fn parse_in_parts<F: Form>(text: [u8], parts: Int, keeps_entries: Bool) -> Ledge
   var readers = parallel.filled_by(parts, part => {
     var quick = reader<F>(keeps_entries)
     quick.read(text[part_start(text, part, parts)..part_start(text, part + 1, parts)])
-    quick.finish()
+    quick.into_plain()
   })
 
   var whole = readers.remove(0)
@@ -164,8 +164,8 @@ simd fn Reader.read_other(edit self, block: [u8], at: Size) {
   @links.push(Link { account })
 }
 
-// Returns a plain reader that holds all that was read.
-pub fn Reader.finish(take self) -> plain.Reader<F> {
+// Hands each shape's batch to the plain reader, which then holds all that was read.
+pub fn Reader.into_plain(take self) -> plain.Reader<F> {
   var whole = take @plain
   for id, known in take @shapes { whole.add_batch(@links[id].account, known.into_batch()) }
   whole

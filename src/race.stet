@@ -5,8 +5,9 @@ import ./figures { Figures }
 import ./form { Form }
 import ./ledger { Ledger, Problem }
 import ./limbs { Limbs }
+import ./output { Kind }
 import ./payout { Payout }
-import ./report { Kind }
+import ./reading
 import ./shares { Parts }
 import ./wide { Wide }
 
@@ -33,16 +34,19 @@ pub type Timing {
   claim if @wide_is is :faster(_) { @limbs_ns - @wide_ns >= 10.0 }
   claim if @wide_is is :slower(_) { @wide_ns - @limbs_ns >= 10.0 }
 
+// Goes from a ledger's text to all that's printed of it, in one form.
+fn whole_job<F: Form>(ledger_text: Str, kind: Kind) -> List<List<u8>> {
+  reading.output_of_text<F>(ledger_text, kind).all_pieces()
+}
+
 type Outcome = printed(List<u8>) | refused(Problem)
 
 fn outcome<F: Form>(ledger_text: Str, kind: Kind) -> Outcome {
-  Outcome.printed(report.printed<F>(ledger_text, kind).flatten()) catch problem {
-    :refused(problem)
-  }
+  Outcome.printed(whole_job<F>(ledger_text, kind).flatten()) catch problem { :refused(problem) }
 }
 
 // Returns the report or payout that both forms give, or fails with the problem that both find.
-pub fn agreed_report(ledger_text: Str, kind: Kind) -> List<u8> {
+pub fn agreed_output(ledger_text: Str, kind: Kind) -> List<u8> {
   claim if succeeds {
     outcome<Wide>(ledger_text, kind) == :printed(result)
       and outcome<Limbs>(ledger_text, kind) == :printed(result)
@@ -71,7 +75,7 @@ fn arithmetic<F: Form>(books: Ledger<F>, kind: Kind) -> Answers<F> {
 }
 
 fn books_to_time<F: Form>(ledger_text: Str, kind: Kind) -> Ledger<F> {
-  report.work_out<F, Answers<F>>(
+  reading.work_out<F, Answers<F>>(
     ledger_text,
     keeps_entries: true,
     books => arithmetic(books, kind),
@@ -132,12 +136,12 @@ fn time_case<F: Form>(
   claim figures.of.calls.size == figures.of<F>.calls.size
   claim before timing.Bench.time(_, name, _, _) { name == case_name<F>(work) }
   claim before arithmetic(_, done) { work is :arithmetic and done == kind }
-  claim before report.printed(_, done) { work is :whole_job and done == kind }
+  claim before whole_job(_, done) { work is :whole_job and done == kind }
 
   name = case_name<F>(work)
   match work {
     :arithmetic => bench.time(name, as_books, books => arithmetic(books, kind))
-    :whole_job => bench.time(name, as_text, text => report.printed<F>(text, kind))
+    :whole_job => bench.time(name, as_text, text => whole_job<F>(text, kind))
   }
 }
 

@@ -1,33 +1,61 @@
-// Makes the reports on several ledger files at once.
+// Chooses how a ledger is read: the plain way or the quick way, and whole or in chunks. Whichever
+// it is, the output is the same.
 import cli
 import cores
 import io
 import ./form { Form }
-import ./ledger { Ledger }
+import ./ledger { Ledger, Problem }
+import ./output { Kind, Output }
 import ./plain
 import ./quick
-import ./report { Kind, Report }
+
+// A shorter ledger has too few entries of each shape to repay learning them.
+pub const min_quick_size = 16 * 1024
 
 // This much of a file is read at a time, so that it's still in the cache when it's parsed.
 const chunk_size = 96 * 1024
 
 const min_shared_files = 32
 
-// Gives each file to a core. `read_whole` makes the report on a file that's short or has any
+// Reads a ledger and does some work on it. `keeps_entries` leaves all the arithmetic to that work,
+// so that it can be done again.
+pub fn work_out<F: Form, R: Owned>(
+  text: Str,
+  keeps_entries: Bool,
+  work: fn(Ledger<F>) -> R fails Problem,
+) -> (Ledger<F>, R) {
+  if text.size >= min_quick_size {
+    {
+      books = quick.parse<F>(text, keeps_entries)
+      found = work(books)
+      return (books, found)
+    } catch _ {}  // Only the plain way can tell if there's really a problem, and which is first.
+  }
+
+  books = plain.parse<F>(text)
+  found = work(books)
+  (books, found)
+}
+
+pub fn output_of_text<F: Form>(text: Str, kind: Kind) -> Output<F> {
+  work_out<F, Output<F>>(text, keeps_entries: false, books => output.of(books, kind)).1
+}
+
+// Gives each file to a core. `read_whole` makes the output of a file that's short or has any
 // problem. If several fail, so does this, as the first of them does.
-pub fn reports_on<F: Form, E: Copy>(
+pub fn outputs_of_files<F: Form, E: Copy>(
   files: [cli.File],
   kind: Kind,
-  read_whole: concurrent fn(cli.File) -> Report<F> fails E,
-) -> List<Report<F>> {
+  read_whole: concurrent fn(cli.File) -> Output<F> fails E,
+) -> List<Output<F>> {
   if files.size == 1 or not are_worth_sharing(files) { return files.map(file => read_whole(file)) }
 
   cores.fold(
     files,
     :in_order,
-    List<Report<F>>(),
-    file => streamed_report<F>(file.path(), kind) else read_whole(file),
-    (edit reports, take found) => reports.push(found),
+    List<Output<F>>(),
+    file => streamed_output<F>(file.path(), kind) else read_whole(file),
+    (edit outputs, take found) => outputs.push(found),
   )
 }
 
@@ -44,13 +72,13 @@ fn are_worth_sharing(files: [cli.File]) -> Bool {
   is_much
 }
 
-fn streamed_report<F: Form>(path: Path, kind: Kind) -> Report<F>? {
+fn streamed_output<F: Form>(path: Path, kind: Kind) -> Output<F>? {
   {
     file = io.open(path)
     if file.size() < chunk_size { return none }
 
     books = file.fail_if_changed(() => read_in_chunks<F>(file))
-    report.from(books, kind)
+    output.of(books, kind)
   } catch _ {
     none  // The problem is found again, and named, when the file is read whole.
   }
@@ -67,7 +95,7 @@ fn read_in_chunks<F: Form>(file: io.File) -> Ledger<F> {
     end = if is_last { size } else { (buffer.find_last('\n') else -1) + 1 }
     text = buffer[..end]
     reader.read(if at == 0 { text.strip_prefix(plain.byte_order_mark) else text } else { text })
-    if is_last { return reader.finish().finish() }
+    if is_last { return reader.into_plain().finish() }
 
     if end == 0 { buffer.grow_by(buffer.size, 0) }
     at += end

@@ -3,8 +3,14 @@ import ./limbs { Limbs }
 import ./made_up
 import ./model
 import ./model_ledger
+import ./output { Kind }
 import ./plain_report
+import ./reading { min_quick_size }
 import ./wide { Wide }
+
+fn printed<F: Form>(text: Str, kind: Kind = :report) -> List<List<u8>> {
+  reading.output_of_text<F>(text, kind).all_pieces()
+}
 
 fn check_as_plain(text: Str) {
   wanted = plain_report.of<Wide>(text) catch problem { "{problem}" }
