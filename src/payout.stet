@@ -8,6 +8,7 @@ import ./figures { Allocations, refused }
 import ./form { Form }
 import ./ledger { Ledger, Member, Problem }
 import ./minimum { Minimum }
+import ./running_total
 import ./shares { Parts }
 
 // There's a cell for each member, in the ledger's order.
@@ -165,16 +166,14 @@ fn delivered_by<F: Form>(member: Member<F>) -> Amount<F> {
   claim succeeds == (fits_in_order(values) and exact.sum(values).value >= 0)
   claim if succeeds { result.number() == exact.sum(values) }
 
-  var total = amount.zero<F>()
-  for at, entry in member.dealings.deliveries {
-    invariant total.number() == exact.sum(values[..at]) and fits_in_order(values[..at])
-
-    proof next_value(values, at)
-    value = figures.cost_of(entry)
-    total = total.plus(value) catch refusal {
-      fail refused(entry.line_number, "the total that {member.name} delivered", refusal)
-    }
-  }
+  total = running_total.of(
+    member.dealings.deliveries,
+    proof_only(values),
+    entry => figures.cost_of(entry),
+    (entry, refusal) => {
+      refused(entry.line_number, "the total that {member.name} delivered", refusal)
+    },
+  )
 
   if total.is_negative {
     fail Problem { line_number: none, message: "{member.name}'s deliveries add up to less than 0" }
@@ -206,17 +205,14 @@ fn advanced_to<F: Form>(member: Member<F>) -> Amount<F> {
   claim succeeds == fits_in_order(values)
   claim if succeeds { result.number() == exact.sum(values) }
 
-  var total = amount.zero<F>()
-  for at, advance in member.dealings.advances {
-    invariant total.number() == exact.sum(values[..at]) and fits_in_order(values[..at])
-
-    proof next_value(values, at)
-    total = total.plus(advance.amount) catch refusal {
-      fail refused(advance.line_number, "the total advanced to {member.name}", refusal)
-    }
-  }
-
-  total
+  running_total.of(
+    member.dealings.advances,
+    proof_only(values),
+    advance => advance.amount,
+    (advance, refusal) => {
+      refused(advance.line_number, "the total advanced to {member.name}", refusal)
+    },
+  )
 }
 
 // Shares are never 0, so a basis that adds up to 0 is one of deliveries.
@@ -415,12 +411,14 @@ fn settle<F: Form>(
 fn column<F: Form>(take cells: List<Amount<F>>, what: Str) -> Column<F> {
   claim if succeeds { identical(result.cells, old cells) }
 
-  var total = amount.zero<F>()
-  for at, cell in cells {
-    invariant total.number().value == worth(cells[..at])
+  spec values = cells.map(cell => cell.number())
+  total = running_total.of(
+    cells,
+    proof_only(values),
+    cell => cell,
+    (_, refusal) => refused(none, "the total of {what}", refusal),
+  )
 
-    total = total.plus(cell) catch refusal { fail refused(none, "the total of {what}", refusal) }
-  }
-
+  proof sum_is_worth(cells)
   Column { cells, total }
 }

@@ -60,10 +60,13 @@ pub proof fn regrouping_fits(grouped: [Figure], numbers: [Figure]) {
   prefixes_fit(numbers)
 }
 
-pub proof fn one_more_fits(numbers: [Figure], next: Figure) {
-  claim sum(numbers + [next]) == sum(numbers).plus(next)
-  claim fits_in_order(numbers + [next])
-    == (fits_in_order(numbers) and next.fits() and sum(numbers).plus(next).fits())
+// What one more number does to a running total.
+pub proof fn next_value(values: [Figure], at: Int) {
+  require 0 <= at < values.size
+  claim sum(values[..at + 1]) == sum(values[..at]).plus(values[at])
+  claim fits_in_order(values[..at + 1])
+    == (fits_in_order(values[..at]) and values[at].fits() and sum(values[..at + 1]).fits())
+  claim if fits_in_order(values) { fits_in_order(values[..at + 1]) }
 }
 
 // Adding a number to one of a list's is like putting it at the list's end.

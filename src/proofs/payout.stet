@@ -1,14 +1,5 @@
-// Lemmas about a payout's running totals and places.
+// Lemmas about a payout's columns, places and minimum.
 part of payout
-
-// What one more number does to a running total.
-proof fn next_value(values: [Figure], at: Int) {
-  require 0 <= at < values.size
-  claim exact.sum(values[..at + 1]) == exact.sum(values[..at]).plus(values[at])
-  claim fits_in_order(values[..at + 1])
-    == (fits_in_order(values[..at]) and values[at].fits() and exact.sum(values[..at + 1]).fits())
-  claim if fits_in_order(values) { fits_in_order(values[..at + 1]) }
-}
 
 // An amount with no more places than the scale is split at just those.
 proof fn has_scale<F: Form>(whole: Amount<F>, written: Amount<F>, scale: Places) {
@@ -21,6 +12,13 @@ proof fn has_scale<F: Form>(whole: Amount<F>, written: Amount<F>, scale: Places)
 proof fn next_worth<F: Form>(amounts: [Amount<F>], at: Int) {
   require 0 <= at < amounts.size
   claim worth(amounts[..at + 1]) == worth(amounts[..at]) + amounts[at].number().value
+}
+
+proof fn sum_is_worth<F: Form>(amounts: [Amount<F>]) {
+  decreases amounts.size
+  claim exact.sum(amounts.map(each => each.number())).value == worth(amounts)
+
+  if amounts.size > 0 { sum_is_worth(amounts[..amounts.size - 1]) }
 }
 
 proof fn sum_is_whole(values: [Figure], scale: Places) {
