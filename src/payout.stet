@@ -1,4 +1,5 @@
-// Works out what each member is paid at year's end.
+// Works out what each member is paid at year's end. Here `rule` is always the ledger's Minimum, and
+// `least` is its amount as a number.
 part terms/payout, proofs/payout
 
 import ./amount { Amount, Places }
@@ -32,6 +33,26 @@ pub data Payout<F: Form> {
 pub fn of<F: Form>(books: Ledger<F>) -> Payout<F> {
   spec least = value_of(books.minimum)
 
+  // The rules that a user relies on. First, there's no payout without a member, or with an amount
+  // that no check could hold.
+  claim if succeeds { not books.members.is_empty() and is_payable(books) }
+
+  // Net, Fraction, Reserve and Shared are right, and so is Delivered or Shares.
+  claim if succeeds { result.has_totals_of(books) }
+  claim if succeeds { result.has_basis_of(books) }
+
+  // The Parts are Shared, split among those whom the minimum leaves in.
+  claim if succeeds {
+    are_parts_of(
+      result.parts.cells,
+      result.shared,
+      remaining_weights(result.basis.cells, result.shared, least),
+    )
+  }
+
+  // Advances, Pay and Owes are right.
+  claim if succeeds { result.settles_with(books.members) }
+
   // It neither makes nor loses money.
   claim if succeeds {
     books.net().value + books.splits.sum(split => split.amount.number().value)
@@ -47,39 +68,29 @@ pub fn of<F: Form>(books: Ledger<F>) -> Payout<F> {
     are_whole(result.pay.cells, books.scale) and are_whole(result.owes.cells, books.scale)
   }
 
-  // Someone who delivered nothing neither gains by the net nor bears a loss.
+  // The next four follow from the rule for the Parts. They say what it must never do to a member,
+  // so that a mistake in that rule would show. First, someone who delivered nothing neither gains
+  // by the net nor bears a loss.
   claim if succeeds {
     gives_nothing_for_nothing(result.parts.cells, result.basis.cells)
   }
 
-  // No part is above 0 and below the minimum.
-  claim if succeeds {
-    every part in result.parts.cells { not 0 < part.number().value < least }
-  }
-
-  // Nobody is left out while someone who has the same figure, or a smaller one, remains.
-  claim if succeeds and least > 0 and result.shared.number().value > 0 {
-    favors_nobody(result.parts.cells, result.basis.cells)
-  }
-
-  claim if succeeds { not books.members.is_empty() and is_payable(books) }
-  claim if succeeds { result.has_totals_of(books) }
-  claim if succeeds { result.has_basis_of(books) }
-  claim if succeeds {
-    are_parts_of(
-      result.parts.cells,
-      result.shared,
-      remaining_weights(result.basis.cells, result.shared, least),
-    )
-  }
-
+  // Those who are left out have a Part of 0, and the others have at least the minimum of a gain.
   claim if succeeds {
     keeps_minimum(result.parts.cells, result.basis.cells, result.shared, least)
   }
 
-  claim if succeeds { result.settles_with(books.members) }
+  // So no Part is above 0 and below the minimum.
+  claim if succeeds {
+    every part in result.parts.cells { not 0 < part.number().value < least }
+  }
 
-  // `--compare` relies on this to show which form did the work.
+  // And nobody is left out while someone who has the same figure, or a smaller one, remains.
+  claim if succeeds and least > 0 and result.shared.number().value > 0 {
+    favors_nobody(result.parts.cells, result.basis.cells)
+  }
+
+  // This one isn't about money: `--compare` relies on it to show which form did the work.
   claim figures.of.calls.size == figures.of<F>.calls.size
 
   allocations = figures.of(books).allocations
@@ -102,6 +113,7 @@ pub fn of<F: Form>(books: Ledger<F>) -> Payout<F> {
   splits = column(splits_of(books, allocations), "the splits")
   advances = column(advances_of(books), "the advances")
   (pay, owes) = settle(books.members, parts, splits, advances)
+  proof checks_are_whole(parts, splits, advances, pay, owes, books.scale)
   Payout {
     net,
     fraction,
@@ -133,8 +145,8 @@ fn check_payable<F: Form>(books: Ledger<F>) {
     }
   }
 
-  if books.minimum is some(least) and least.amount.places > books.scale {
-    lines.push(least.line_number)
+  if books.minimum is some(rule) and rule.amount.places > books.scale {
+    lines.push(rule.line_number)
   }
 
   line_number = lines.min() else return
@@ -216,71 +228,74 @@ fn advanced_to<F: Form>(member: Member<F>) -> Amount<F> {
 }
 
 // Shares are never 0, so a basis that adds up to 0 is one of deliveries.
-fn parts_of<F: Form>(shared: Amount<F>, basis: Column<F>, least: Minimum<F>?) -> List<Amount<F>> {
-  spec bar = value_of(least)
+fn parts_of<F: Form>(shared: Amount<F>, basis: Column<F>, rule: Minimum<F>?) -> List<Amount<F>> {
+  spec least = value_of(rule)
   proved require every held in basis.cells { not held.is_negative }
-  proved require if least is some(rule) { rule.amount.places <= shared.places }
+  proved require if rule is some(given) { given.amount.places <= shared.places }
   claim fails
     == (worth(basis.cells) == 0
-      or every held in basis.cells { is_left_out(held, basis.cells, shared, bar) })
+      or every held in basis.cells { is_left_out(held, basis.cells, shared, least) })
   claim if succeeds {
     result.size == basis.cells.size and worth(result) == shared.number().value
   }
 
   claim if succeeds {
-    are_parts_of(result, shared, remaining_weights(basis.cells, shared, bar))
+    are_parts_of(result, shared, remaining_weights(basis.cells, shared, least))
   }
 
-  claim if succeeds { keeps_minimum(result, basis.cells, shared, bar) }
+  claim if succeeds { keeps_minimum(result, basis.cells, shared, least) }
   claim if succeeds {
-    every part in result { not 0 < part.number().value < bar }
+    every part in result { not 0 < part.number().value < least }
   }
 
-  claim if succeeds and bar > 0 and shared.number().value > 0 { favors_nobody(result, basis.cells) }
+  claim if succeeds and least > 0 and shared.number().value > 0 {
+    favors_nobody(result, basis.cells)
+  }
+
   claim if succeeds { gives_nothing_for_nothing(result, basis.cells) }
 
   if basis.total.is_zero() {
     fail Problem { line_number: none, message: "every member's deliveries add up to 0" }
   }
 
-  amounts = match least {
-    some(rule) => split_among(shared, remaining(shared, basis, rule))
+  amounts = match rule {
+    some(given) => split_among(shared, remaining(shared, basis, given))
     none => {
       proof everyone_remains(basis.cells, shared)
       split_among(shared, basis.cells)
     }
   }
 
-  proof nothing_for_nothing(amounts, shared, basis.cells, bar)
-  if least is some(rule) {
-    proof parts_keep_minimum(amounts, shared, basis.cells, rule.amount)
+  proof nothing_for_nothing(amounts, shared, basis.cells, least)
+  if rule is some(given) {
+    proof parts_keep_minimum(amounts, shared, basis.cells, given.amount)
   }
 
-  proof minimum_is_fair(amounts, basis.cells, shared, bar)
+  proof minimum_is_fair(amounts, basis.cells, shared, least)
   amounts
 }
 
 // The basis, with 0 for each member who's left out. If that's everyone, `shared` would be lost.
-fn remaining<F: Form>(shared: Amount<F>, basis: Column<F>, least: Minimum<F>) -> List<Amount<F>> {
-  spec bar = least.amount.number().value
+fn remaining<F: Form>(shared: Amount<F>, basis: Column<F>, rule: Minimum<F>) -> List<Amount<F>> {
+  spec least = rule.amount.number().value
   proved require worth(basis.cells) > 0, every held in basis.cells { not held.is_negative }
-  claim fails == every held in basis.cells { is_left_out(held, basis.cells, shared, bar) }
+  claim fails == every held in basis.cells { is_left_out(held, basis.cells, shared, least) }
   claim if succeeds {
-    shares.weights_of(result) == remaining_weights(basis.cells, shared, bar)
+    shares.weights_of(result) == remaining_weights(basis.cells, shared, least)
   }
 
   cells = basis.cells.map(held => {
-    if least.leaves_out(held, basis.total, shared) {
+    if rule.leaves_out(held, basis.total, shared) {
       amount.new(false, F.zero(), held.places)
     } else {
       held
     }
   })
 
-  proof weights_that_remain(cells, basis.cells, shared, bar)
+  proof weights_that_remain(cells, basis.cells, shared, least)
   if cells.all(held => held.is_zero()) {
     message = "the minimum leaves every member out, so nobody would take what's shared"
-    fail Problem { line_number: least.line_number, message }
+    fail Problem { line_number: rule.line_number, message }
   }
 
   cells

@@ -29,6 +29,24 @@ proof fn sum_is_whole(values: [Figure], scale: Places) {
   if values.size > 0 { sum_is_whole(values[..values.size - 1], scale) }
 }
 
+// What's due has no more places than the columns that it's made of.
+proof fn checks_are_whole<F: Form>(
+  parts: Column<F>,
+  splits: Column<F>,
+  advances: Column<F>,
+  pay: Column<F>,
+  owes: Column<F>,
+  scale: Places,
+) {
+  require are_whole(parts.cells, scale), are_whole(splits.cells, scale)
+  require are_whole(advances.cells, scale), pay.cells.size == owes.cells.size
+  require every at in 0..pay.cells.size {
+    is_settled(due_at(parts, splits, advances, at), pay.cells[at], owes.cells[at])
+  }
+
+  claim are_whole(pay.cells, scale) and are_whole(owes.cells, scale)
+}
+
 proof fn nothing_for_nothing<F: Form>(
   parts: [Amount<F>],
   shared: Amount<F>,
@@ -91,19 +109,19 @@ proof fn parts_keep_minimum<F: Form>(
   parts: [Amount<F>],
   shared: Amount<F>,
   basis: [Amount<F>],
-  least: Amount<F>,
+  written: Amount<F>,
 ) {
-  spec bar = least.number().value
-  spec weights = remaining_weights(basis, shared, bar)
+  spec least = written.number().value
+  spec weights = remaining_weights(basis, shared, least)
   spec places = amount.most_places(basis)
   spec unit = exact.last_place(places)
-  spec least_units = least.units_at(shared.places)
+  spec least_units = written.units_at(shared.places)
 
   require every held in basis { not held.is_negative }
-  require not least.is_negative, least.places <= shared.places
+  require not written.is_negative, written.places <= shared.places
   require are_parts_of(parts, shared, weights)
 
-  claim keeps_minimum(parts, basis, shared, bar)
+  claim keeps_minimum(parts, basis, shared, least)
 
   prove every held in basis { held.units_at(places) * unit == held.number().value } by {
     exact.rescaled(held.signed_units(), held.places, places)
@@ -111,9 +129,9 @@ proof fn parts_keep_minimum<F: Form>(
 
   prove every at, held in basis { 0 <= weights[at] * unit <= held.number().value }
   prove every n in 0..=basis.size { weights[..n].sum() * unit <= worth(basis[..n]) }
-  exact.rescaled(least.signed_units(), least.places, shared.places)
+  exact.rescaled(written.signed_units(), written.places, shared.places)
   prove every at, held in basis {
-    if shared.number().value > 0 and not is_left_out(held, basis, shared, bar) {
+    if shared.number().value > 0 and not is_left_out(held, basis, shared, least) {
       shared.units.value() * weights[at] >= least_units * weights.sum()
     }
   } by {
@@ -129,7 +147,7 @@ proof fn parts_keep_minimum<F: Form>(
   }
 
   prove every at, held in basis {
-    if shared.number().value > 0 and not is_left_out(held, basis, shared, bar) {
+    if shared.number().value > 0 and not is_left_out(held, basis, shared, least) {
       parts[at].units.value() >= least_units
     }
   }

@@ -18,14 +18,14 @@ spec fn advance_values<F: Form>(member: Member<F>) -> [Figure] {
 
 spec fn is_payable<F: Form>(books: Ledger<F>) -> Bool {
   (every split in books.splits { split.amount.places <= books.scale })
-    and (if books.minimum is some(least) { least.amount.places <= books.scale })
+    and (if books.minimum is some(rule) { rule.amount.places <= books.scale })
     and every member in books.members {
       every advance in member.dealings.advances { advance.amount.places <= books.scale }
     }
 }
 
 // The minimum's value, which is 0 if there's no such line.
-spec fn value_of<F: Form>(least: Minimum<F>?) -> Int { least?.amount.number().value else 0 }
+spec fn value_of<F: Form>(rule: Minimum<F>?) -> Int { rule?.amount.number().value else 0 }
 
 spec fn is_left_out<F: Form>(
   held: Amount<F>,
