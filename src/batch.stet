@@ -121,10 +121,15 @@ pub fn Batch.totals(self) -> (Amount<F>, Amount<F>) {
   }
 
   sums = @sums_with(@quantities, @costs)
-  cost = amount.new(@cost.is_negative, sums.cost, @cost.places)
-  unit = amount.new(@quantity.is_negative, F.one(), @quantity.places)
   quantity = amount.new(@quantity.is_negative, sums.quantity, @quantity.places)
-  (quantity, if @is_per_unit { cost.times(unit) } else { cost })
+  cost = amount.new(@cost.is_negative, sums.cost, @cost.places)
+  if not @is_per_unit { return (quantity, cost) }
+
+  // The digits of `cost` are already those of the products, but it has only the prices' sign and
+  // places. Multiplying by the digit 1 as a quantity, such as -0.01, adds the quantities' too, and
+  // fails if that makes too many places.
+  sign_and_places = amount.new(@quantity.is_negative, F.one(), @quantity.places)
+  (quantity, cost.times(sign_and_places))
 }
 
 fn Batch.sums_with(self, quantities: [Short], costs: [Short]) -> Sums<F> {

@@ -98,6 +98,10 @@ pub fn time(file_name: Str, ledger_text: Str, kind: Kind) -> List<Timing> {
   timings_in(measured, file_name, ledger_text.lines().size)
 }
 
+// This has to be even, or one form would go first more often than the other. A very slow ledger is
+// stopped early, and then one of them may go first once more.
+const rounds = 50
+
 // Each function times one round of some work, in its own form.
 //
 // Whatever follows another kind of work is slower for a while, so each kind has a run to itself.
@@ -109,7 +113,7 @@ fn measure<E>(
   var cases = List<timing.Case>()
   for work in Work.all {
     var is_one_first = true
-    found = timing.run(timing.Options { time_per_case: 250ms, rounds: 50 }, (edit bench) => {
+    found = timing.run(timing.Options { time_per_case: 250ms, rounds }, (edit bench) => {
       if is_one_first { time_one(edit bench, work) }
       time_other(edit bench, work)
       if not is_one_first { time_one(edit bench, work) }

@@ -13,6 +13,12 @@ import ./outline { window }
 const queue_size = 32
 const whitespace = ascii_set(" \t\n\r\u{c}")
 
+// An entry is `sale ITEM AMOUNT` or `sale ITEM QUANTITY UNIT at PRICE`, with `bill` or `for` in
+// some. These say which word is which, counting from 1.
+const first_number_word = 3
+const at_or_for_word = 5
+const second_number_word = 6
+
 // Each byte of a line may be above the model's by at most its slack. That's 9 for a number's digit,
 // unless the number has to stay 0. It's anything after the last word but a `#` that touches it, and
 // otherwise 0. Equal ink shows that no more words follow.
@@ -95,7 +101,7 @@ pub fn of<F: Form>(line: Str, ink: u64, keeps_entries: Bool) -> Shape<F>? {
     invariant 0 <= count <= words.size and end == end_of_words(content, count)
     invariant _rest.remaining() == content.bytes[end..].word_list()
     invariant _rest.remaining() == words[count..]
-    invariant is_per_unit == (count >= 5 and words[4] == "at")
+    invariant is_per_unit == (count >= at_or_for_word and words[at_or_for_word - 1] == "at")
     invariant are_numbers(quantity, cost, content, count) and (cost.size == 0 or cost.end() <= end)
     invariant is_pattern(model, slack, content, quantity, cost)
 
@@ -104,9 +110,11 @@ pub fn of<F: Form>(line: Str, ink: u64, keeps_entries: Bool) -> Shape<F>? {
     end = content.skip(end, whitespace) + word.size
     count += 1
     prove end == end_of_words(content, count) and word == content.bytes[end - word.size..end]
-    if count == 5 { is_per_unit = word == "at" }
-    if count == 3 or count == 6 {
-      quantity = cost
+    if count == at_or_for_word { is_per_unit = word == "at" }
+
+    // The last number is the cost. So if there's a second, the first was really the quantity.
+    if count == second_number_word { quantity = cost }
+    if count == first_number_word or count == second_number_word {
       cost = try field_of<F>(content, end - word.size, end)
       free_digits(edit model, edit slack, end - word.size, end)
     }
