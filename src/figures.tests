@@ -1,16 +1,14 @@
 import random
 import ./batch { Notation }
 import ./form_checks { whole }
-import ./limbs { Limbs }
+import ./ledger_checks { listed_by_both }
 import ./model { Number }
 import ./plain
 import ./wide { Wide }
 
-fn listed_in<F: Form>(text: Str) -> List<Text> {
-  found = of(plain.parse<F>(text)) catch problem {
-    return ["{problem.line_number else 0}: {problem.message}"]
-  }
-
+// Every figure, in order.
+fn all_figures<F: Form>(books: Ledger<F>) -> Text {
+  found = of(books)
   var amounts = List<Amount<F>>()
   for account in found.accounts {
     amounts.extend([account.quantity, account.total])
@@ -22,14 +20,11 @@ fn listed_in<F: Form>(text: Str) -> List<Text> {
     amounts.append(List.filled_by(parts.units.size, at => parts.get(at)))
   }
 
-  amounts.map(figure => figure.text(0))
+  amounts.map(figure => figure.text(0)).join(" ")
 }
 
-// Returns every figure that both forms give, in order, or their problem.
 fn listed(text: Str) -> Text {
-  found = listed_in<Wide>(text)
-  expect listed_in<Limbs>(text) == found
-  found.join(" ")
+  listed_by_both(text, in_limbs => all_figures(in_limbs), in_wide => all_figures(in_wide))
 }
 
 test "a unit's price is rounded half to even at the ledger's scale" {

@@ -1,23 +1,16 @@
-import ./limbs { Limbs }
-import ./plain
-import ./wide { Wide }
+import ./ledger_checks { listed_by_both }
 
-fn listed_in<F: Form>(text: Str) -> List<Text> {
-  found = of(plain.parse<F>(text)) catch problem {
-    return ["{problem.line_number else 0}: {problem.message}"]
-  }
-
+// The first table, and then each member's row.
+fn all_rows<F: Form>(books: Ledger<F>) -> Text {
+  found = of(books)
   columns = [found.basis, found.parts, found.splits, found.advances, found.pay, found.owes]
   rows = List.filled_by(found.pay.cells.size, at => columns.map(it => it.cells[at]))
   top: List<List<Amount<F>>> = [[found.net, found.fraction, found.reserve, found.shared]]
-  (top + rows).map(row => row.map(figure => figure.text(0)).join(" "))
+  (top + rows).map(row => row.map(figure => figure.text(0)).join(" ")).join(" | ")
 }
 
-// Returns the first table and then each member's row, as both forms give them, or their problem.
 fn listed(text: Str) -> Text {
-  found = listed_in<Wide>(text)
-  expect listed_in<Limbs>(text) == found
-  found.join(" | ")
+  listed_by_both(text, in_limbs => all_rows(in_limbs), in_wide => all_rows(in_wide))
 }
 
 const pair = "member Ana 1\nmember Ben 3\n"

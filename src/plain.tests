@@ -1,12 +1,8 @@
 import random
 import unicode
+import ./ledger_checks { problem_in }
 import ./model_ledger { apostrophes, spaces }
 import ./wide { Wide }
-
-fn problem_in(text: Str) -> Text {
-  _ = parse<Wide>(text) catch problem { return "{problem.line_number else 0}: {problem.message}" }
-  "none"
-}
 
 test "every kind of line is read" {
   ledger = parse<Wide>("""

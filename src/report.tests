@@ -1,30 +1,15 @@
 import random
-import ./limbs { Limbs }
+import ./ledger_checks { check_as_plain, check_with_model, lengthened, printed, words_printed }
 import ./made_up
 import ./model
 import ./model_ledger
-import ./output { Kind }
-import ./plain_report
 import ./reading { min_quick_size }
 import ./wide { Wide }
-
-fn printed<F: Form>(text: Str, kind: Kind = :report) -> List<List<u8>> {
-  reading.output_of_text<F>(text, kind).all_pieces()
-}
-
-fn check_as_plain(text: Str) {
-  wanted = plain_report.of<Wide>(text) catch problem { "{problem}" }
-  expect (printed<Wide>(text).flatten().utf8_lossy() catch problem { "{problem}" }) == wanted
-  expect (printed<Limbs>(text).flatten().utf8_lossy() catch problem { "{problem}" }) == wanted
-}
 
 test "a made-up ledger has the plain report" (seed: u64) {
   var rng = random.new(seed)
   for _ in 0..5 { check_as_plain(made_up.ledger(edit rng)) }
 }
-
-// A comment makes any ledger long enough to be read quickly.
-fn lengthened(text: Str) -> Text { "#{"-".repeat(min_quick_size)}\n{text}" }
 
 test "a long ledger has the plain report" (seed: u64) {
   var rng = random.new(seed)
@@ -47,7 +32,7 @@ test "the order of a long ledger decides whether its running total fits" {
 
 test "zeros at the end of a number take up no room in a long ledger" {
   text = lengthened("{"sale corn 1.000\n".repeat(3)}sale corn 1{"0".repeat(34)}")
-  expect printed<Wide>(text).flatten().contains("1{"0".repeat(33)}3.00")
+  expect printed<Wide>(text).contains("1{"0".repeat(33)}3.00")
 }
 
 test "deliveries, advances and a reserve change nothing in the report, however large" {
@@ -93,17 +78,6 @@ test "however a line ends, the next one is read or the ledger is refused" (seed:
     expect found == wanted or (found is none and not ending.ends_with("\n"))
     expect words_printed<Wide>(lengthened(text)) == found
   }
-}
-
-fn words_printed<F: Form>(text: Str, kind: Kind = :report) -> Text? {
-  some(model_ledger.squeezed(printed<F>(text, kind).flatten().utf8_lossy())) catch _ { none }
-}
-
-// The ledger is read both the plain way and the quick way.
-fn check_with_model(text: Str) {
-  wanted = model_ledger.report(text)
-  expect words_printed<Limbs>(text) == wanted
-  expect words_printed<Wide>(lengthened(text)) == wanted
 }
 
 test "a made-up ledger has the model's report, or both refuse it" (seed: u64) {
@@ -251,23 +225,20 @@ test "a ledger near the limit is accepted or refused as the model says" (seed: u
   check_with_model(text)
 }
 
-fn check_payout_with_model(text: Str) {
-  wanted = model_ledger.payout(text)
-  expect words_printed<Limbs>(text, :payout) == wanted
-  expect words_printed<Wide>(lengthened(text), :payout) == wanted
-}
-
 test "a made-up ledger has the model's payout, or both refuse it" (seed: u64) {
   var rng = random.new(seed)
-  for _ in 0..3 { check_payout_with_model(made_up.year(edit rng)) }
-  check_payout_with_model(made_up.ledger(edit rng, max_copies: 6, has_odd_names: false))
+  for _ in 0..3 { check_with_model(made_up.year(edit rng), :payout) }
+  check_with_model(made_up.ledger(edit rng, max_copies: 6, has_odd_names: false), :payout)
 }
 
 test "a made-up ledger with a minimum has the model's payout, or both refuse it" (seed: u64) {
   var rng = random.new(seed)
-  for _ in 0..3 { check_payout_with_model(made_up.year_with_minimum(edit rng)) }
-  check_payout_with_model("minimum {made_up.number(edit rng, 2)}\n{made_up.year(edit rng)}")
-  check_payout_with_model("{made_up.year(edit rng)}\nminimum {rng.below(10.pow(rng.below(9)))}")
+  for _ in 0..3 {
+    check_with_model(made_up.year_with_minimum(edit rng), :payout)
+  }
+
+  check_with_model("minimum {made_up.number(edit rng, 2)}\n{made_up.year(edit rng)}", :payout)
+  check_with_model("{made_up.year(edit rng)}\nminimum {rng.below(10.pow(rng.below(9)))}", :payout)
 }
 
 test "a made-up minimum often leaves some members out, and not all" {
@@ -303,9 +274,25 @@ test "a payout near the limit is accepted or refused as the model says" (seed: u
       text.add("{starts[rng.below(starts.size)]} {number}\n")
     }
 
-    check_payout_with_model(text)
-    check_payout_with_model("{text}minimum {numbers[rng.below(numbers.size)]}")
+    check_with_model(text, :payout)
+    check_with_model("{text}minimum {numbers[rng.below(numbers.size)]}", :payout)
   }
+}
+
+// The words in each row of a payout's two tables, without their headings or the members' Total.
+type Printed { totals: List<List<Text>>, members: List<List<Text>> }
+
+// Returns none if the payout is refused.
+fn read_back(text: Str) -> Printed? {
+  words = try words_printed<Wide>(text, :payout)
+  rows: List<List<Text>> = words.lines().map(line => line.words().map(word => "{word}"))
+  heading = rows.find_where(row => row[0] == "Member") else panic("a payout has members")
+  Printed { totals: rows[1..heading], members: rows[heading + 1..rows.size - 1] }
+}
+
+fn Printed.total(self, label: Str) -> model.Number {
+  row = @totals.first_where(it => it[0] == label) else panic("a payout has that row")
+  model.read(row[1])
 }
 
 // This reads the printed figures back, and doesn't use the model's rules.
@@ -313,16 +300,16 @@ test "a printed payout neither makes nor loses money, and its checks can be writ
   var rng = random.new(seed)
   text = made_up.year(edit rng)
   lines = text.lines().map(line => line.words().list())
-  rows = (words_printed<Wide>(text, :payout) else return).lines().map(line => line.words().list())
+  paid = read_back(text) else return
   scale = lines.first_where(words => words[0] == "scale")?.last()?.to_int() else panic("it's set")
 
-  var left = model.read(rows[1][1]).minus(model.read(rows[2][1])).minus(model.read(rows[3][1]))
+  var left = paid.total("Net").minus(paid.total("Fraction")).minus(paid.total("Reserve"))
   for words in lines {
     if words[0] == "split" { left = left.plus(model.read(words[2])) }
     if words[0] == "advance" { left = left.minus(model.read(words[2])) }
   }
 
-  for row in rows[6..rows.size - 1] {
+  for row in paid.members {
     (pay, owes) = (model.read(row[5]), model.read(row[6]))
     expect pay.places == scale and owes.places == scale
     expect not pay.units.negative and not owes.units.negative
@@ -332,14 +319,14 @@ test "a printed payout neither makes nor loses money, and its checks can be writ
   expect left.units.is_zero()
 }
 
-// This too reads the printed figures back. Whoever has as much as someone who remains, remains too.
+// This reads the printed figures back. Whoever has as much as someone who remains, remains too.
 test "no printed Part is under the minimum, and equal members fare alike" (seed: u64) {
   var rng = random.new(seed)
   text = made_up.year_with_minimum(edit rng)
   line = text.lines().first_where(it => it.starts_with("minimum ")) else panic("it's set")
   least = model.read(line.trim_prefix("minimum "))
-  rows = member_rows(text) else return
-  before = member_rows(text.replace(line, "")) else panic("only the minimum differs")
+  rows = read_back(text)?.members else return
+  before = read_back(text.replace(line, ""))?.members else panic("only the minimum differs")
   for at, row in rows {
     expect row[..2] == before[at][..2]
     part = model.read(row[2])
@@ -352,12 +339,4 @@ test "no printed Part is under the minimum, and equal members fare alike" (seed:
       }
     }
   }
-}
-
-// The words of each member's row in the payout, unless it's refused.
-fn member_rows(text: Str) -> List<List<Text>>? {
-  printed_words = try words_printed<Wide>(text, :payout)
-  lines = printed_words.lines()
-  rows: List<List<Text>> = lines[6..lines.size - 1].map(line => line.words().map(word => "{word}"))
-  rows
 }
