@@ -1,4 +1,8 @@
-import ./ledger_checks { listed_by_both }
+import random
+import ./ledger_checks { check_with_model, listed_by_both, words_printed }
+import ./made_up
+import ./model
+import ./wide { Wide }
 
 // The first table, and then each member's row.
 fn all_rows<F: Form>(books: Ledger<F>) -> Text {
@@ -125,4 +129,120 @@ test "each figure that's too large is named" {
 test "quantities that couldn't be added up are no problem" {
   text = "delivery Ana {"9".repeat(36)} bu for 1\n".repeat(2)
   expect listed(pair + text) == "0 0 0 0 | 2 0 0 0 0 0 | 0 0 0 0 0 0"
+}
+
+test "a made-up ledger has the model's payout, or both refuse it" (seed: u64) {
+  var rng = random.new(seed)
+  for _ in 0..3 { check_with_model(made_up.year(edit rng), :payout) }
+  check_with_model(made_up.ledger(edit rng, max_copies: 6, has_odd_names: false), :payout)
+}
+
+test "a made-up ledger with a minimum has the model's payout, or both refuse it" (seed: u64) {
+  var rng = random.new(seed)
+  for _ in 0..3 {
+    check_with_model(made_up.year_with_minimum(edit rng), :payout)
+  }
+
+  check_with_model("minimum {made_up.number(edit rng, 2)}\n{made_up.year(edit rng)}", :payout)
+  check_with_model("{made_up.year(edit rng)}\nminimum {rng.below(10.pow(rng.below(9)))}", :payout)
+}
+
+test "a made-up minimum often leaves some members out, and not all" {
+  var rng = random.new(1)
+  years = List.filled_by(100, _ => made_up.year_with_minimum(edit rng))
+  changed = years.filter(text => {
+    words_printed<Wide>(text, :payout) is some(found)
+      and found != words_printed<Wide>(text.replace("minimum", "#"), :payout)
+  })
+
+  expect changed.size > 30
+}
+
+test "most made-up years can be paid out" {
+  var rng = random.new(1)
+  years = List.filled_by(100, _ => made_up.year(edit rng))
+  expect years.count(text => words_printed<Wide>(text, :payout) is not none) > 60
+}
+
+test "a payout near the limit is accepted or refused as the model says" (seed: u64) {
+  var rng = random.new(seed)
+  starts = [
+    "sale corn", "split bonus", "advance Ana", "advance Ben", "delivery Ana", "delivery Ben",
+  ]
+  for _ in 0..10 {
+    scale = [0, 1, 2, 34, 35][rng.below(5)]
+    largest = "9".repeat(36 - scale)
+    numbers: List<Text> = [largest, "4{largest[1..]}", "9".repeat(36), "0.5", "3", "0"]
+    reserve = ["0", "1", "2", "0.5", "100"][rng.below(5)]
+    var text = "scale {scale}\nreserve {reserve}\nmember Ana 1\nmember Ben 2\n"
+    for _ in 0..=rng.below(5) {
+      number = "{["", "", "-"][rng.below(3)]}{numbers[rng.below(numbers.size)]}"
+      text.add("{starts[rng.below(starts.size)]} {number}\n")
+    }
+
+    check_with_model(text, :payout)
+    check_with_model("{text}minimum {numbers[rng.below(numbers.size)]}", :payout)
+  }
+}
+
+// The words in each row of a payout's two tables, without their headings or the members' Total.
+type Printed { totals: List<List<Text>>, members: List<List<Text>> }
+
+// Returns none if the payout is refused.
+fn read_back(text: Str) -> Printed? {
+  words = try words_printed<Wide>(text, :payout)
+  rows: List<List<Text>> = words.lines().map(line => line.words().map(word => "{word}"))
+  heading = rows.find_where(row => row[0] == "Member") else panic("a payout has members")
+  Printed { totals: rows[1..heading], members: rows[heading + 1..rows.size - 1] }
+}
+
+fn Printed.total(self, label: Str) -> model.Number {
+  row = @totals.first_where(it => it[0] == label) else panic("a payout has that row")
+  model.read(row[1])
+}
+
+// This reads the printed figures back, and doesn't use the model's rules.
+test "a printed payout neither makes nor loses money, and its checks can be written" (seed: u64) {
+  var rng = random.new(seed)
+  text = made_up.year(edit rng)
+  lines = text.lines().map(line => line.words().list())
+  paid = read_back(text) else return
+  scale = lines.first_where(words => words[0] == "scale")?.last()?.to_int() else panic("it's set")
+
+  var left = paid.total("Net").minus(paid.total("Fraction")).minus(paid.total("Reserve"))
+  for words in lines {
+    if words[0] == "split" { left = left.plus(model.read(words[2])) }
+    if words[0] == "advance" { left = left.minus(model.read(words[2])) }
+  }
+
+  for row in paid.members {
+    (pay, owes) = (model.read(row[5]), model.read(row[6]))
+    expect pay.places == scale and owes.places == scale
+    expect not pay.units.negative and not owes.units.negative
+    left = left.minus(pay).plus(owes)
+  }
+
+  expect left.units.is_zero()
+}
+
+// This reads the printed figures back. Whoever has as much as someone who remains, remains too.
+test "no printed Part is under the minimum, and equal members fare alike" (seed: u64) {
+  var rng = random.new(seed)
+  text = made_up.year_with_minimum(edit rng)
+  line = text.lines().first_where(it => it.starts_with("minimum ")) else panic("it's set")
+  least = model.read(line.trim_prefix("minimum "))
+  rows = read_back(text)?.members else return
+  before = read_back(text.replace(line, ""))?.members else panic("only the minimum differs")
+  for at, row in rows {
+    expect row[..2] == before[at][..2]
+    part = model.read(row[2])
+    if part.units.is_zero() { continue }
+
+    expect not part.minus(least).units.negative
+    for other in rows {
+      if not model.read(other[1]).minus(model.read(row[1])).units.negative {
+        expect not model.read(other[2]).units.is_zero()
+      }
+    }
+  }
 }
