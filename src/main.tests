@@ -1,44 +1,47 @@
-// These tests run the real main on a simulated machine.
+// These tests run the real main on a simulated machine. Here are those of the command line, its
+// files and its exit codes. Those in commands/ use the same helpers, and have a file for each
+// topic.
 import server/scenarios { CommandResult, run_command, write_file }
 import ./form { Form }
 import ./limbs { Limbs }
 import ./plain_report
 
 const harvest: Str = embed "../examples/harvest.ledger"
-const harvest_report: Str = embed "../examples/harvest.report"
-const year_ledger: Str = embed "../examples/year.ledger"
-const year_report: Str = embed "../examples/year.report"
-const year_payout: Str = embed "../examples/year.payout"
+pub const harvest_report: Str = embed "../examples/harvest.report"
+pub const year_ledger: Str = embed "../examples/year.ledger"
+pub const year_report: Str = embed "../examples/year.report"
+pub const year_payout: Str = embed "../examples/year.payout"
 
-fn with_tool(scene: fn()) {
+pub fn with_tool(scene: fn()) {
   scenarios.run(main, autostart: false, files: [("harvest", harvest), ("year", year_ledger)], scene)
 }
 
-fn stopped(exit_code: u8, message: Str) -> CommandResult {
+pub fn stopped(exit_code: u8, message: Str) -> CommandResult {
   CommandResult { exit_code, stderr: "farm-ledger: {message}\n" }
 }
 
-test "the example's report" with scenarios {
-  with_tool(() => {
-    expect run_command("harvest") == CommandResult { stdout: harvest_report }
-  })
+// This is long enough to be read in several chunks.
+pub fn long_ledger(middle: Str) -> Text {
+  half = "sale corn 843.57 bu at 4.3275\nbill crème 412.80  # payé\n".repeat(2000)
+  "member Ana 1\n{half}{middle}\n{half}bill feed 1"
 }
 
-test "an empty ledger has only totals" with scenarios {
-  with_tool(() => {
-    write_file("empty", "")
-    expect run_command("empty").stdout
-      == "Totals  Amount\nSales     0.00\nBills     0.00\nNet       0.00\n"
-  })
+// The ledger is refused alone and among others, with any options.
+pub fn check_refused(name: Str, text: Str, message: Str) {
+  write_file("{name}", text)
+  for command in [name, "harvest {name}", "--compare {name}", "--compare harvest {name}"] {
+    expect run_command(command) == stopped(1, "{name}:{message}")
+    expect run_command("--payout {command}") == stopped(1, "{name}:{message}")
+  }
 }
 
-test "places beyond the scale are printed, and split" with scenarios {
-  with_tool(() => {
-    write_file("fine", "member Ana 1\nmember Ben 1\nsale corn 1200.5 bu at 4.3275")
-    printed = run_command("fine").stdout
-    expect printed.contains("corn     1200.5  bu    5195.16375      4.33\n")
-    expect printed.contains("Ana                1  2597.58188\nBen                1  2597.58187\n")
-  })
+// The ledger has a report, but its payout is refused alone and among others.
+pub fn check_not_paid(name: Str, text: Str, message: Str) {
+  write_file("{name}", text)
+  expect run_command(name).exit_code == 0
+  for command in [name, "year {name}", "--compare {name}", "--compare year {name}"] {
+    expect run_command("--payout {command}") == stopped(1, "{name}:{message}")
+  }
 }
 
 test "each of several reports has a heading" with scenarios {
@@ -69,20 +72,6 @@ test "a ledger that's refused stops every report" with scenarios {
     write_file("huge", "sale corn {"9".repeat(36)}\nbill feed -1")
     expect run_command("huge") == stopped(1, "huge: the net needs more than 36 digits")
   })
-}
-
-test "a ledger whose lines end in CR alone isn't taken for one comment" with scenarios {
-  with_tool(() => {
-    write_file("mac", "# 2026 harvest\rsale corn 1200 bu at 4.3275\rbill feed 412.80\r")
-    expect run_command("mac")
-      == stopped(1, "mac:1: U+000D breaks the line, but only LF or CR LF can end one")
-  })
-}
-
-// This is long enough to be read in several chunks.
-fn long_ledger(middle: Str) -> Text {
-  half = "sale corn 843.57 bu at 4.3275\nbill crème 412.80  # payé\n".repeat(2000)
-  "member Ana 1\n{half}{middle}\n{half}bill feed 1"
 }
 
 test "long ledgers that are read at the same time have their plain reports" with scenarios {
@@ -120,194 +109,6 @@ test "the first problem in several long ledgers is the one that's named" with sc
     )
     expect run_command("good latin1 typo") == run_command("latin1")
     expect run_command("good latin1 typo").exit_code == 2
-  })
-}
-
-// The ledger is refused alone and among others, with any options.
-fn check_refused(name: Str, text: Str, message: Str) {
-  write_file("{name}", text)
-  for command in [name, "harvest {name}", "--compare {name}", "--compare harvest {name}"] {
-    expect run_command(command) == stopped(1, "{name}:{message}")
-    expect run_command("--payout {command}") == stopped(1, "{name}:{message}")
-  }
-}
-
-const needs_space = "a # touches the word before it: put a space before a comment"
-
-test "a # for pounds isn't taken for a comment" with scenarios {
-  set_time_limit(120s)
-  with_tool(() => {
-    check_refused("calves", "member Ana 1\nsale calves 1200# at 1.85\n", "2: {needs_space}")
-
-    sales = List.filled_by(1100, at => "sale calves {1000 + at}\n").join("")
-    market = "{sales}sale calves 1350# at 1.85\nsale calves 1400\n"
-    check_refused("market", market, "1101: {needs_space}")
-    check_refused("year", long_ledger("bill crème 412.80# at 2"), "4002: {needs_space}")
-  })
-}
-
-test "a # that's first, follows a blank or is in a comment is accepted" with scenarios {
-  with_tool(() => {
-    write_file(
-      "notes",
-      "\u{feff}# Fall sale, lot#7\nsale calves 1200 lb at 1.85  # 1200# on the ticket\r\n"
-        + "\t#weighed twice\nbill trucking 140\t#2 trailer\nbill vet 65.50 #",
-    )
-
-    wanted = """
-      Sales   Quantity  Unit    Total  Per unit
-      calves      1200  lb    2220.00      1.85
-
-      Bills     Quantity  Unit   Total  Per unit
-      trucking                  140.00
-      vet                        65.50
-
-      Totals   Amount
-      Sales   2220.00
-      Bills    205.50
-      Net     2014.50
-
-      """
-    expect run_command("notes") == CommandResult { stdout: wanted }
-
-    write_file("spaced", "sale calves 1200 # at 1.85")
-    expect run_command("spaced").stdout.ends_with("Net     1200.00\n")
-  })
-}
-
-const adds_money =
-  "a quantity below 0 can't add money: " + "write a return as `-100 bu for -400` or `-100 bu at 4`"
-
-test "a return that would add money is refused" with scenarios {
-  set_time_limit(120s)
-  with_tool(() => {
-    check_refused(
-      "return",
-      "sale corn 1200 bu at 4\nsale corn -100 bu for 400\n",
-      "2: {adds_money}",
-    )
-
-    fuel = "bill diesel 940 L at 1.0495\nsale corn 5\nbill diesel -40 L at -1.0495\n"
-    check_refused("fuel", fuel, "3: {adds_money}")
-
-    shrink = "sale corn 9000 bu at 4.3275\n{"sale corn -1.5 bu for 0.00\n".repeat(700)}"
-      + "sale corn -1.5 bu for 6.49\nsale corn -2.5 bu for 0.00\n"
-    check_refused("shrink", shrink, "702: {adds_money}")
-
-    year = long_ledger("sale corn -0 bu at -4\nsale corn -1 bu at -4")
-    check_refused("year", year, "4003: {adds_money}")
-  })
-}
-
-test "every other mix of signs is taken as it's written" with scenarios {
-  with_tool(() => {
-    signs = """
-      sale corn 1200 bu at 4
-      sale corn -100 bu for -400
-      sale corn -100 bu at 4
-      sale corn -1.5 bu for 0
-      sale corn 0 bu for 25
-      sale corn -0 bu for 10
-      sale whey 100 t at -0.05
-      bill feed -12.80
-
-      """
-    wanted = """
-      Sales  Quantity  Unit    Total  Per unit
-      corn      998.5  bu    4035.00      4.04
-      whey      100    t       -5.00     -0.05
-
-      Bills  Quantity  Unit   Total  Per unit
-      feed                   -12.80
-
-      Totals   Amount
-      Sales   4030.00
-      Bills    -12.80
-      Net     4042.80
-
-      """
-    write_file("signs", signs)
-    expect run_command("signs") == CommandResult { stdout: wanted }
-  })
-}
-
-const not_a_unit = "a unit can't be a number"
-
-test "a number isn't taken for a unit" with scenarios {
-  set_time_limit(120s)
-  with_tool(() => {
-    spaced = "sale corn 900 bu at 4\nsale corn 1 200 at 4\n"
-    check_refused("spaced", spaced, "2: {not_a_unit}, such as 200")
-    check_refused("lot", "bill lot 7 1200 at 4\n", "1: {not_a_unit}, such as 1200")
-
-    comma = """
-      member Ana 1
-      member Ben 1
-      sale corn 9600
-      delivery Ben 1200 bu at 4
-      delivery Ana 7 1,200 for 4800
-
-      """
-    check_refused("comma", comma, "5: {not_a_unit}, such as 1,200")
-
-    // This has digits just where the entries around it have their unit.
-    long = long_ledger("sale corn 843.57 12 at 4.3275")
-    check_refused("long", long, "4002: {not_a_unit}, such as 12")
-  })
-}
-
-test "a unit may have digits in it, and an item may be a number" with scenarios {
-  with_tool(() => {
-    units = """
-      member Ana 1
-      member Ben 2
-      sale 7 1200 bu at 4
-      sale eggs 12 - at 3
-      bill feed 40 50lb at 12.5
-      bill gravel 3 m3 for 100
-      bill fertilizer 8 10-10-10 at 20
-      bill net 76
-      split network 30
-
-      """
-    wanted = """
-      Sales  Quantity  Unit    Total  Per unit
-      7          1200  bu    4800.00      4.00
-      eggs         12  -       36.00      3.00
-
-      Bills       Quantity  Unit       Total  Per unit
-      feed              40  50lb      500.00     12.50
-      gravel             3  m3        100.00     33.33
-      fertilizer         8  10-10-10  160.00     20.00
-      net                              76.00
-
-      Totals   Amount
-      Sales   4836.00
-      Bills    836.00
-      Net     4000.00
-
-      Split of net  Shares     Part
-      Ana                1  1333.33
-      Ben                2  2666.67
-      Total                 4000.00
-
-      Split of network  Shares   Part
-      Ana                    1  10.00
-      Ben                    2  20.00
-      Total                     30.00
-
-      """
-    write_file("units", units)
-    expect run_command("units") == CommandResult { stdout: wanted }
-  })
-}
-
-test "a split can't pass for the net's" with scenarios {
-  set_time_limit(120s)
-  with_tool(() => {
-    is_split = "the net is always split already, so give this split another name"
-    check_refused("net", "member Ana 1\nsale corn 100\nsplit Net 30\n", "3: {is_split}")
-    check_refused("long", long_ledger("split net 30"), "4002: {is_split}")
   })
 }
 
@@ -403,29 +204,6 @@ test "each of several payouts has a heading, for a loss or at a scale of 0" with
   })
 }
 
-test "a delivery by someone who isn't a member is refused, with any options" with scenarios {
-  with_tool(() => {
-    check_refused(
-      "typo",
-      "member Ana 1\nsale corn 900\ndelivery Ana 400\ndelivery Anna 100 bu at 4\n",
-      "4: Anna isn't a member",
-    )
-    expect run_command("--payout typo") == run_command("typo")
-  })
-}
-
-test "a member who's listed under two spellings isn't paid twice" with scenarios {
-  set_time_limit(120s)
-  with_tool(() => {
-    twice = "member O'Neil 1\nmember O’Neil 1\nmember Ben 1\nsale corn 90\n"
-    check_refused("twice", twice, "2: O’Neil is already a member")
-
-    spaces = "member Ben 1\nmember Ana\u{a0}Ruiz 1\nmember Ana\u{202f}Ruiz 1\nsale corn 90\n"
-    check_refused("spaces", spaces, "3: Ana\u{202f}Ruiz is already a member")
-    check_refused("long", long_ledger("member Ana\u{7f} 1"), "4002: Ana\\x7f is already a member")
-  })
-}
-
 test "deliveries and advances find their member under any of those spellings" with scenarios {
   with_tool(() => {
     matched = """
@@ -457,15 +235,6 @@ test "deliveries and advances find their member under any of those spellings" wi
     write_file("matched", matched)
     expect run_command("--payout matched") == CommandResult { stdout: wanted }
   })
-}
-
-// The ledger has a report, but its payout is refused alone and among others.
-fn check_not_paid(name: Str, text: Str, message: Str) {
-  write_file("{name}", text)
-  expect run_command(name).exit_code == 0
-  for command in [name, "year {name}", "--compare {name}", "--compare year {name}"] {
-    expect run_command("--payout {command}") == stopped(1, "{name}:{message}")
-  }
 }
 
 test "a payout that's refused stops every payout, but no report" with scenarios {
@@ -719,24 +488,6 @@ test "a minimum that can't be paid by stops every payout, but no report" with sc
   })
 }
 
-test "a second minimum, or one below 0, is refused with any options" with scenarios {
-  set_time_limit(120s)
-  with_tool(() => {
-    twice = "minimum 10\nmember Ana 1\nsale corn 900\nminimum 10\n"
-    check_refused("twice", twice, "4: the minimum is already set")
-    below = "member Ana 1\nminimum -10\nsale corn 900\n"
-    check_refused("below", below, "2: the minimum must be 0 or more")
-    check_refused(
-      "long",
-      "minimum 1\n{long_ledger("minimum 1")}",
-      "4003: the minimum is already set",
-    )
-    for name in ["twice", "below", "long"] {
-      expect run_command("--payout {name}") == run_command(name)
-    }
-  })
-}
-
 test "long ledgers that are read at the same time have the payouts that they have alone"
     with scenarios {
   set_time_limit(120s)
@@ -820,137 +571,11 @@ test "both forms treat a damaged ledger alike" (position: u16, new_byte: u8?) {
   expect outcome<Limbs>(text) == outcome<Wide>(text)
 }
 
-test "each spelling and unit of an item has its own row and price" with scenarios {
-  with_tool(() => {
-    prices = """
-      sale eggs 8 each for 1
-      sale eggs 200 dozen for 27
-      sale eggs 5
-      sale Eggs 8 each for -3
-      bill feed 5 t at 4
-      bill feed -5 t for -18
-
-      """
-    wanted = """
-      Sales  Quantity  Unit   Total  Per unit
-      eggs          8  each    1.00      0.12
-      eggs        200  dozen  27.00      0.14
-      eggs                     5.00
-      Eggs          8  each   -3.00     -0.38
-
-      Bills  Quantity  Unit  Total  Per unit
-      feed          0  t      2.00
-
-      Totals  Amount
-      Sales    30.00
-      Bills     2.00
-      Net      28.00
-
-      """
-    write_file("prices", prices)
-    expect run_command("prices") == CommandResult { stdout: wanted }
-  })
-}
-
-test "a total of 36 digits is printed, and split" with scenarios {
-  with_tool(() => {
-    limit = """
-      scale 0
-      member Ana 1
-      member Ben 1
-      sale land 999999999999999999999999999999999998
-      sale land 1
-
-      """
-    wanted = """
-      Sales  Quantity  Unit                                 Total  Per unit
-      land                   999999999999999999999999999999999999
-
-      Totals                                Amount
-      Sales   999999999999999999999999999999999999
-      Bills                                      0
-      Net     999999999999999999999999999999999999
-
-      Split of net  Shares                                  Part
-      Ana                1  500000000000000000000000000000000000
-      Ben                1  499999999999999999999999999999999999
-      Total                 999999999999999999999999999999999999
-
-      """
-    write_file("limit", limit)
-    expect run_command("limit") == CommandResult { stdout: wanted }
-  })
-}
-
-test "a running total of 37 digits is refused, even if the next line takes it back" with scenarios {
-  with_tool(() => {
-    over = "scale 0\nsale land {"9".repeat(36)}\nsale land 1\nsale land -1\n"
-    check_refused("over", over, "3: the total for land needs more than 36 digits")
-  })
-}
-
 test "a member's advances have to fit at every line, however the name is written" with scenarios {
   with_tool(() => {
     advances = "advance Ana {"9".repeat(36)}\nadvance ana 1\nadvance Ana -1\n"
     too_large = "the total advanced to Ana needs more than 36 digits"
     check_not_paid("advanced", "scale 0\nmember Ana 1\n{advances}", "4: {too_large}")
-  })
-}
-
-test "with no members, an advance is named before a later split" with scenarios {
-  with_tool(() => {
-    check_refused("first", "sale corn 100\nadvance Ana 5\nsplit bonus 5\n", "2: Ana isn't a member")
-  })
-}
-
-test "splits may share a name, or have one that only looks like the net's" with scenarios {
-  with_tool(() => {
-    splits = """
-      member Zoë 1
-      member 山田 1
-      member Ben 1
-      bill feed 100
-      split bonus 0.02
-      split bonus 1.001
-      split net\u{200b} 30
-
-      """
-    wanted = """
-      Bills  Quantity  Unit   Total  Per unit
-      feed                   100.00
-
-      Totals   Amount
-      Sales      0.00
-      Bills    100.00
-      Net     -100.00
-
-      Split of net  Shares     Part
-      Zoë                1   -33.34
-      山田               1   -33.33
-      Ben                1   -33.33
-      Total                 -100.00
-
-      Split of bonus  Shares  Part
-      Zoë                  1  0.01
-      山田                 1  0.01
-      Ben                  1  0.00
-      Total                   0.02
-
-      Split of bonus  Shares   Part
-      Zoë                  1  0.334
-      山田                 1  0.334
-      Ben                  1  0.333
-      Total                   1.001
-
-      Split of net\u{200b}  Shares   Part
-      Zoë                1  10.00
-      山田               1  10.00
-      Ben                1  10.00
-      Total                 30.00
-
-      """
-    write_file("splits", splits)
-    expect run_command("splits") == CommandResult { stdout: wanted }
   })
 }
 
