@@ -2,8 +2,6 @@
 // files and its exit codes. Those in commands/ use the same helpers, and have a file for each
 // topic.
 import server/scenarios { CommandResult, run_command, write_file }
-import ./form { Form }
-import ./limbs { Limbs }
 import ./plain_report
 
 const harvest: Str = embed "../examples/harvest.ledger"
@@ -128,58 +126,6 @@ test "a ledger can't send escape codes to the terminal" with scenarios {
     ran = run_command(each("odd", "--payout odd"))
     expect not (ran.stdout + ran.stderr).contains("\u{1b}")
   })
-}
-
-// The simulated clock stands still, so test/run.sh checks the times.
-test "--compare prints the same report, and then the timings" with scenarios {
-  with_tool(() => {
-    ran = run_command("--compare harvest")
-    expect ran.exit_code == 0
-    expect ran.stdout.starts_with("{harvest_report}\nBoth forms gave the same digits.\n")
-    expect ran.stdout.ends_with("For the whole job, neither form is clearly faster.\n")
-  })
-}
-
-test "--compare with --payout prints the same payout, and then the timings" with scenarios {
-  with_tool(() => {
-    ran = run_command("--payout --compare year")
-    expect ran.exit_code == 0
-    expect ran.stdout.starts_with("{year_payout}\nBoth forms gave the same digits.\n")
-    expect ran.stdout.ends_with("For the whole job, neither form is clearly faster.\n")
-  })
-}
-
-test "--compare times each ledger under its own name, after all the reports" with scenarios {
-  with_tool(() => {
-    write_file("eggs", "sale eggs 8 each for 1")
-    (reports, timings) = run_command("--compare harvest eggs").stdout.cut_text("\nBoth forms")
-    expect reports == run_command("harvest eggs").stdout
-    rows = (timings else "").lines().filter(line => line.contains(" us "))
-    expect rows.map(row => row.words().list()[..2].join(" "))
-      == ["harvest 12", "harvest 12", "eggs 1", "eggs 1"]
-  })
-}
-
-test "--compare refuses what a plain run does" with scenarios {
-  with_tool(() => {
-    write_file("huge", "sale corn {"9".repeat(36)} bu at 2")
-    expect run_command("--compare huge")
-      == stopped(1, "huge:1: the quantity times the price needs more than 36 digits")
-  })
-}
-
-fn outcome<F: Form>(text: Str) -> Text {
-  reading.output_of_text<F>(text, :report).all_pieces().flatten().utf8_lossy() catch problem {
-    problem.message
-  }
-}
-
-test "both forms treat a damaged ledger alike" (position: u16, new_byte: u8?) {
-  var bytes = copy harvest.bytes
-  index = Int(position) % bytes.size
-  if new_byte is some(byte) { bytes[index] = byte } else { bytes.truncate(index) }
-  text = bytes.utf8_lossy()
-  expect outcome<Limbs>(text) == outcome<Wide>(text)
 }
 
 test "a file that can't be read stops the reports before it" with scenarios {

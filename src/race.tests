@@ -192,3 +192,13 @@ test "the arithmetic that's timed is that of what's printed" {
   expect arithmetic(books_to_time<Limbs>(text, :payout), :payout) is :payout(paid)
     and paid.pay.total.text(0) == "6"
 }
+
+const harvest: Str = embed "../examples/harvest.ledger"
+
+test "both forms treat a damaged ledger alike" (position: u16, new_byte: u8?) {
+  var bytes = copy harvest.bytes
+  index = Int(position) % bytes.size
+  if new_byte is some(byte) { bytes[index] = byte } else { bytes.truncate(index) }
+  text = bytes.utf8_lossy()
+  expect outcome<Limbs>(text, :report) == outcome<Wide>(text, :report)
+}
