@@ -107,6 +107,7 @@ pub fn of<F: Form>(books: Ledger<F>) -> Figures<F> {
   }
 
   var splits = List<Amount<F>>()
+  splits.reserve_exact(books.splits.size)
   for at, split in books.splits {
     invariant splits.size == at
     invariant every i in 0..at { books.splits[i].amount.number().padded(books.scale).fits() }

@@ -27,7 +27,9 @@ pub fn of<F: Form>(books: Ledger<F>, take found: Figures<F>) -> Report<F> {
   }
 
   tables.push(totals_table(books, found))
-  var pieces: List<Piece<F>> = [:laid_out(tables.join("\n"))]
+  var pieces = List<Piece<F>>()
+  pieces.reserve_exact(2 + books.splits.size)
+  pieces.push(:laid_out(tables.join("\n")))
   if found.allocations is some(allocations) {
     pieces.push(:split(ledger.net_name, allocations.net))
     for at, split in books.splits { pieces.push(:split(split.name, allocations.splits[at])) }
