@@ -76,7 +76,7 @@ pub proof fn only_one_is_fair(first: [Int], second: [Int], weights: [Int]) {
 
   // The same holds the other way around.
   prove every i in 0..first.size { second[i] <= first[i] } by {
-    is_no_larger(second, first, weights, i)
+    is_no_larger(second, first, weights, i)  // with the two swapped
   }
 }
 

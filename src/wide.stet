@@ -96,8 +96,10 @@ simd fn add_up(left: [Short], right: [Short], multiplies: Bool) -> (Wide, Wide) 
   var first = Wide { bits: u128.zero }, second = first
   var start: Size = 0
   while start < left.size {
-    // The sums hold all the terms before `start`.
+    // The first sum holds all of `left` before `start`.
     invariant start <= left.size and first.value() == left[..start].sum()
+
+    // The second holds all the terms before it.
     invariant second.value() == form.sum_of_terms(left, right, multiplies, start)
 
     end = min(start + max_terms, left.size)
